@@ -1,12 +1,26 @@
-// Who the callers are.
+// Who the callers are. Maintainers' tokens come from a setting, and mirrors' keys from the store.
+import codec
 import server/auth
 import server/config
 import server/http
+import ./state { database }
 
 pub const maintainer_role = 1
+const mirror_role = 0
+
+// Mirrors and maintainers share one set of ids.
+const mirror_prefix = "mirror:"
 
 pub type Maintainer = http.Staff<Text>
 
 pub fn sign_in(maintainers: config.Tokens, request: http.SignInRequest) -> auth.SignIn<Text> {
-  auth.by_proof(auth.verify_token(request.bearer(), maintainers), maintainer_role)
+  if auth.verify_token(request.bearer(), maintainers) is some(proof) {
+    return auth.by_proof(proof, maintainer_role)
+  }
+
+  auth.by_hash(request.bearer(), hash => {
+    (name, _) =
+      database.state().mirrors.find(it => it.key_hash, codec.hex(hash)) else return :unknown
+    :found("{mirror_prefix}{name}", mirror_role)
+  })
 }

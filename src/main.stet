@@ -8,11 +8,15 @@ import server/config
 import server/http
 import server/saved_state
 import ./access
+import ./mirrors
 import ./regions
 import ./state { database }
+import ./volunteers
 
 fn add_routes(edit router: http.Router<Text>) {
   regions.add_routes(edit router)
+  volunteers.add_routes(edit router)
+  mirrors.add_routes(edit router)
   router.health("/healthz", () => true)
 }
 

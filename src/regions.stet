@@ -1,4 +1,5 @@
 // The routes for regions.
+import error
 import json { Json }
 import server/http { Request, Response }
 import server/verbs { Verbs }
@@ -9,6 +10,7 @@ import ./values { Downloads, Name }
 pub fn add_routes(edit router: http.Router<Text>) {
   router.read("GET /regions", list)
   router.write("PUT /regions/:name", put)
+  router.write("DELETE /regions/:name", remove)
 }
 
 data RegionView is Json { name: Text, min_volunteers: Int, launch_downloads: Int }
@@ -35,5 +37,14 @@ fn put(caller: Maintainer, request: Request, name: Name, needs: Needs) -> Respon
   database.write(request, caller, (state, _) => {
     state.regions.put(name, region)
     http.json_of(200, view(name, region))
+  })
+}
+
+// `State.rules` refuses this while the region has mirrors.
+fn remove(caller: Maintainer, request: Request, name: Name) -> Response {
+  database.write(request, caller, (state, _) => {
+    if not state.regions.has(name) { fail error.not_found() }
+    state.regions.remove(name)
+    http.empty(204)
   })
 }

@@ -1,4 +1,5 @@
 // The stored data, and the rules that every change to it has to follow.
+import error
 import server/saved_state { Tx }
 import server/store
 import ./access
@@ -9,24 +10,83 @@ pub type VolunteerCount = Int where 1 <= it <= 1_000
 // What a region needs before a release may be announced.
 pub data Region { min_volunteers: VolunteerCount, launch_downloads: Downloads }
 
-pub type State { pub regions: store.Table<Text, Region> = store.Table() }
+pub type Contact = Text where not it.is_blank() and it.size <= 320, "must be 1 to 320 bytes"
+pub data Volunteer { contact: Contact }
+
+pub data Mirror { volunteer: Name, region: Name, key_hash: Text }
+pub data MirrorIndexes { key_hash: store.Index<Text>, region: store.Index<Text> }
+
+pub MirrorIndexes is store.Indexes<Text, Mirror> {
+  fn add_keys(edit self, _name: Text, mirror: Mirror) {
+    @key_hash.add_unique(mirror.key_hash)
+    @region.add(mirror.region)
+  }
+}
+
+// Each table's key is a name.
+pub type State {
+  pub regions: store.Table<Text, Region> = store.Table(),
+  pub volunteers: store.Table<Text, Volunteer> = store.Table(),
+  pub mirrors: store.Table<Text, Mirror, store.InMemory, MirrorIndexes> = store.Table(),
+}
+
 pub State is store.Tables
 
 pub const database = saved_state.Database<State>.new()
 
 pub State is saved_state.Stored {
+  // A key may be revoked while a request that used it is waiting for its turn.
+  fn check_caller(self, user: saved_state.AppUser, _now: Moment) {
+    hash = user.key_hash else return
+    if @mirrors.find(it => it.key_hash, hash) is none { fail error.new(401, code: "key_revoked") }
+  }
+
   fn rules(before: State, after: State, edit tx: Tx) {
     // A new table won't compile until it's listed here.
-    State { regions } = after
+    State { regions, volunteers, mirrors } = after
 
     is_maintainer = tx.role >= access.maintainer_role
     same_setup = regions.all_changes(before.regions, (_, _, _) => false)
+      and volunteers.all_changes(before.volunteers, (_, _, _) => false)
+      and mirrors.all_changes(before.mirrors, (_, _, _) => false)
     tx.guard_rule("only a maintainer changes the setup", is_maintainer or same_setup)
+
+    // A misspelled volunteer would count as an independent one.
+    known_names = mirrors.all_new_values(
+      before.mirrors,
+      it => it.volunteer,
+      name => volunteers.has(name),
+    ) and mirrors.all_new_values(before.mirrors, it => it.region, name => regions.has(name))
+    kept_known_names = tx.keeps_rule("a mirror's volunteer and region are registered", known_names)
+    proved require kept_known_names
+
+    none_stranded = regions.all_changes(before.regions, (name, _, _) => {
+      regions.has(name) or mirrors.count_by(it => it.region, name) == 0
+    })
+
+    tx.guard_rule(
+      "a region with mirrors stays",
+      none_stranded,
+      message: "That region still has mirrors.",
+    )
 
     tx.guard_rule(
       "there are at most 100 regions",
       regions.size() <= 100,
       message: "There can be at most 100 regions.",
+    )
+
+    within_limit = mirrors.size() <= 2_000
+      and mirrors.all_new_values(
+        before.mirrors,
+        it => it.region,
+        name => mirrors.count_by(it => it.region, name) <= 200,
+      )
+
+    tx.guard_rule(
+      "there are at most 2,000 mirrors, and 200 in a region",
+      within_limit,
+      message: "There can be at most 2,000 mirrors, and 200 in a region.",
     )
   }
 }

@@ -1,0 +1,97 @@
+// The routes with which maintainers manage mirrors.
+import codec
+import error
+import json { Json }
+import server/auth
+import server/http { Request, Response }
+import server/verbs { Verbs }
+import ./access { Maintainer }
+import ./state { database, Mirror, State }
+import ./values { Name }
+
+pub fn add_routes(edit router: http.Router<Text>) {
+  router.read("GET /mirrors", list)
+  router.write("POST /mirrors", register)
+  router.write("PUT /mirrors/:name", reassign)
+  router.write("POST /mirrors/:name/key", replace_key)
+  router.write("DELETE /mirrors/:name", remove)
+}
+
+data MirrorView is Json { name: Text, volunteer: Text, region: Text }
+data Mirrors is Json { mirrors: List<MirrorView> }
+
+fn view(name: Str, mirror: Mirror) -> MirrorView {
+  MirrorView { name, volunteer: mirror.volunteer, region: mirror.region }
+}
+
+fn list(_: Maintainer, request: Request) -> Mirrors {
+  database.read(request, state => {
+    Mirrors { mirrors: state.mirrors.all().to_list().map(((name, mirror)) => view(name, mirror)) }
+  })
+}
+
+fn check_registered(state: State, volunteer: Str, region: Str) {
+  if not state.volunteers.has(volunteer) {
+    fail error.bad_request("That volunteer isn't registered.", code: "unknown_volunteer")
+  }
+
+  if not state.regions.has(region) {
+    fail error.bad_request("There is no such region.", code: "unknown_region")
+  }
+}
+
+data NewMirror is Json { name: Name, volunteer: Name, region: Name }
+
+fn register(caller: Maintainer, request: Request, new: NewMirror) -> Response {
+  key = auth.new_token()
+  database
+    .write(request, caller, (state, _) => {
+      check_registered(state, new.volunteer, new.region)
+      if state.mirrors.has(new.name) {
+        fail error.conflict("A mirror already has that name.", code: "mirror_exists")
+      }
+
+      mirror = Mirror {
+        volunteer: new.volunteer,
+        region: new.region,
+        key_hash: codec.hex(key.hash),
+      }
+
+      state.mirrors.insert(new.name, mirror)
+      http.json_of(201, view(new.name, mirror))
+    })
+    .with_token("key", key)
+}
+
+data Placement is Json { volunteer: Name, region: Name }
+
+fn reassign(caller: Maintainer, request: Request, name: Name, placement: Placement) -> Response {
+  database.write(request, caller, (state, _) => {
+    var mirror = error.found(state.mirrors.get(name))
+    check_registered(state, placement.volunteer, placement.region)
+    mirror.volunteer = placement.volunteer
+    mirror.region = placement.region
+    state.mirrors.put(name, mirror)
+    http.json_of(200, view(name, mirror))
+  })
+}
+
+fn replace_key(caller: Maintainer, request: Request, name: Name) -> Response {
+  key = auth.new_token()
+  database
+    .write(request, caller, (state, _) => {
+      var mirror = error.found(state.mirrors.get(name))
+      mirror.key_hash = codec.hex(key.hash)
+      state.mirrors.put(name, mirror)
+      http.json_of(200, view(name, mirror))
+    })
+    .with_token("key", key)
+}
+
+fn remove(caller: Maintainer, request: Request, name: Name) -> Response {
+  database.write(request, caller, (state, _) => {
+    if not state.mirrors.has(name) { fail error.not_found() }
+    state.mirrors.remove(name)
+    http.empty(204)
+  })
+}

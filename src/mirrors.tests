@@ -1,0 +1,44 @@
+import server/scenarios
+import ./scenes {
+  add_mirror, key_holder, maintainer, post_mirror, put_region, put_volunteer, with_server,
+}
+
+with scenarios
+
+test "a mirror needs a new name, a registered volunteer and a region" {
+  with_server(() => {
+    _ = put_region("eu")
+    _ = put_volunteer("ann")
+    expect maintainer().get("/volunteers").text_at("volunteers.0.contact") == "ann@example.org"
+    expect post_mirror("m", "anne", "eu").text_at("error") == "unknown_volunteer"
+    expect post_mirror("m", "ann", "asia").text_at("error") == "unknown_region"
+    expect post_mirror("m", "ann", "eu").status() == 201
+    expect post_mirror("m", "ann", "eu").text_at("error") == "mirror_exists"
+    expect maintainer().get("/mirrors").json_at("mirrors")
+      == `[{"name":"m","volunteer":"ann","region":"eu"}]`
+  })
+}
+
+// A known key gets 403 from a maintainer's route, and any other gets 401.
+test "a key works until it's replaced or its mirror is removed" {
+  with_server(() => {
+    _ = put_region("eu")
+    first = add_mirror("m")
+    expect first.get("/mirrors").status() == 403
+    second = key_holder(maintainer().post("/mirrors/m/key", ""))
+    expect first.get("/mirrors").status() == 401 and second.get("/mirrors").status() == 403
+    expect maintainer().delete("/mirrors/m").status() == 204
+    expect second.get("/mirrors").status() == 401
+  })
+}
+
+test "a region can be removed once its mirrors have moved" {
+  with_server(() => {
+    for region in ["eu", "asia"] { _ = put_region(region) }
+    _ = add_mirror("m")
+    expect maintainer().delete("/regions/eu").status() == 409
+    expect maintainer().put("/mirrors/m", `{"volunteer":"ann","region":"asia"}`).status() == 200
+    expect maintainer().delete("/regions/eu").status() == 204
+    expect maintainer().delete("/regions/eu").status() == 404
+  })
+}
