@@ -10,6 +10,7 @@ import server/saved_state
 import ./access
 import ./mirrors
 import ./regions
+import ./releases
 import ./state { database }
 import ./volunteers
 
@@ -17,6 +18,7 @@ fn add_routes(edit router: http.Router<Text>) {
   regions.add_routes(edit router)
   volunteers.add_routes(edit router)
   mirrors.add_routes(edit router)
+  releases.add_routes(edit router)
   router.health("/healthz", () => true)
 }
 
@@ -28,7 +30,7 @@ pub fn main() {
   http_config = http.Config {
     max_body: 65_536,
     staff_role: access.maintainer_role,
-    logged_params: ["name"],
+    logged_params: ["name", "version"],
   }
 
   // Check the settings first, since opening the data may upgrade it, and that can't be undone.

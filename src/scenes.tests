@@ -1,6 +1,7 @@
 // Helpers for the tests that run the real server on a simulated network, disk and clock.
 import json
 import server/scenarios { Reply, TestClient, as_user }
+import ./catalog { Release }
 import ./main
 
 const maintainer_token = "a-long-token-for-a-maintainer"
@@ -38,4 +39,8 @@ pub fn key_holder(reply: Reply) -> TestClient {
 pub fn add_mirror(name: Str, volunteer: Str = "ann", region: Str = "eu") -> TestClient {
   expect put_volunteer(volunteer).status() == 200
   key_holder(post_mirror(name, volunteer, region))
+}
+
+pub fn post_release(release: Release) -> Reply {
+  maintainer().post("/releases", json.encode(release))
 }

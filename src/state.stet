@@ -3,6 +3,7 @@ import error
 import server/saved_state { Tx }
 import server/store
 import ./access
+import ./catalog { Release, Stage }
 import ./values { Downloads, Name }
 
 pub type VolunteerCount = Int where 1 <= it <= 1_000
@@ -23,14 +24,31 @@ pub MirrorIndexes is store.Indexes<Text, Mirror> {
   }
 }
 
-// Each table's key is a name.
+// `position` counts the releases that were added before this one. A retired release keeps its row,
+// so that its version can never name other files.
+pub data Listing { release: Release, stage: Stage, position: Int }
+pub data ListingIndexes { active: store.Index<Int> }
+
+pub ListingIndexes is store.Indexes<Text, Listing> {
+  fn add_keys(edit self, _version: Text, listing: Listing) {
+    if listing.stage is not :retired { @active.add(listing.position) }
+  }
+}
+
+// Each table's key is a name or a version.
 pub type State {
   pub regions: store.Table<Text, Region> = store.Table(),
   pub volunteers: store.Table<Text, Volunteer> = store.Table(),
   pub mirrors: store.Table<Text, Mirror, store.InMemory, MirrorIndexes> = store.Table(),
+  pub releases: store.Table<Text, Listing, store.InMemory, ListingIndexes> = store.Table(),
 }
 
 pub State is store.Tables
+
+// The releases that aren't retired, newest first.
+pub fn State.active_releases(self) -> List<Listing> {
+  @releases.all_by(it => it.active).reversed().values()
+}
 
 pub const database = saved_state.Database<State>.new()
 
@@ -43,13 +61,26 @@ pub State is saved_state.Stored {
 
   fn rules(before: State, after: State, edit tx: Tx) {
     // A new table won't compile until it's listed here.
-    State { regions, volunteers, mirrors } = after
+    State { regions, volunteers, mirrors, releases } = after
 
     is_maintainer = tx.role >= access.maintainer_role
     same_setup = regions.all_changes(before.regions, (_, _, _) => false)
       and volunteers.all_changes(before.volunteers, (_, _, _) => false)
       and mirrors.all_changes(before.mirrors, (_, _, _) => false)
+      and releases.all_changes(before.releases, (_, _, _) => false)
     tx.guard_rule("only a maintainer changes the setup", is_maintainer or same_setup)
+
+    same_files = releases.all_changes(before.releases, (version, old_listing, new_listing) => {
+      listing = new_listing else return false
+      if old_listing is some(was) {
+        listing.release == was.release
+      } else {
+        listing.release.version == version
+      }
+    })
+
+    kept_same_files = tx.keeps_rule("a release's files never change", same_files)
+    proved require kept_same_files
 
     // A misspelled volunteer would count as an independent one.
     known_names = mirrors.all_new_values(
@@ -74,6 +105,12 @@ pub State is saved_state.Stored {
       "there are at most 100 regions",
       regions.size() <= 100,
       message: "There can be at most 100 regions.",
+    )
+
+    tx.guard_rule(
+      "at most 500 releases are active",
+      releases.all_by(it => it.active).count() <= 500,
+      message: "There can be at most 500 active releases. Retire one first.",
     )
 
     within_limit = mirrors.size() <= 2_000

@@ -5,6 +5,18 @@
 pub type Name = Text
   where is_name(it), "must be 1 to 64 of a-z, 0-9 and . _ + -, and begin with a letter or a digit"
 
+// A mirror keeps a file at RELEASE/NAME, so neither name may lead out of its folder.
+pub type FileName = Text
+  where it.size <= 128 and is_plain_word(it),
+    "must be 1 to 128 of A-Z, a-z, 0-9 and . _ + -, and begin with a letter or a digit"
+
+pub type Sha256 = Text
+  where it.size == 64 and it.bytes.all(byte => byte is '0'..='9' | 'a'..='f'),
+    "must be 64 hexadecimal digits in lower case"
+
+// A terabyte is small enough that the sizes of all of a mirror's files add up in an Int.
+pub type FileSize = Int where 0 <= it <= 1_000_000_000_000
+
 pub type Downloads = Int where 0 <= it <= 1_000_000_000_000
 
 fn is_name(text: Str) -> Bool {

@@ -1,0 +1,65 @@
+// The routes for releases.
+import error
+import json { Json }
+import server/http { Request, Response }
+import server/verbs { Verbs }
+import ./access { Maintainer }
+import ./catalog { File, Release, Stage }
+import ./state { database, Listing }
+import ./values { Name }
+
+pub fn add_routes(edit router: http.Router<Text>) {
+  router.read("GET /releases", list)
+  router.read("GET /releases/:version", show)
+  router.write("POST /releases", add)
+  router.write("POST /releases/:version/retire", retire)
+}
+
+table stage_name(stage: Stage) -> Str {
+  :upcoming     => "upcoming"
+  :announced(_) => "announced"
+  :retired      => "retired"
+}
+
+data Summary is Json { version: Text, stage: Text }
+data Summaries is Json { releases: List<Summary> }
+data ReleaseView is Json { version: Text, stage: Text, source: Text, files: List<File> }
+
+fn summary(listing: Listing) -> Summary {
+  Summary { version: listing.release.version, stage: stage_name(listing.stage) }
+}
+
+fn list(_: Maintainer, request: Request) -> Summaries {
+  database.read(request, state => Summaries { releases: state.active_releases().map(summary) })
+}
+
+fn show(_: Maintainer, request: Request, version: Name) -> ReleaseView {
+  listing = error.found(database.read(request, state => state.releases.get(version)))
+  ReleaseView {
+    version,
+    stage: stage_name(listing.stage),
+    source: listing.release.source,
+    files: listing.release.files,
+  }
+}
+
+fn add(caller: Maintainer, request: Request, release: Release) -> Response {
+  database.write(request, caller, (state, _) => {
+    if state.releases.has(release.version) {
+      fail error.conflict("That version has been used.", code: "release_exists")
+    }
+
+    listing = Listing { release, stage: :upcoming, position: state.releases.size() }
+    state.releases.insert(release.version, listing)
+    http.json_of(201, summary(listing))
+  })
+}
+
+fn retire(caller: Maintainer, request: Request, version: Name) -> Response {
+  database.write(request, caller, (state, _) => {
+    var listing = error.found(state.releases.get(version))
+    listing.stage = :retired
+    state.releases.put(version, listing)
+    http.json_of(200, summary(listing))
+  })
+}
