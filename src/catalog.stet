@@ -20,6 +20,14 @@ pub type Source = Text
 pub data Release { version: Name, source: Source, files: Files }
 pub Release is Json
 
+// A user downloads the one file for their platform, so this is the most that a download takes.
+pub fn Release.download_size(self) -> PositiveFileSize {
+  claim every file in @files { file.bytes <= result }
+  claim any file in @files { file.bytes == result }
+
+  @files.map(file => file.bytes).max() else panic("a release has a file")
+}
+
 // Mirrors carry a release from when it's added until it's retired.
 pub type Stage = upcoming | announced(Moment) | retired
 

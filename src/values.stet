@@ -17,6 +17,9 @@ pub type Sha256 = Text
 // A terabyte is small enough that the sizes of all of a mirror's files add up in an Int.
 pub type FileSize = Int where 0 <= it <= 1_000_000_000_000
 
+// An amount of disk space or bandwidth, of up to a petabyte.
+pub type Allowance = Int where 0 <= it <= 1_000_000_000_000_000
+
 pub type Downloads = Int where 0 <= it <= 1_000_000_000_000
 
 fn is_name(text: Str) -> Bool {

@@ -1,0 +1,51 @@
+// The files that a mirror says it has.
+import json { Json }
+import ./catalog { File, Release }
+import ./values { FileSize, Sha256 }
+
+pub data HeldFile { bytes: FileSize, sha256: Sha256 }
+pub HeldFile is Json
+
+// A mirror has a folder for each release, named by its version. It may report other folders and
+// files too, under any name, since they take up its disk.
+pub type Folder = Map<Text, HeldFile>
+
+pub type Inventory = Map<Text, Folder>
+  where it.values().sum(folder => folder.size) <= 100_000, "must have at most 100,000 files"
+
+// The mirror has this file, with the right size and contents.
+pub spec fn is_intact(held: Inventory, version: Str, file: File) -> Bool {
+  held.get(version) is some(folder)
+    and folder.get(file.name) is some(found)
+    and found.bytes == file.bytes
+    and found.sha256 == file.sha256
+}
+
+// The release's files that the mirror lacks, or has a damaged copy of.
+pub fn missing_files(held: Inventory, release: Release) -> List<File> {
+  claim every file in result {
+    release.files.has(file) and not is_intact(held, release.version, file)
+  }
+
+  claim every file in release.files { is_intact(held, release.version, file) or result.has(file) }
+
+  release.files.filter(file => {
+    found = held.get(release.version)?.get(file.name) else return true
+    found.bytes != file.bytes or found.sha256 != file.sha256
+  })
+}
+
+pub fn is_complete(held: Inventory, release: Release) -> Bool {
+  claim result == every file in release.files { is_intact(held, release.version, file) }
+
+  missing_files(held, release).is_empty()
+}
+
+pub fn bytes_in(folder: Folder) -> Int { folder.values().sum(file => file.bytes) }
+
+pub fn bytes_used(held: Inventory) -> Int { held.values().sum(folder => bytes_in(folder)) }
+
+// How much more of the disk is in use once this file has been fetched. It replaces a damaged copy.
+pub fn growth(held: Inventory, version: Str, file: File) -> FileSize {
+  max(0, file.bytes - (held.get(version)?.get(file.name)?.bytes else 0))
+}
