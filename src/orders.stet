@@ -43,11 +43,20 @@ pub fn decide(
     }
   }
 
+  // What's fetched fits, even if nothing is removed first.
+  claim result.fetch.sum(fetch => fetch.file.bytes) <= mirror.bandwidth_left
+  claim result.fetch.sum(fetch => inventory.growth(mirror.held, fetch.release, fetch.file))
+    <= max(0, mirror.disk_bytes - inventory.bytes_used(mirror.held))
+
   claim retention.honors(old retention, now)
   claim result.publish.number == number
 
   publish = retention.issue(number, to_advertise(mirror, assignment.wanted), now)
-  Orders { publish, remove: to_remove(retention, mirror.held, assignment.unwanted, now), fetch: [] }
+  Orders {
+    publish,
+    remove: to_remove(retention, mirror.held, assignment.unwanted, now),
+    fetch: to_fetch(mirror, assignment.wanted),
+  }
 }
 
 // A mirror that's out of bandwidth keeps its files, but sends clients elsewhere.
@@ -86,4 +95,38 @@ fn to_remove(
   }
 
   removals
+}
+
+// A release is fetched whole or not at all, since part of one can't be advertised.
+fn to_fetch(mirror: Resources, wanted: [Release]) -> List<Fetch> {
+  claim result.sum(fetch => fetch.file.bytes) <= mirror.bandwidth_left
+  claim result.sum(fetch => inventory.growth(mirror.held, fetch.release, fetch.file))
+    <= max(0, mirror.disk_bytes - inventory.bytes_used(mirror.held))
+
+  free_disk = max(0, mirror.disk_bytes - inventory.bytes_used(mirror.held))
+  var fetches = List<Fetch>(), disk: Int = free_disk, bandwidth: Int = mirror.bandwidth_left
+  for release in wanted {
+    invariant bandwidth >= 0
+      and fetches.sum(fetch => fetch.file.bytes) + bandwidth == mirror.bandwidth_left
+    invariant disk >= 0
+      and fetches.sum(fetch => inventory.growth(mirror.held, fetch.release, fetch.file)) + disk
+        <= free_disk
+
+    needed = inventory.missing_files(mirror.held, release).map(file => {
+      Fetch { release: release.version, url: "{release.source}{file.name}", file }
+    })
+
+    traffic = needed.sum(fetch => fetch.file.bytes)
+    space = needed.sum(fetch => inventory.growth(mirror.held, fetch.release, fetch.file))
+    if space > disk {
+      // It has to wait for old files to go, so less important releases mustn't take what's free.
+      disk = 0
+    } else if traffic <= bandwidth {
+      fetches.append(needed)
+      disk -= space
+      bandwidth -= traffic
+    }
+  }
+
+  fetches
 }

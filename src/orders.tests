@@ -58,3 +58,37 @@ test "an unwanted release leaves the index at once, and the disk after that inde
   expect decide(edit retention, 3, mirror, dropped, start_time + 25h).remove
     == [Removal { release: "a", name: "f0" }, Removal { release: "a", name: "f1" }]
 }
+
+fn fetched(mirror: Resources, take wanted: List<Release>) -> List<Text> {
+  first_orders(mirror, wanted).fetch.map(fetch => "{fetch.release}/{fetch.file.name}")
+}
+
+test "only missing and damaged files are fetched, from the release's source" {
+  for second in [none, some(HeldFile { bytes: 20, sha256: bad_hash })] {
+    orders = first_orders(mirror_with(with_second_file(second)), [release("a", [10, 20])])
+    expect orders.fetch.map(fetch => fetch.url) == ["https://example.org/a/f1"]
+  }
+}
+
+test "a release is fetched only if all of it fits the disk and the bandwidth" {
+  wanted: List<Release> = [release("a", [10, 20])]
+  expect fetched(mirror_with(Map(), 30, 30), wanted) == ["a/f0", "a/f1"]
+  expect fetched(mirror_with(Map(), 29, 30), wanted).is_empty()
+  expect fetched(mirror_with(Map(), 30, 29), wanted).is_empty()
+}
+
+test "releases share the disk and the bandwidth, in order" {
+  wanted: List<Release> = [release("a"), release("b"), release("c")]
+  expect fetched(mirror_with(Map(), disk_bytes: 29), wanted) == ["a/f0", "b/f0"]
+  expect fetched(mirror_with(Map(), bandwidth_left: 29), wanted) == ["a/f0", "b/f0"]
+}
+
+test "a release that's waiting for space isn't overtaken" {
+  mirror = mirror_with(holding([release("old", [50])]), disk_bytes: 70)
+  expect fetched(mirror, [release("big", [60]), release("small", [10])]).is_empty()
+}
+
+test "a damaged file is repaired on a full disk" {
+  mirror = mirror_with(with_second_file(HeldFile { bytes: 20, sha256: bad_hash }), disk_bytes: 30)
+  expect fetched(mirror, [release("a", [10, 20])]) == ["a/f1"]
+}
