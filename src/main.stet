@@ -8,6 +8,7 @@ import server/config
 import server/http
 import server/saved_state
 import ./access
+import ./check_ins
 import ./mirrors
 import ./regions
 import ./releases
@@ -19,6 +20,7 @@ fn add_routes(edit router: http.Router<Text>) {
   volunteers.add_routes(edit router)
   mirrors.add_routes(edit router)
   releases.add_routes(edit router)
+  check_ins.add_routes(edit router)
   router.health("/healthz", () => true)
 }
 

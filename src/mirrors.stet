@@ -92,6 +92,7 @@ fn remove(caller: Maintainer, request: Request, name: Name) -> Response {
   database.write(request, caller, (state, _) => {
     if not state.mirrors.has(name) { fail error.not_found() }
     state.mirrors.remove(name)
+    state.statuses.remove(name)
     http.empty(204)
   })
 }

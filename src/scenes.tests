@@ -3,6 +3,9 @@ import json
 import server/scenarios { Reply, TestClient, as_user }
 import ./catalog { Release }
 import ./main
+import ./samples
+import ./status { Report }
+import ./values { Allowance }
 
 const maintainer_token = "a-long-token-for-a-maintainer"
 
@@ -43,4 +46,24 @@ pub fn add_mirror(name: Str, volunteer: Str = "ann", region: Str = "eu") -> Test
 
 pub fn post_release(release: Release) -> Reply {
   maintainer().post("/releases", json.encode(release))
+}
+
+// Checks in with intact copies of these releases, having published the last index that was sent.
+pub fn check_in(
+  mirror: TestClient,
+  held: [Release],
+  disk_bytes: Allowance = 1000,
+  bandwidth: Allowance = 1000,
+) -> Reply {
+  number = mirror.get("/check-in").int_at("next_number")
+  report = Report {
+    number,
+    published: if number == 1 { none } else { number - 1 },
+    disk_bytes,
+    monthly_bandwidth: bandwidth + 100,
+    bandwidth_used: 100,
+    files: samples.holding(held),
+  }
+
+  mirror.post("/check-in", json.encode(report))
 }

@@ -4,6 +4,7 @@ import server/saved_state { Tx }
 import server/store
 import ./access
 import ./catalog { Release, Stage }
+import ./status { Status }
 import ./values { Downloads, Name }
 
 pub type VolunteerCount = Int where 1 <= it <= 1_000
@@ -40,6 +41,7 @@ pub type State {
   pub regions: store.Table<Text, Region> = store.Table(),
   pub volunteers: store.Table<Text, Volunteer> = store.Table(),
   pub mirrors: store.Table<Text, Mirror, store.InMemory, MirrorIndexes> = store.Table(),
+  pub statuses: store.Table<Text, Status> = store.Table(),  // of the mirrors that have checked in
   pub releases: store.Table<Text, Listing, store.InMemory, ListingIndexes> = store.Table(),
 }
 
@@ -61,7 +63,7 @@ pub State is saved_state.Stored {
 
   fn rules(before: State, after: State, edit tx: Tx) {
     // A new table won't compile until it's listed here.
-    State { regions, volunteers, mirrors, releases } = after
+    State { regions, volunteers, mirrors, statuses, releases } = after
 
     is_maintainer = tx.role >= access.maintainer_role
     same_setup = regions.all_changes(before.regions, (_, _, _) => false)
@@ -69,6 +71,12 @@ pub State is saved_state.Stored {
       and mirrors.all_changes(before.mirrors, (_, _, _) => false)
       and releases.all_changes(before.releases, (_, _, _) => false)
     tx.guard_rule("only a maintainer changes the setup", is_maintainer or same_setup)
+
+    own_status = statuses.all_changes(before.statuses, (name, _, new_status) => {
+      if new_status is none { not mirrors.has(name) } else { tx.user_id == access.mirror_id(name) }
+    })
+
+    tx.guard_rule("a mirror speaks only for itself", own_status)
 
     same_files = releases.all_changes(before.releases, (version, old_listing, new_listing) => {
       listing = new_listing else return false

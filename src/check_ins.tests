@@ -1,0 +1,90 @@
+import server/scenarios { TestClient, kill, start, wait }
+import ./samples { release }
+import ./scenes { add_mirror, maintainer, post_release, put_region, with_server }
+
+with scenarios
+
+// Sets up a region, release 1.0 and a mirror.
+fn set_up() -> TestClient {
+  _ = put_region("eu")
+  _ = post_release(release("1.0"))
+  add_mirror("m")
+}
+
+fn empty_report(number: Int) -> Text {
+  json.object()
+    .put("number", number)
+    .put("disk_bytes", 99)
+    .put("monthly_bandwidth", 99)
+    .put("bandwidth_used", 0)
+    .object("files", json.object())
+    .finish()
+}
+
+test "a release is fetched, then advertised, and removed only after its last index expires" {
+  with_server(() => {
+    mirror = set_up()
+    first = scenes.check_in(mirror, [])
+    expect first.text_at("fetch.0.url") == "https://example.org/1.0/f0"
+    expect first.int_at("publish.releases.size") == 0
+
+    wait(10h)
+    second = scenes.check_in(mirror, [release("1.0")])
+    expect second.text_at("publish.releases.0.version") == "1.0"
+      and second.int_at("fetch.size") == 0
+    expect second.is_time_near("publish.expires", 24h)
+
+    _ = maintainer().post("/releases/1.0/retire", "")
+    kill()
+    start([])
+    wait(24h + 59m)
+    third = scenes.check_in(mirror, [release("1.0")])
+    expect third.int_at("publish.releases.size") == 0 and third.int_at("remove.size") == 0
+
+    wait(2m)
+    expect scenes.check_in(mirror, [release("1.0")]).json_at("remove")
+      == `[{"release":"1.0","name":"f0"}]`
+  })
+}
+
+test "a report that's repeated, late or early gets no orders" {
+  with_server(() => {
+    mirror = set_up().with_header("idempotency-key", "k")
+    expect mirror.post("/check-in", empty_report(1)).status() == 200
+    for number in [1, 0, 3] {
+      expect mirror.post("/check-in", empty_report(number)).text_at("error") == "out_of_order"
+    }
+
+    expect mirror.post("/check-in", empty_report(2)).status() == 200
+  })
+}
+
+test "a maintainer can't check in" {
+  with_server(() => {
+    expect maintainer().post("/check-in", empty_report(1)).status() == 403
+    expect maintainer().get("/check-in").status() == 403
+  })
+}
+
+test "a mirror that's registered again keeps the files of the indexes that it published before" {
+  with_server(() => {
+    _ = scenes.check_in(set_up(), [release("1.0")])
+    _ = maintainer().delete("/mirrors/m")
+    _ = maintainer().post("/releases/1.0/retire", "")
+    again = add_mirror("m")
+    expect scenes.check_in(again, [release("1.0")]).int_at("remove.size") == 0
+    wait(25h + 1m)
+    expect scenes.check_in(again, [release("1.0")]).int_at("remove.size") == 1
+  })
+}
+
+test "a folder that isn't a release takes up space, but is never removed" {
+  with_server(() => {
+    mirror = set_up()
+    for _ in 0..2 {
+      reply = scenes.check_in(mirror, [release("photos", [991])])
+      expect reply.int_at("remove.size") == 0 and reply.int_at("fetch.size") == 0
+      wait(26h)
+    }
+  })
+}

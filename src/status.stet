@@ -1,0 +1,95 @@
+// What a mirror reports when it checks in, and what's remembered of it until the next time.
+import json { Json }
+import ./inventory { Inventory, is_intact }
+import ./orders { Assignment, Orders, Resources }
+import ./retention { Index, Retention }
+import ./values { Allowance }
+
+// `number` counts the mirror's check-ins, and the index that answers one has the same number.
+// `published` is the number of the index that the mirror is serving.
+pub data Report {
+  number: Int,
+  published: Int?,
+  disk_bytes: Allowance,
+  monthly_bandwidth: Allowance,
+  bandwidth_used: Allowance,
+  files: Inventory,
+}
+
+pub Report is Json
+
+pub fn Report.resources(self) -> Resources {
+  Resources {
+    held: @files,
+    disk_bytes: @disk_bytes,
+    bandwidth_left: max(0, @monthly_bandwidth - @bandwidth_used),
+  }
+}
+
+pub data IndexSummary { number: Int, expires: Moment, versions: Set<Text> }
+
+// `latest` is the last index that the mirror was sent, and `published` is the one that it said it
+// was serving. `bandwidth_left` is what remains once it has fetched what it was told to.
+pub data Status {
+  checked_in: Moment,
+  latest: IndexSummary,
+  published: IndexSummary?,
+  retention: Retention,
+  disk_bytes: Allowance,
+  disk_used: Int,
+  bandwidth_left: Allowance,
+}
+
+pub fn next_number(status: Status?) -> Int { (status?.latest.number else 0) + 1 }
+
+// Answers a report. `before` is none at a mirror's first check-in.
+pub fn answer(
+  before: Status?,
+  report: Report,
+  assignment: Assignment,
+  now: Moment,
+) -> (Status, Orders) {
+  claim if before is some(was) { result.0.retention.honors(was.retention, now) }
+
+  published = if before is some(was) { was.index_numbered(report.published) } else { none }
+
+  // A mirror that was registered again, or whose record came from a backup, may have published
+  // indexes that aren't known here.
+  var retention = before?.retention else Retention()
+  if before is none or (report.published is not none and published is none) {
+    retention.keep_everything(now)
+  }
+
+  mirror = report.resources()
+  given = orders.decide(edit retention, report.number, mirror, assignment, now)
+  status = Status {
+    checked_in: now,
+    latest: summarize(given.publish),
+    published,
+    retention,
+    disk_bytes: report.disk_bytes,
+    disk_used: inventory.bytes_used(report.files),
+    bandwidth_left: mirror.bandwidth_left - given.fetch.sum(fetch => fetch.file.bytes),
+  }
+
+  (status, given)
+}
+
+// If the latest index never reached the mirror, it's still serving the one that it had before.
+fn Status.index_numbered(self, number: Int?) -> IndexSummary? {
+  if number == @latest.number {
+    @latest
+  } else if number == @published?.number {
+    @published
+  } else {
+    none
+  }
+}
+
+fn summarize(index: Index) -> IndexSummary {
+  IndexSummary {
+    number: index.number,
+    expires: index.expires,
+    versions: Set.of(index.releases.map(release => copy release.version)),
+  }
+}
