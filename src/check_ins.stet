@@ -6,6 +6,8 @@ import server/rules
 import server/verbs { Verbs }
 import ./access
 import ./assignment
+import ./inventory { is_intact }
+import ./retention { Index }
 import ./orders { Assignment, Orders }
 import ./state { database, State }
 import ./status { Report }
@@ -32,6 +34,41 @@ fn post(caller: SignedIn<Text>, request: Request, report: Report) -> Response {
 }
 
 fn check_in(edit state: State, name: Str, report: Report, now: Moment) -> Orders {
+  // A report is answered exactly when it's the next one.
+  claim succeeds == (report.number == ((old state).statuses.row(name)?.latest.number else 0) + 1)
+
+  // The index names only files that the mirror reported, and it's protected from now on.
+  claim if succeeds {
+    every release in result.publish.releases {
+      every file in release.files { is_intact(report.files, release.version, file) }
+    }
+  }
+
+  claim if succeeds {
+    state.statuses.row(name) is some(saved) and saved.retention.protects(result.publish, now)
+  }
+
+  // Nothing is removed that this index names, or an earlier one that's still valid.
+  claim if succeeds { result.spares(result.publish) }
+  claim if succeeds and (old state).statuses.row(name) is some(was) {
+    every earlier: Index {
+      if was.retention.protects(earlier, now) and now < earlier.expires + 1h {
+        result.spares(earlier)
+      }
+    }
+  }
+
+  // What's fetched fits in what the mirror reported.
+  claim if succeeds {
+    result.fetch.sum(fetch => fetch.file.bytes)
+      <= max(0, report.monthly_bandwidth - report.bandwidth_used)
+  }
+
+  claim if succeeds {
+    result.fetch.sum(fetch => inventory.growth(report.files, fetch.release, fetch.file))
+      <= max(0, report.disk_bytes - inventory.bytes_used(report.files))
+  }
+
   before = state.statuses.get(name)
 
   // A report that was delayed may list files that the mirror has since been told to remove.

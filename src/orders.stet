@@ -10,6 +10,13 @@ pub data Removal { release: Text, name: Text }
 pub data Orders { publish: Index, remove: List<Removal>, fetch: List<Fetch> }
 pub Orders is Json
 
+// These orders remove no file that the index names.
+pub spec fn Orders.spares(self, index: Index) -> Bool {
+  every release in index.releases {
+    every removal in @remove { removal.release != release.version }
+  }
+}
+
 // What a mirror has to work with.
 pub data Resources { held: Inventory, disk_bytes: Allowance, bandwidth_left: Allowance }
 
@@ -36,11 +43,7 @@ pub fn decide(
   }
 
   claim every index: Index {
-    if retention.protects(index, now) and now < index.expires + 1h {
-      every release in index.releases {
-        every removal in result.remove { removal.release != release.version }
-      }
-    }
+    if retention.protects(index, now) and now < index.expires + 1h { result.spares(index) }
   }
 
   // What's fetched fits, even if nothing is removed first.

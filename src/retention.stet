@@ -43,6 +43,19 @@ pub spec fn Retention.protects(self, index: Index, now: Moment) -> Bool {
   }
 }
 
+// An index that's protected stays so as time passes, through every change that honors the one
+// before.
+pub proof fn protection_lasts(
+  earlier: Retention,
+  later: Retention,
+  index: Index,
+  then: Moment,
+  now: Moment,
+) {
+  require earlier.protects(index, then), then <= now, later.honors(earlier, now)
+  claim later.protects(index, now)
+}
+
 // Makes an index of these releases, and keeps their files for it.
 pub fn Retention.issue(edit self, number: Int, take releases: List<Release>, now: Moment) -> Index {
   claim result.number == number and result.releases == old releases

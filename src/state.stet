@@ -78,6 +78,15 @@ pub State is saved_state.Stored {
 
     tx.guard_rule("a mirror speaks only for itself", own_status)
 
+    // No route shortens the time for which a registered mirror keeps a file.
+    if not tx.skips_proof {
+      proved require every name: Text {
+        if before.statuses.row(name) is some(was) and mirrors.row(name) is not none {
+          statuses.row(name) is some(saved) and saved.retention.honors(was.retention, tx.now)
+        }
+      }
+    }
+
     same_files = releases.all_changes(before.releases, (version, old_listing, new_listing) => {
       listing = new_listing else return false
       if old_listing is some(was) {

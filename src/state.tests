@@ -1,0 +1,67 @@
+// These tests break the rules in `State.rules` on purpose. The routes never do, so nothing else
+// would notice if one were weakened.
+import ./orders { Assignment }
+import ./samples { release, start_time }
+import ./status { Report }
+
+fn new_status() -> Status {
+  report = Report {
+    number: 1,
+    published: none,
+    disk_bytes: 0,
+    monthly_bandwidth: 0,
+    bandwidth_used: 0,
+    files: Map(),
+  }
+
+  status.answer(none, report, Assignment { wanted: [], unwanted: [] }, start_time).0
+}
+
+// Returns whether the rules let this caller make the edit.
+fn is_allowed(user_id: Str, make_edit: fn(edit State)) -> Bool {
+  var before = State {}
+  before.regions.insert("eu", Region { min_volunteers: 1, launch_downloads: 0 })
+  before.volunteers.insert("ann", Volunteer { contact: "ann@example.org" })
+  before.mirrors.insert("m", Mirror { volunteer: "ann", region: "eu", key_hash: "1" })
+  before.statuses.insert("m", new_status())
+  before.releases.insert("1.0", Listing { release: release("1.0"), stage: :upcoming, position: 0 })
+
+  role = if user_id == "mia" { access.maintainer_role } else { 0 }
+  var after = copy before, tx = saved_state.fake_tx(user_id, start_time, role: role)
+  make_edit(edit after)
+  saved_state.run_rules(before, after, edit tx)
+  tx.broken_rule is none
+}
+
+test "only a maintainer changes the setup" {
+  user = each("mia", "mirror:m")
+  is_maintainer = user == "mia"
+  expect is_allowed(user, state => _ = state.regions.update("eu", it => it.min_volunteers = 2))
+    == is_maintainer
+  expect is_allowed(user, state => state.volunteers.put("bo", Volunteer { contact: "bo" }))
+    == is_maintainer
+  expect is_allowed(user, state => _ = state.mirrors.update("m", it => it.key_hash = "2"))
+    == is_maintainer
+  expect is_allowed(user, state => _ = state.releases.update("1.0", it => it.stage = :retired))
+    == is_maintainer
+}
+
+test "a mirror speaks only for itself" {
+  user = each("mia", "mirror:m", "mirror:other")
+  expect is_allowed(user, state => _ = state.statuses.update("m", it => it.bandwidth_left = 5))
+    == (user == "mirror:m")
+  expect not is_allowed(user, state => state.statuses.remove("m"))
+}
+
+test "a release's files never change" {
+  expect not is_allowed(
+    "mia",
+    state => _ = state.releases.update("1.0", it => it.release = release("1.0", [11])),
+  )
+  expect not is_allowed("mia", state => state.releases.remove("1.0"))
+}
+
+test "a mirror's volunteer and region are registered" {
+  expect not is_allowed("mia", state => _ = state.mirrors.update("m", it => it.volunteer = "anne"))
+  expect not is_allowed("mia", state => _ = state.mirrors.update("m", it => it.region = "asia"))
+}
