@@ -4,7 +4,8 @@ import json { Json }
 import server/http { Request, Response }
 import server/verbs { Verbs }
 import ./access { Maintainer }
-import ./state { database, Region, VolunteerCount }
+import ./coverage { Region, VolunteerCount }
+import ./state { database }
 import ./values { Downloads, Name }
 
 pub fn add_routes(edit router: http.Router<Text>) {

@@ -5,12 +5,14 @@ import server/http { Request, Response }
 import server/verbs { Verbs }
 import ./access { Maintainer }
 import ./catalog { File, Release, Stage }
+import ./readiness { Readiness }
 import ./state { database, Listing }
 import ./values { Name }
 
 pub fn add_routes(edit router: http.Router<Text>) {
   router.read("GET /releases", list)
   router.read("GET /releases/:version", show)
+  router.read("GET /releases/:version/readiness", show_readiness)
   router.write("POST /releases", add)
   router.write("POST /releases/:version/retire", retire)
 }
@@ -42,6 +44,17 @@ fn show(_: Maintainer, request: Request, version: Name) -> ReleaseView {
     files: listing.release.files,
   }
 }
+
+fn show_readiness(_: Maintainer, request: Request, version: Name) -> Readiness {
+  now = Clock.now()
+  database.read(request, state => {
+    listing = error.found(state.releases.get(version))
+    if listing.stage is :retired { fail retired() }
+    readiness.report(state, listing.release, now)
+  })
+}
+
+fn retired() -> error.Error { error.conflict("That release is retired.", code: "retired") }
 
 fn add(caller: Maintainer, request: Request, release: Release) -> Response {
   database.write(request, caller, (state, _) => {

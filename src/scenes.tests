@@ -48,15 +48,15 @@ pub fn post_release(release: Release) -> Reply {
   maintainer().post("/releases", json.encode(release))
 }
 
-// Checks in with intact copies of these releases, having published the last index that was sent.
-pub fn check_in(
-  mirror: TestClient,
+// The report of a mirror that has intact copies of these releases, and has published the last
+// index.
+pub fn report(
+  number: Int,
   held: [Release],
   disk_bytes: Allowance = 1000,
   bandwidth: Allowance = 1000,
-) -> Reply {
-  number = mirror.get("/check-in").int_at("next_number")
-  report = Report {
+) -> Report {
+  Report {
     number,
     published: if number == 1 { none } else { number - 1 },
     disk_bytes,
@@ -64,6 +64,22 @@ pub fn check_in(
     bandwidth_used: 100,
     files: samples.holding(held),
   }
+}
 
-  mirror.post("/check-in", json.encode(report))
+pub fn next_number(mirror: TestClient) -> Int { mirror.get("/check-in").int_at("next_number") }
+
+pub fn check_in(
+  mirror: TestClient,
+  held: [Release],
+  disk_bytes: Allowance = 1000,
+  bandwidth: Allowance = 1000,
+) -> Reply {
+  mirror.post("/check-in", json.encode(report(next_number(mirror), held, disk_bytes, bandwidth)))
+}
+
+// Checks in twice: once to be sent an index of these releases, and once to say that it's published.
+pub fn serve(mirror: TestClient, held: [Release], bandwidth: Allowance = 1000) {
+  for _ in 0..2 {
+    expect check_in(mirror, held, bandwidth: bandwidth).status() == 200
+  }
 }

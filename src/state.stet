@@ -4,13 +4,9 @@ import server/saved_state { Tx }
 import server/store
 import ./access
 import ./catalog { Release, Stage }
+import ./coverage { Region }
 import ./status { Status }
 import ./values { Downloads, Name }
-
-pub type VolunteerCount = Int where 1 <= it <= 1_000
-
-// What a region needs before a release may be announced.
-pub data Region { min_volunteers: VolunteerCount, launch_downloads: Downloads }
 
 pub type Contact = Text where not it.is_blank() and it.size <= 320, "must be 1 to 320 bytes"
 pub data Volunteer { contact: Contact }

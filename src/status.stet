@@ -40,6 +40,22 @@ pub data Status {
   bandwidth_left: Allowance,
 }
 
+const max_silence = 6h
+
+// A check-in that's far in the future was timed by a wrong clock, so it doesn't count either.
+pub fn Status.is_live(self, now: Moment) -> Bool {
+  now - max_silence < @checked_in < now + max_silence
+}
+
+// Clients can find this release on the mirror now, and still will once it has followed its orders.
+pub fn Status.advertises(self, version: Str, now: Moment) -> Bool {
+  @is_live(now)
+    and @latest.versions.has(version)
+    and @published is some(index)
+    and now < index.expires
+    and index.versions.has(version)
+}
+
 pub fn next_number(status: Status?) -> Int { (status?.latest.number else 0) + 1 }
 
 // Answers a report. `before` is none at a mirror's first check-in.

@@ -1,0 +1,65 @@
+// How well a region's mirrors serve a release.
+import ./catalog { PositiveFileSize, Release }
+import ./status { Status }
+import ./values { Allowance, Downloads }
+
+pub type VolunteerCount = Int where 1 <= it <= 1_000
+
+// What a region needs before a release may be announced.
+pub data Region { min_volunteers: VolunteerCount, launch_downloads: Downloads }
+
+// One of a region's mirrors, which has checked in.
+pub data Member { name: Text, volunteer: Text, status: Status }
+
+// The volunteers who serve a release, and how many downloads of it their mirrors can still afford.
+pub data Coverage { volunteers: Set<Text> = Set(), downloads: Int = 0 }
+
+// A mirror serves a release if it has been heard from in the last six hours, the release is in the
+// unexpired index that it published and in the one that it was just sent, and it can afford a
+// download.
+pub spec fn serves(status: Status, release: Release, now: Moment) -> Bool {
+  now - 6h < status.checked_in < now + 6h
+    and status.published is some(index)
+    and now < index.expires
+    and index.versions.has(release.version)
+    and status.latest.versions.has(release.version)
+    and status.bandwidth_left >= release.download_size()
+}
+
+pub fn measure(members: [Member], release: Release, now: Moment) -> Coverage {
+  claim every volunteer: Text {
+    result.volunteers.has(volunteer) == any member in members {
+      member.volunteer == volunteer and serves(member.status, release, now)
+    }
+  }
+
+  claim result.downloads == members.sum(member => {
+    if serves(member.status, release, now) {
+      member.status.bandwidth_left / release.download_size()
+    } else {
+      0
+    }
+  })
+
+  size = release.download_size()
+  var coverage = Coverage {}
+  for member in members {
+    if member.status.advertises(release.version, now) and member.status.bandwidth_left >= size {
+      coverage.volunteers.add(member.volunteer)
+      coverage.downloads += member.status.bandwidth_left / size
+    }
+  }
+
+  coverage
+}
+
+pub fn Region.is_covered_by(self, coverage: Coverage) -> Bool {
+  // Losing any one volunteer leaves another, in a region that asks for two or more.
+  claim if result and @min_volunteers >= 2 {
+    every lost: Text {
+      any other in coverage.volunteers { other != lost }
+    }
+  }
+
+  coverage.volunteers.size >= @min_volunteers and coverage.downloads >= @launch_downloads
+}
