@@ -18,6 +18,14 @@ pub Readiness is Json
 
 // The region's mirrors that have checked in.
 pub fn members(state: State, region: Str) -> List<Member> {
+  claim every member in result {
+    state.mirrors.row(member.name) is some(mirror)
+      and mirror.region == region
+      and mirror.volunteer == member.volunteer
+      and state.statuses.row(member.name) is some(status)
+      and identical(status, member.status)
+  }
+
   state.mirrors.all_with_key(it => it.region, region).to_list().filter_map(((name, mirror)) => {
     Member { name, volunteer: mirror.volunteer, status: try state.statuses.get(name) }
   })
@@ -25,6 +33,17 @@ pub fn members(state: State, region: Str) -> List<Member> {
 
 // With no regions at all, nobody can get the release, so it isn't ready.
 pub fn is_ready(state: State, release: Release, now: Moment) -> Bool {
+  claim if result {
+    every name: Text {
+      if state.regions.row(name) is some(region) {
+        coverage.measure(members(state, name), release, now).volunteers.size
+            >= region.min_volunteers
+          and coverage.measure(members(state, name), release, now).downloads
+            >= region.launch_downloads
+      }
+    }
+  }
+
   state.regions.size() > 0 and state.regions.all().to_list().all(((name, region)) => {
     region.is_covered_by(coverage.measure(members(state, name), release, now))
   })

@@ -97,3 +97,27 @@ test "a mirror that checks in but doesn't publish stops counting when its old in
     }
   })
 }
+
+fn announce() -> Reply { maintainer().post("/releases/1.0/announce", "") }
+
+test "a release can be announced only while it's ready, and then stays announced" {
+  with_needs(1, 0, () => {
+    mirror = add_mirror("m")
+    expect announce().text_at("error") == "not_ready"
+    serve(mirror, [new_release])
+    wait(7h)
+    expect announce().text_at("error") == "not_ready"
+    serve(mirror, [new_release])
+    expect announce().text_at("stage") == "announced"
+    wait(7h)
+    expect announce().text_at("stage") == "announced" and not is_shown_ready()
+  })
+}
+
+test "a retired release can't be announced, though its mirrors haven't heard yet" {
+  with_needs(1, 0, () => {
+    serve(add_mirror("m"), [new_release])
+    _ = maintainer().post("/releases/1.0/retire", "")
+    expect announce().text_at("error") == "retired" and readiness().text_at("error") == "retired"
+  })
+}

@@ -14,6 +14,7 @@ pub fn add_routes(edit router: http.Router<Text>) {
   router.read("GET /releases/:version", show)
   router.read("GET /releases/:version/readiness", show_readiness)
   router.write("POST /releases", add)
+  router.write("POST /releases/:version/announce", announce)
   router.write("POST /releases/:version/retire", retire)
 }
 
@@ -65,6 +66,27 @@ fn add(caller: Maintainer, request: Request, release: Release) -> Response {
     listing = Listing { release, stage: :upcoming, position: state.releases.size() }
     state.releases.insert(release.version, listing)
     http.json_of(201, summary(listing))
+  })
+}
+
+// Announcing a release again changes nothing.
+fn announce(caller: Maintainer, request: Request, version: Name) -> Response {
+  database.write(request, caller, (state, tx) => {
+    var listing = error.found(state.releases.get(version))
+    match listing.stage {
+      :retired => fail retired()
+      :announced(_) => {}
+      :upcoming => {
+        if not readiness.is_ready(state, listing.release, tx.now) {
+          fail error.conflict("Not every region is ready for that release.", code: "not_ready")
+        }
+
+        listing.stage = :announced(tx.now)
+        state.releases.put(version, listing)
+      }
+    }
+
+    http.json_of(200, summary(listing))
   })
 }
 

@@ -5,6 +5,7 @@ import server/store
 import ./access
 import ./catalog { Release, Stage }
 import ./coverage { Region }
+import ./readiness
 import ./status { Status }
 import ./values { Downloads, Name }
 
@@ -94,6 +95,17 @@ pub State is saved_state.Stored {
 
     kept_same_files = tx.keeps_rule("a release's files never change", same_files)
     proved require kept_same_files
+
+    announced_when_ready = releases.all_changes(before.releases, (_, old_listing, new_listing) => {
+      listing = new_listing else return true
+      listing.stage is not :announced(_)
+        or (old_listing?.stage is some(:upcoming)
+          and readiness.is_ready(before, listing.release, tx.now))
+    })
+
+    kept_announced_when_ready =
+      tx.keeps_rule("a release is announced only when every region is ready", announced_when_ready)
+    proved require kept_announced_when_ready
 
     // A misspelled volunteer would count as an independent one.
     known_names = mirrors.all_new_values(

@@ -61,6 +61,13 @@ test "a release's files never change" {
   expect not is_allowed("mia", state => state.releases.remove("1.0"))
 }
 
+test "a release is announced only when every region is ready" {
+  expect not is_allowed(
+    "mia",
+    state => _ = state.releases.update("1.0", it => it.stage = :announced(start_time)),
+  )
+}
+
 test "a mirror's volunteer and region are registered" {
   expect not is_allowed("mia", state => _ = state.mirrors.update("m", it => it.volunteer = "anne"))
   expect not is_allowed("mia", state => _ = state.mirrors.update("m", it => it.region = "asia"))
