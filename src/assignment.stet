@@ -1,7 +1,69 @@
 // Which releases a mirror should carry. This is policy, and orders.stet keeps any choice safe.
-import ./catalog { Release }
+import ./catalog { Listing, Release }
+import ./coverage { Member, Region }
 import ./inventory
 import ./orders { Assignment, Resources }
+import ./status { DownloadCounts }
+
+const launch_period = 24h * 7
+
+// A region as one of its mirrors finds it. `others` leaves that mirror out.
+pub data Neighborhood {
+  region: Region,
+  others: List<Member>,
+  volunteer: Text,
+  own_downloads: DownloadCounts,
+}
+
+// Why a region needs this mirror to carry a release, most pressing first.
+type Need = only_copy | gap | spare_copy
+
+// Orders the releases by how much the region needs them here, then by demand, then newest first.
+//
+// Other mirrors count only for what they're serving, and not for what they've been assigned. So
+// several may fetch a release at once, but one that's broken can't hide a gap.
+pub fn rank(place: Neighborhood, listings: [Listing], now: Moment) -> List<Release> {
+  // A new release mustn't push the one that people are using out of the region.
+  favorite = listings
+    .filter(listing => listing.stage is :announced(_))
+    .max_by(listing => (place.downloads(listing.release.version, now), listing.position))?.position
+
+  var priorities = List<(Int, Int, Int, Size)>()
+  for at, listing in listings {
+    demand = place.demand(listing, now)
+    need = place.need(listing.release, demand, is_favorite: listing.position == favorite, now)
+    priorities.push((Int(need), -demand, -listing.position, at))
+  }
+
+  priorities.sorted().map(((_, _, _, at)) => copy listings[at].release)
+}
+
+fn Neighborhood.downloads(self, version: Str, now: Moment) -> Int {
+  (@own_downloads.get(version) else 0) + @others.sum(other => {
+    if other.status.is_live(now) { other.status.downloads.get(version) else 0 } else { 0 }
+  })
+}
+
+// A release has few downloads to show until its launch is over, so the region's estimate stands in.
+fn Neighborhood.demand(self, listing: Listing, now: Moment) -> Int {
+  is_launching = match listing.stage {
+    :upcoming => true
+    :announced(at) => now < at + launch_period
+    :retired => false
+  }
+
+  downloads = @downloads(listing.release.version, now)
+  if is_launching { max(downloads, @region.launch_downloads) } else { downloads }
+}
+
+fn Neighborhood.need(self, release: Release, demand: Int, is_favorite: Bool, now: Moment) -> Need {
+  found = coverage.measure(@others, release, now)
+  if is_favorite and found.volunteers.is_empty() { return :only_copy }
+
+  adds_independence =
+    found.volunteers.size < @region.min_volunteers and not found.volunteers.has(@volunteer)
+  if adds_independence or found.downloads < demand { :gap } else { :spare_copy }
+}
 
 // Takes each release in turn if there's still room for it. `known` is the versions among the
 // mirror's folders, including retired ones. Any other folder isn't this service's to remove.

@@ -31,6 +31,10 @@ pub fn Release.download_size(self) -> PositiveFileSize {
 // Mirrors carry a release from when it's added until it's retired.
 pub type Stage = upcoming | announced(Moment) | retired
 
+// `position` counts the releases that were added before this one. A retired release keeps its row,
+// so that its version can never name other files.
+pub data Listing { release: Release, stage: Stage, position: Int }
+
 fn has_distinct_names(files: [File]) -> Bool {
   Set.of(files.map(file => file.name.lower_ascii())).size == files.size
 }

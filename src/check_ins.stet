@@ -5,10 +5,11 @@ import server/http { Request, Response, SignedIn }
 import server/rules
 import server/verbs { Verbs }
 import ./access
-import ./assignment
+import ./assignment { Neighborhood }
 import ./inventory { is_intact }
-import ./retention { Index }
 import ./orders { Assignment, Orders }
+import ./readiness
+import ./retention { Index }
 import ./state { database, State }
 import ./status { Report }
 
@@ -79,16 +80,24 @@ fn check_in(edit state: State, name: Str, report: Report, now: Moment) -> Orders
     )
   }
 
-  (after, given) = status.answer(before, report, assign(state, report), now)
+  (after, given) = status.answer(before, report, assign(state, name, report, now), now)
   state.statuses.put(name, after)
   given
 }
 
-fn assign(state: State, report: Report) -> Assignment {
+fn assign(state: State, name: Str, report: Report, now: Moment) -> Assignment {
+  mirror = state.mirrors.get(name) else panic("check_caller has found this mirror's key")
+  place = Neighborhood {
+    region: state.regions.get(mirror.region) else panic("a mirror's region is registered"),
+    others: readiness.members(state, mirror.region).filter(member => member.name != name),
+    volunteer: mirror.volunteer,
+    own_downloads: report.downloads,
+  }
+
   known = report.files.keys().filter(version => state.releases.has(version))
   assignment.fill_disk(
     report.resources(),
-    state.active_releases().map(it => copy it.release),
+    assignment.rank(place, state.active_releases(), now),
     known,
   )
 }

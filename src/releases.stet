@@ -4,9 +4,9 @@ import json { Json }
 import server/http { Request, Response }
 import server/verbs { Verbs }
 import ./access { Maintainer }
-import ./catalog { File, Release, Stage }
+import ./catalog { File, Listing, Release, Stage }
 import ./readiness { Readiness }
-import ./state { database, Listing }
+import ./state { database }
 import ./values { Name }
 
 pub fn add_routes(edit router: http.Router<Text>) {

@@ -3,7 +3,7 @@ import error
 import server/saved_state { Tx }
 import server/store
 import ./access
-import ./catalog { Release, Stage }
+import ./catalog { Listing }
 import ./coverage { Region }
 import ./readiness
 import ./status { Status }
@@ -22,9 +22,6 @@ pub MirrorIndexes is store.Indexes<Text, Mirror> {
   }
 }
 
-// `position` counts the releases that were added before this one. A retired release keeps its row,
-// so that its version can never name other files.
-pub data Listing { release: Release, stage: Stage, position: Int }
 pub data ListingIndexes { active: store.Index<Int> }
 
 pub ListingIndexes is store.Indexes<Text, Listing> {

@@ -3,7 +3,12 @@ import json { Json }
 import ./inventory { Inventory, is_intact }
 import ./orders { Assignment, Orders, Resources }
 import ./retention { Index, Retention }
-import ./values { Allowance }
+import ./values { Allowance, Downloads, Name }
+
+// How often a mirror has served each release in the last 30 days. Each report replaces the last, so
+// nothing is counted twice.
+pub type DownloadCounts = Map<Name, Downloads>
+  where it.size <= 1_000, "must have at most 1,000 releases"
 
 // `number` counts the mirror's check-ins, and the index that answers one has the same number.
 // `published` is the number of the index that the mirror is serving.
@@ -14,6 +19,7 @@ pub data Report {
   monthly_bandwidth: Allowance,
   bandwidth_used: Allowance,
   files: Inventory,
+  downloads: DownloadCounts = Map(),
 }
 
 pub Report is Json
@@ -38,6 +44,7 @@ pub data Status {
   disk_bytes: Allowance,
   disk_used: Int,
   bandwidth_left: Allowance,
+  downloads: DownloadCounts,
 }
 
 const max_silence = 6h
@@ -86,6 +93,7 @@ pub fn answer(
     disk_bytes: report.disk_bytes,
     disk_used: inventory.bytes_used(report.files),
     bandwidth_left: mirror.bandwidth_left - given.fetch.sum(fetch => fetch.file.bytes),
+    downloads: report.downloads,
   }
 
   (status, given)

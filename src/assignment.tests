@@ -1,0 +1,116 @@
+import ./catalog { Stage }
+import ./retention { Retention }
+import ./samples { holding, release, start_time }
+import ./status { IndexSummary, Status }
+import ./values { Allowance, Downloads, Name }
+
+const long_ago = Stage.announced(start_time - 1000h)
+
+// A mirror that's serving these versions. Each download takes 10 bytes of its bandwidth.
+fn other(volunteer: Str, versions: [Text], bandwidth_left: Allowance = 1_000_000) -> Member {
+  index = IndexSummary { number: 1, expires: start_time + 1h, versions: Set.of(versions) }
+  status = Status {
+    checked_in: start_time,
+    latest: index,
+    published: index,
+    retention: Retention(),
+    disk_bytes: 0,
+    disk_used: 0,
+    bandwidth_left,
+    downloads: Map(),
+  }
+
+  Member { name: "other", volunteer, status }
+}
+
+// The ranking for Ann's mirror, in a region that wants two volunteers and 100 downloads at a
+// launch. The releases are given oldest first, each with its downloads from Ann's mirror.
+fn ranking(releases: [(Name, Stage, Downloads)], take others: List<Member> = []) -> List<Text> {
+  place = Neighborhood {
+    region: Region { min_volunteers: 2, launch_downloads: 100 },
+    others,
+    volunteer: "ann",
+    own_downloads: Map.of(releases, it => (copy it.0, it.2)),
+  }
+
+  listings = List.filled_by(releases.size, at => {
+    Listing { release: release(releases[at].0), stage: releases[at].1, position: at }
+  })
+
+  rank(place, listings, start_time).map(it => copy it.version)
+}
+
+test "popular releases come first, and the newer of two that tie" {
+  expect ranking([("a", long_ago, 5), ("b", long_ago, 9), ("c", long_ago, 5)]) == ["b", "c", "a"]
+  expect ranking([]).is_empty()
+}
+
+test "other mirrors' downloads count while they keep checking in" {
+  var bo = other("bo", [])
+  bo.status.downloads = Map.of_pairs([("a", 3)])
+  expect ranking([("a", long_ago, 3), ("b", long_ago, 5)], [bo]) == ["a", "b"]
+  bo.status.checked_in = start_time - 6h
+  expect ranking([("a", long_ago, 3), ("b", long_ago, 5)], [bo]) == ["b", "a"]
+}
+
+test "a gap comes before a spare copy, and one volunteer's two mirrors don't close it" {
+  releases: List<(Name, Stage, Downloads)> = [("hit", long_ago, 90), ("rare", long_ago, 1)]
+  expect ranking(releases, [other("bo", ["hit"]), other("cy", ["hit"])]) == ["rare", "hit"]
+  expect ranking(releases, [other("bo", ["hit"]), other("bo", ["hit"])]) == ["hit", "rare"]
+
+  // A second copy of Ann's would add no independence.
+  expect ranking(releases, [other("ann", ["hit"])]) == ["rare", "hit"]
+}
+
+test "too little bandwidth for a release's demand is a gap" {
+  releases: List<(Name, Stage, Downloads)> = [("hit", long_ago, 90), ("rare", long_ago, 1)]
+  expect ranking(releases, [other("bo", ["hit"], 450), other("cy", ["hit"], 450)])[0] == "rare"
+  expect ranking(releases, [other("bo", ["hit"], 450), other("cy", ["hit"], 449)])[0] == "hit"
+}
+
+test "a release is ranked by the launch estimate until a week after it's announced" {
+  others: List<Member> = [other("bo", ["old"])]
+  expect ranking([("old", long_ago, 99), ("new", :upcoming, 0)], others)[0] == "new"
+  expect ranking([("old", long_ago, 101), ("new", :upcoming, 0)], others)[0] == "old"
+  expect ranking([("old", long_ago, 99), ("new", :announced(start_time - 167h), 0)], others)[0]
+    == "new"
+  expect ranking([("old", long_ago, 99), ("new", :announced(start_time - 168h), 0)], others)[0]
+    == "old"
+}
+
+test "a region's only copy of its favorite release isn't given up for a new one" {
+  expect ranking([("old", long_ago, 1), ("new", :upcoming, 0)]) == ["old", "new"]
+}
+
+fn wanted_versions(
+  mirror: Resources,
+  take ranked: List<Release>,
+  known: [Text] = [],
+) -> List<Text> {
+  fill_disk(mirror, ranked, known).wanted.map(it => copy it.version)
+}
+
+test "the disk is filled in order, passing over what doesn't fit" {
+  mirror = Resources { held: Map(), disk_bytes: 40, bandwidth_left: 1000 }
+  expect wanted_versions(mirror, [release("a", [30]), release("b", [11]), release("c", [10])])
+    == ["a", "c"]
+}
+
+test "a release gives way to a more important one, if the mirror can afford to fetch that" {
+  var mirror = Resources { held: holding([release("old")]), disk_bytes: 10, bandwidth_left: 10 }
+  ranked: List<Release> = [release("new"), release("old")]
+  expect fill_disk(mirror, ranked, ["old"])
+    == Assignment { wanted: [release("new")], unwanted: ["old"] }
+  mirror.bandwidth_left = 9
+  expect fill_disk(mirror, ranked, ["old"]) == Assignment { wanted: [release("old")], unwanted: [] }
+}
+
+test "other folders and stray files leave less room" {
+  mirror = Resources {
+    held: holding([release("photos", [5]), release("a", [10, 5])]),
+    disk_bytes: 29,
+    bandwidth_left: 1000,
+  }
+
+  expect wanted_versions(mirror, [release("a"), release("b")], known: ["a"]) == ["a"]
+}
