@@ -7,6 +7,7 @@ import server/http { Request, Response }
 import server/verbs { Verbs }
 import ./access { Maintainer }
 import ./state { database, Mirror, State }
+import ./status { Status }
 import ./values { Name }
 
 pub fn add_routes(edit router: http.Router<Text>) {
@@ -17,16 +18,49 @@ pub fn add_routes(edit router: http.Router<Text>) {
   router.write("DELETE /mirrors/:name", remove)
 }
 
-data MirrorView is Json { name: Text, volunteer: Text, region: Text }
-data Mirrors is Json { mirrors: List<MirrorView> }
+data CheckInView {
+  at: Moment,
+  disk_bytes: Int,
+  disk_used: Int,
+  bandwidth_left: Int,
+  advertises: List<Text>,
+}
+
+data MirrorView is Json {
+  name: Text,
+  volunteer: Text,
+  region: Text,
+  last_check_in: CheckInView? = none,
+}
+
+data Mirrors is Json { mirrors: List<MirrorView>, next: Text? }
 
 fn view(name: Str, mirror: Mirror) -> MirrorView {
   MirrorView { name, volunteer: mirror.volunteer, region: mirror.region }
 }
 
-fn list(_: Maintainer, request: Request) -> Mirrors {
+fn check_in_view(status: Status, now: Moment) -> CheckInView {
+  CheckInView {
+    at: status.checked_in,
+    disk_bytes: status.disk_bytes,
+    disk_used: status.disk_used,
+    bandwidth_left: status.bandwidth_left,
+    advertises: status.latest.versions.keys().filter(version => status.advertises(version, now)),
+  }
+}
+
+type PageSize = Int where 1 <= it <= 200
+data Wanted is http.Query { from: Text = "", limit: PageSize = 50 }
+
+fn list(_: Maintainer, request: Request, wanted: Wanted) -> Mirrors {
+  now = Clock.now()
   database.read(request, state => {
-    Mirrors { mirrors: state.mirrors.all().to_list().map(((name, mirror)) => view(name, mirror)) }
+    page = state.mirrors.all().page(wanted.from, wanted.limit, (name, mirror) => {
+      last_check_in = state.statuses.read(name, status => check_in_view(status, now))
+      some(MirrorView { ..view(name, mirror), last_check_in })
+    })
+
+    Mirrors { mirrors: page.items, next: page.next }
   })
 }
 

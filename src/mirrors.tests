@@ -1,4 +1,5 @@
 import server/scenarios
+import ./samples { release }
 import ./scenes {
   add_mirror, key_holder, maintainer, post_mirror, put_region, put_volunteer, with_server,
 }
@@ -40,5 +41,21 @@ test "a region can be removed once its mirrors have moved" {
     expect maintainer().put("/mirrors/m", `{"volunteer":"ann","region":"asia"}`).status() == 200
     expect maintainer().delete("/regions/eu").status() == 204
     expect maintainer().delete("/regions/eu").status() == 404
+  })
+}
+
+test "mirrors are listed in pages, each with its last check-in" {
+  with_server(() => {
+    _ = put_region("eu")
+    _ = scenes.post_release(release("1.0"))
+    scenes.serve(add_mirror("a"), [release("1.0")], bandwidth: 70)
+    _ = add_mirror("b")
+
+    first = maintainer().get("/mirrors?limit=1")
+    expect first.json_at("mirrors.0.last_check_in.advertises") == `["1.0"]`
+    expect first.int_at("mirrors.0.last_check_in.disk_used") == 10
+    expect first.int_at("mirrors.0.last_check_in.bandwidth_left") == 70
+    expect maintainer().get("/mirrors?from={first.text_at("next")}").body
+      == `{"mirrors":[{"name":"b","volunteer":"ann","region":"eu"}]}`
   })
 }
