@@ -1,0 +1,128 @@
+// Tests of the whole server: races, failures and who may call what.
+import json
+import tasks
+import server/access_test { Customer }
+import server/request_search
+import server/scenarios { TestClient, anonymous, wait }
+import ./samples { release }
+import ./scenes { add_mirror, check_in, maintainer, post_release, put_region, serve, with_server }
+
+with scenarios
+
+fn set_up() -> TestClient {
+  _ = put_region("eu")
+  _ = post_release(release("1.0"))
+  add_mirror("m")
+}
+
+test "of two reports with the same number, only one gets orders" {
+  with_server(() => {
+    mirror = set_up()
+    reports = [scenes.report(1, []), scenes.report(1, [release("1.0")])]
+    statuses = simulate(only: [], () => {
+      tasks.map_index(2, at => mirror.post("/check-in", json.encode(reports[at])).status())
+    })
+
+    expect statuses.has(200) and statuses.has(409)
+  })
+}
+
+test "a check-in that races a retirement doesn't lose the files of the index that it's sent" {
+  with_server(() => {
+    mirror = set_up()
+    _ = check_in(mirror, [])
+    wait(26h)
+    report = json.encode(scenes.report(2, [release("1.0")]))
+    replies = simulate(only: [], () => tasks.map_index(2, at => {
+      if at == 0 {
+        mirror.post("/check-in", report)
+      } else {
+        maintainer().post("/releases/1.0/retire", "")
+      }
+    }))
+
+    was_indexed = replies[0].int_at("publish.releases.size") == 1
+    expect check_in(mirror, [release("1.0")]).int_at("remove.size")
+      == if was_indexed { 0 } else { 1 }
+  })
+}
+
+test "a mirror that's removed as it checks in leaves nothing behind" {
+  with_server(() => {
+    mirror = set_up()
+    report = json.encode(scenes.report(1, []))
+    statuses = simulate(only: [], () => tasks.map_index(2, at => {
+      if at == 0 {
+        mirror.post("/check-in", report).status()
+      } else {
+        maintainer().delete("/mirrors/m").status()
+      }
+    }))
+
+    expect statuses == [200, 204] or statuses == [401, 204]
+    expect scenes.next_number(add_mirror("m")) == 1
+  })
+}
+
+// This runs many times, each with a crash, a power loss or a disk fault at a different point.
+test "whatever fails, an index that reached a mirror keeps its files" {
+  with_server(() => {
+    mirror = set_up()
+    _ = check_in(mirror, [])
+    wait(26h)
+    reply =
+      simulate(() => mirror.post("/check-in", json.encode(scenes.report(2, [release("1.0")]))))
+    expect maintainer().post("/releases/1.0/retire", "").status() == 200
+
+    // The report names no index, so only the saved record can protect the files.
+    var report = scenes.report(scenes.next_number(mirror), [release("1.0")])
+    report.published = none
+    removals = mirror.post("/check-in", json.encode(report)).int_at("remove.size")
+    if reply.end is :status(200) { expect report.number == 3 }
+    expect removals == if report.number == 3 { 0 } else { 1 }
+  })
+}
+
+test "a mirror that serves an index of which there's no record keeps its files" {
+  with_server(() => {
+    mirror = set_up()
+    _ = check_in(mirror, [])
+    _ = maintainer().post("/releases/1.0/retire", "")
+    wait(26h)
+
+    // This is how it looks when the server has been restored from a backup.
+    var report = scenes.report(2, [release("1.0")])
+    report.published = 57
+    expect mirror.post("/check-in", json.encode(report)).int_at("remove.size") == 0
+    wait(25h + 1m)
+    expect check_in(mirror, [release("1.0")]).int_at("remove.size") == 1
+  })
+}
+
+test "a stranger can use only the health check, and a mirror only that and its check-in" {
+  with_server(() => {
+    mirror = set_up()
+    for (method, pattern) in scenarios.served_routes() {
+      if pattern == "/healthz" { continue }
+      path = pattern.replace(":name", "m").replace(":version", "1.0")
+      expect anonymous().call(method, path, "").status() == 401
+      if path != "/check-in" { expect mirror.call(method, path, "").status() == 403 }
+    }
+
+    expect scenarios.served_routes().size >= 18
+  })
+}
+
+fn set_up_customer(name: Str) -> Customer {
+  _ = put_region("eu")
+  _ = post_release(release(name))
+  mirror = add_mirror(name, volunteer: name)
+  serve(mirror, [release(name)])
+  Customer { people: [mirror], staff: [maintainer()] }
+}
+
+// This sends thousands of generated requests, and fails if one breaks a rule in state.stet, causes
+// a panic or gets a 500.
+test "no sequence of requests breaks a rule" (seed: request_search.Seed) {
+  request_search.run(with_server, seed, set_up_customer)
+}
