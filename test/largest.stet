@@ -1,0 +1,107 @@
+// Runs the built server with the largest catalog and the largest report that it accepts, and kills
+// it to show that its data is really on the disk. The program's path is in PROGRAM, and its address
+// in URL.
+import exec
+import json { Json }
+import settings
+import web
+
+const token: Literal = "a-long-token-for-a-maintainer"
+const hash = "a".repeat(64)
+
+data Registered is Json { key: Text }
+data Ignored is Json {}
+data Index is Json { releases: List<Ignored> }
+data Orders is Json { publish: Index, fetch: List<Ignored>, remove: List<Ignored> }
+data Stage is Json { stage: Text }
+
+fn start() -> exec.Child {
+  program = settings.program("PROGRAM") else panic("PROGRAM isn't set")
+  options = exec.Start {
+    output: :pipe,
+    error: :inherit,
+    settings: [exec.EnvVar { name: "MAINTAINER_TOKENS", value: "mia:{token}" }],
+    overrides: exec.any_environment(),
+  }
+
+  :started(server) = exec.start(program, options) else panic("the server didn't start")
+  if Exec.stream(server, :output)?.next() is none { panic("the server didn't start") }
+  server
+}
+
+fn client(key: Str) -> web.Client {
+  url = settings.url("URL") else panic("URL isn't set")
+  web.Client { site: web.site(url), auth: web.bearer_from_secret(copy key, url) }
+}
+
+fn put(caller: web.Client, path: Url, body: Str) {
+  _ = caller.request(path, web.Request {
+    method: "PUT",
+    body: :bytes("application/json", body.bytes),
+  })
+}
+
+fn version(number: Int) -> Text { number.zero_pad(64) }
+fn file_name(number: Int) -> Text { number.zero_pad(128) }
+
+data File is Json { name: Text, bytes: Int, sha256: Text }
+data Release is Json { version: Text, source: Text, files: List<File> }
+
+fn release(number: Int) -> Text {
+  files =
+    List.filled_by(100, at => File { name: file_name(at), bytes: 1_000_000_000, sha256: hash })
+  json.encode(Release { version: version(number), source: "https://{"a".repeat(491)}/", files })
+}
+
+data HeldFile is Json { bytes: Int, sha256: Text }
+
+data Report is Json {
+  number: Int,
+  published: Int?,
+  disk_bytes: Int = 1_000_000_000_000_000,
+  monthly_bandwidth: Int = 1_000_000_000_000_000,
+  bandwidth_used: Int = 0,
+  files: Map<Text, Map<Text, HeldFile>>,
+}
+
+fn check_in(mirror: web.Client, number: Int, folder_count: Size) -> Orders {
+  var folder = Map<Text, HeldFile>(), files = Map<Text, Map<Text, HeldFile>>()
+  for at in 0..100 {
+    folder[file_name(at)] = HeldFile { bytes: 1_000_000_000, sha256: hash }
+  }
+
+  for at in 0..folder_count { files[version(at)] = folder }
+  report = Report { number, published: if number == 1 { none } else { number - 1 }, files }
+  request = web.Request {
+    method: "POST",
+    body: :bytes("application/json", json.encode(report).into_bytes()),
+    max_body: 64 << 20,
+  }
+
+  mirror.request("/check-in", request).parse_json<Orders>()
+}
+
+fn main() {
+  var server = start()
+  maintainer = client(token)
+  put(maintainer, "/regions/eu", `{"min_volunteers":1,"launch_downloads":1000}`)
+  put(maintainer, "/volunteers/ann", `{"contact":"ann@example.org"}`)
+  mirror = client(
+    maintainer.post_json<Registered>("/mirrors", `{"name":"m","volunteer":"ann","region":"eu"}`).key
+  )
+  for number in 0..500 {
+    _ = maintainer.post_json<Ignored>("/releases", release(number))
+  }
+
+  if check_in(mirror, 1, 0).fetch.size != 50_000 { panic("it wasn't told to fetch everything") }
+  if check_in(mirror, 2, 1_000).publish.releases.size != 500 { panic("the index isn't complete") }
+
+  _ = exec.stop(server, :kill, 0s)
+  server = start()
+  _ = check_in(mirror, 3, 1_000)
+  if maintainer.post_json<Stage>("/releases/{version(499)}/announce", "\{}").stage != "announced" {
+    panic("the release wasn't announced")
+  }
+
+  if exec.stop(server, :term, 10s) is not :exited(0) { panic("the server didn't stop cleanly") }
+}
