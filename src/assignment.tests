@@ -20,7 +20,7 @@ fn other(volunteer: Str, versions: [Text], bandwidth_left: Allowance = 1_000_000
     downloads: Map(),
   }
 
-  Member { name: "other", volunteer, status }
+  Member { name: "other", volunteer, status: Frozen.of(status) }
 }
 
 // The ranking for Ann's mirror, in a region that wants two volunteers and 100 downloads at a
@@ -47,9 +47,9 @@ test "popular releases come first, and the newer of two that tie" {
 
 test "other mirrors' downloads count while they keep checking in" {
   var bo = other("bo", [])
-  bo.status.downloads = Map.of_pairs([("a", 3)])
+  bo.status.edit_value(it => it.downloads = Map.of_pairs([("a", 3)]))
   expect ranking([("a", long_ago, 3), ("b", long_ago, 5)], [bo]) == ["a", "b"]
-  bo.status.checked_in = start_time - 6h
+  bo.status.edit_value(it => it.checked_in = start_time - 6h)
   expect ranking([("a", long_ago, 3), ("b", long_ago, 5)], [bo]) == ["b", "a"]
 }
 

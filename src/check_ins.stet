@@ -23,7 +23,7 @@ data Next is Json { next_number: Int }
 fn show_next(caller: SignedIn<Text>, request: Request) -> Next {
   name = access.mirror_name(caller.id, caller.role)
   database.read(request, state => Next {
-    next_number: status.next_number(state.statuses.get(name)),
+    next_number: status.next_number(state.statuses.get(name)?.value),
   })
 }
 
@@ -70,7 +70,7 @@ fn check_in(edit state: State, name: Str, report: Report, now: Moment) -> Orders
       <= max(0, report.disk_bytes - inventory.bytes_used(report.files))
   }
 
-  before = state.statuses.get(name)
+  before = state.statuses.get(name)?.value
 
   // A report that was delayed may list files that the mirror has since been told to remove.
   if report.number != status.next_number(before) {
@@ -81,7 +81,7 @@ fn check_in(edit state: State, name: Str, report: Report, now: Moment) -> Orders
   }
 
   (after, given) = status.answer(before, report, assign(state, name, report, now), now)
-  state.statuses.put(name, after)
+  state.statuses.put(name, Frozen.of(after))
   given
 }
 

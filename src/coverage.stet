@@ -9,7 +9,7 @@ pub type VolunteerCount = Int where 1 <= it <= 1_000
 pub data Region { min_volunteers: VolunteerCount, launch_downloads: Downloads }
 
 // One of a region's mirrors, which has checked in.
-pub data Member { name: Text, volunteer: Text, status: Status }
+pub data Member { name: Text, volunteer: Text, status: Frozen<Status> }
 
 // The volunteers who serve a release, and how many downloads of it their mirrors can still afford.
 pub data Coverage { volunteers: Set<Text> = Set(), downloads: Int = 0 }

@@ -35,7 +35,8 @@ pub type State {
   pub regions: store.Table<Text, Region> = store.Table(),
   pub volunteers: store.Table<Text, Volunteer> = store.Table(),
   pub mirrors: store.Table<Text, Mirror, store.InMemory, MirrorIndexes> = store.Table(),
-  pub statuses: store.Table<Text, Status> = store.Table(),  // of the mirrors that have checked in
+  // of the mirrors that have checked in
+  pub statuses: store.Table<Text, Frozen<Status>> = store.Table(),
   pub releases: store.Table<Text, Listing, store.InMemory, ListingIndexes> = store.Table(),
 }
 

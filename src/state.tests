@@ -23,7 +23,7 @@ fn is_allowed(user_id: Str, make_edit: fn(edit State)) -> Bool {
   before.regions.insert("eu", Region { min_volunteers: 1, launch_downloads: 0 })
   before.volunteers.insert("ann", Volunteer { contact: "ann@example.org" })
   before.mirrors.insert("m", Mirror { volunteer: "ann", region: "eu", key_hash: "1" })
-  before.statuses.insert("m", new_status())
+  before.statuses.insert("m", Frozen.of(new_status()))
   before.releases.insert("1.0", Listing { release: release("1.0"), stage: :upcoming, position: 0 })
 
   role = if user_id == "mia" { access.maintainer_role } else { 0 }
@@ -48,8 +48,10 @@ test "only a maintainer changes the setup" {
 
 test "a mirror speaks only for itself" {
   user = each("mia", "mirror:m", "mirror:other")
-  expect is_allowed(user, state => _ = state.statuses.update("m", it => it.bandwidth_left = 5))
-    == (user == "mirror:m")
+  expect is_allowed(
+    user,
+    state => _ = state.statuses.update("m", row => row.edit_value(it => it.bandwidth_left = 5)),
+  ) == (user == "mirror:m")
   expect not is_allowed(user, state => state.statuses.remove("m"))
 }
 
