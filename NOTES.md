@@ -17,3 +17,29 @@ SPEC.md is a brief, so each of these was decided here. The owner may want anothe
 5. No mirror is told to fetch more than its disk, or what's left of its monthly bandwidth, can take.
 6. A release's files never change once it has been added.
 7. Only maintainers manage regions, volunteers, mirrors and releases, and a mirror speaks only for itself.
+
+## Other rules
+**Assigning releases**
+- A mirror takes releases in this order, passing over any that doesn't fit its disk: the region's most downloaded announced release if no other mirror there serves it, then those with a gap, then the rest. Within each group, higher demand comes first, and then the newer release.
+- A release has a gap if the region's other mirrors have too few volunteers and this one would add another, or if they can't afford its demand.
+- Demand is the last 30 days' downloads, as reported by the region's mirrors that are still checking in. Until a week after a release is announced, it's at least the region's `launch_downloads`.
+- When a region's disks are full, a less popular release may go unadvertised there, for a day or two while mirrors make room for another, or for good if there's no room for both.
+- A mirror isn't assigned a new release that its remaining bandwidth couldn't fetch.
+
+**Orders**
+- A release is fetched and advertised whole. Fetches count against the mirror's bandwidth, and don't count on space that the same reply frees.
+- A mirror that can't afford one download of a release's largest file keeps it, but doesn't advertise it.
+- A release's folder is removed whole, with any stray files in it. A folder that isn't named for a release counts as used space, and is never removed.
+- Nothing is removed for 25 hours after a mirror's first check-in, or after it reports serving an index that isn't on record, as may happen once a backup is restored.
+- A check-in ignores `idempotency-key`, so old orders are never sent again.
+- Expiry goes by the server's clock. If that's more than an hour fast, files may be removed early.
+
+**Readiness**
+- A mirror counts for a release if it checked in within six hours, the release is in both the unexpired index that it says it's serving and the last one it was sent, and it can afford a download.
+- With no regions, no release is ready.
+- An announced release stays announced if its coverage drops. Retiring is final.
+
+**Limits**
+- Names and versions are 1 to 64 of `a-z 0-9 . _ + -`, beginning with a letter or a digit. A file's name may have capitals and be 128 long, but two in a release can't differ only in case.
+- There can be 100 regions, 2,000 mirrors with 200 in a region, and 500 releases that aren't retired. A release has 1 to 100 files, each of 1 byte to 1 TB.
+- A report can have 32 MiB, 100,000 files, 1,000 download counts, and up to 1 PB of disk or bandwidth.
