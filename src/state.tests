@@ -74,3 +74,28 @@ test "a mirror's volunteer and region are registered" {
   expect not is_allowed("mia", state => _ = state.mirrors.update("m", it => it.volunteer = "anne"))
   expect not is_allowed("mia", state => _ = state.mirrors.update("m", it => it.region = "asia"))
 }
+
+fn add_mirrors(edit state: State, count: Int, per_region: Int) {
+  for number in 0..count {
+    region: Name = "r{number / per_region}"
+    state.regions.put(region, Region { min_volunteers: 1, launch_downloads: 0 })
+    state.mirrors.insert("n{number}", Mirror { volunteer: "ann", region, key_hash: "k{number}" })
+  }
+}
+
+// Each starts with one mirror and one release.
+test "mirrors and active releases can reach their limits, and no more" {
+  extra = each(0, 1)
+  expect is_allowed("mia", state => add_mirrors(edit state, 200 + extra, 999)) == (extra == 0)
+  expect is_allowed("mia", state => add_mirrors(edit state, 1_999 + extra, 200)) == (extra == 0)
+  expect is_allowed(
+    "mia",
+    state => for position in 1..500 + extra {
+      state.releases.insert("v{position}", Listing {
+        release: release("v{position}"),
+        stage: :upcoming,
+        position,
+      })
+    },
+  ) == (extra == 0)
+}
