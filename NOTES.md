@@ -36,6 +36,7 @@ SPEC.md is a brief, so each of these was decided here. The owner may want anothe
 
 **Readiness**
 - A mirror counts for a release if it checked in within six hours, the release is in both the unexpired index that it says it's serving and the last one it was sent, and it can afford a download.
+- Once a mirror has named an index that isn't on record, that number counts for nothing until it names another, even if a new index is given the same number.
 - With no regions, no release is ready.
 - An announced release stays announced if its coverage drops. Retiring is final.
 

@@ -1,6 +1,7 @@
 // Helpers for the tests that run the real server on a simulated network, disk and clock.
+import io
 import json
-import server/scenarios { Reply, TestClient, as_user }
+import server/scenarios { Reply, TestClient, as_user, kill, start }
 import ./catalog { Release }
 import ./main
 import ./samples
@@ -82,4 +83,19 @@ pub fn serve(mirror: TestClient, held: [Release], bandwidth: Allowance = 1000) {
   for _ in 0..2 {
     expect check_in(mirror, held, bandwidth: bandwidth).status() == 200
   }
+}
+
+// The files in the server's data folder, by name.
+pub type Backup = Map<Text, List<u8>>
+
+pub fn back_up() -> Backup {
+  Map.of(io.list_names("data"), name => (copy name, io.read("data/{name}")))
+}
+
+// Stops the server, and starts it again on the backup.
+pub fn restore(backup: Backup) {
+  kill()
+  for name in io.list_names("data") { scenarios.remove_file("data/{name}") }
+  for name, bytes in backup { scenarios.write_file("data/{name}", bytes) }
+  start([])
 }

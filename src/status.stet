@@ -36,10 +36,15 @@ pub data IndexSummary { number: Int, expires: Moment, versions: Set<Text> }
 
 // `latest` is the last index that the mirror was sent, and `published` is the one that it said it
 // was serving. `bandwidth_left` is what remains once it has fetched what it was told to.
+//
+// If it was serving an index that isn't on record, `unknown_number` is that index's. Numbers go
+// back when a backup is restored or a mirror is registered again, so a new index may get the same
+// one.
 pub data Status {
   checked_in: Moment,
   latest: IndexSummary,
   published: IndexSummary?,
+  unknown_number: Int? = none,
   retention: Retention,
   disk_bytes: Allowance,
   disk_used: Int,
@@ -75,6 +80,11 @@ pub fn answer(
   claim if before is some(was) { result.0.retention.honors(was.retention, now) }
 
   published = if before is some(was) { was.index_numbered(report.published) } else { none }
+  unknown_number = if published is none {
+    report.published else before?.unknown_number
+  } else {
+    none
+  }
 
   // A mirror that was registered again, or whose record came from a backup, may have published
   // indexes that aren't known here.
@@ -89,6 +99,7 @@ pub fn answer(
     checked_in: now,
     latest: summarize(given.publish),
     published,
+    unknown_number,
     retention,
     disk_bytes: report.disk_bytes,
     disk_used: inventory.bytes_used(report.files),
@@ -101,7 +112,9 @@ pub fn answer(
 
 // If the latest index never reached the mirror, it's still serving the one that it had before.
 fn Status.index_numbered(self, number: Int?) -> IndexSummary? {
-  if number == @latest.number {
+  if number == @unknown_number {
+    none
+  } else if number == @latest.number {
     @latest
   } else if number == @published?.number {
     @published
