@@ -30,7 +30,7 @@ SPEC.md is a brief, so each of these was decided here. The owner may want anothe
 - A release is fetched and advertised whole. Fetches count against the mirror's bandwidth, and don't count on space that the same reply frees.
 - A mirror that can't afford one download of a release's largest file keeps it, but doesn't advertise it.
 - A release's folder is removed whole, with any stray files in it. A folder that isn't named for a release counts as used space, and is never removed.
-- Nothing is removed for 25 hours after a mirror's first check-in, or after it reports serving an index that isn't on record, as may happen once a backup is restored.
+- Nothing is removed for 25 hours after a mirror's first check-in, after it reports serving an index that isn't on record, or after it stops naming any. A restored backup may have forgotten the indexes that it published.
 - A check-in ignores `idempotency-key`, so old orders are never sent again.
 - Expiry goes by the server's clock. If that's more than an hour fast, files may be removed early.
 

@@ -1,7 +1,7 @@
-// The numbers of a mirror's indexes go back when a backup is restored, or when it's registered
-// again. These tests then have one number stand for two indexes.
+// The server forgets indexes, and uses their numbers again, when a backup is restored or a mirror
+// is registered again.
 import json
-import server/scenarios { Reply, TestClient }
+import server/scenarios { Reply, TestClient, wait }
 import ./samples { release }
 import ./scenes {
   add_mirror, back_up, maintainer, next_number, post_release, put_region, restore, with_server,
@@ -54,5 +54,28 @@ test "an old index isn't taken for a new one that has the same number" {
 
     _ = check_in_serving(mirror, 5)
     expect can_announce()
+  })
+}
+
+test "an index that's newer than the backup keeps its files, whether or not it's still served" {
+  published = each(some(3), some(4), none)
+  with_server(() => {
+    mirror = set_up()
+    scenes.serve(mirror, [])
+    backup = back_up()
+    wait(26h)
+    scenes.serve(mirror, [release("1.0")])
+
+    restore(backup)
+    _ = maintainer().post("/releases/1.0/retire", "")
+    for number in 3..=5 {
+      reply = check_in_serving(mirror, published)
+      expect reply.int_at("publish.number") == number and reply.int_at("remove.size") == 0
+    }
+
+    wait(24h + 59m)
+    expect check_in_serving(mirror, 5).int_at("remove.size") == 0
+    wait(2m)
+    expect check_in_serving(mirror, 6).int_at("remove.size") == 1
   })
 }

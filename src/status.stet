@@ -87,11 +87,11 @@ pub fn answer(
   }
 
   // A mirror that was registered again, or whose record came from a backup, may have published
-  // indexes that aren't known here.
+  // indexes that aren't known here. That's ruled out if it names one that is, since it never
+  // goes back to an older one.
+  has_published = report.published is not none or before?.published is not none
   var retention = before?.retention else Retention()
-  if before is none or (report.published is not none and published is none) {
-    retention.keep_everything(now)
-  }
+  if before is none or (has_published and published is none) { retention.keep_everything(now) }
 
   mirror = report.resources()
   given = orders.decide(edit retention, report.number, mirror, assignment, now)
