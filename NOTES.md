@@ -3,6 +3,7 @@
 ## Open questions
 SPEC.md is a brief, so each of these was decided here. The owner may want another answer.
 
+- **Should a mirror name its index by more than a number?** The store is told to forget every check-in when it opens a backup of its own making, but it can't tell a plain copy of the data folder, or a disk's snapshot, from a restart. After restoring one of those, mirrors count for what they served then, until they check in or six hours have passed since. And rule 2 can fail if a mirror's next report agrees with the copy by chance: it names the same number for another index (which takes a second restore, or a second registration), or it names no index both then and now. Having mirrors send back the index's `expires` would settle the first, but changes what every mirror has to send, so it wasn't done.
 - **What is "enough capacity"?** Maintainers give each region a number of independent volunteers and a number of downloads that they expect at a launch. The bandwidth left on the mirrors that serve the release has to cover that many downloads of its largest file. Traffic for other releases isn't subtracted, so the number has to allow for it, and for two launches at once.
 - **How long is an index valid?** 24 hours. Its files stay one hour longer, for slow clocks and downloads that have begun.
 - **Who says that two mirrors have the same volunteer?** A maintainer, who registers both. Nobody can sign up by themselves, since one person could then pose as several.

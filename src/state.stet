@@ -35,8 +35,9 @@ pub type State {
   pub regions: store.Table<Text, Region> = store.Table(),
   pub volunteers: store.Table<Text, Volunteer> = store.Table(),
   pub mirrors: store.Table<Text, Mirror, store.InMemory, MirrorIndexes> = store.Table(),
-  // of the mirrors that have checked in
-  pub statuses: store.Table<Text, Frozen<Status>> = store.Table(),
+  // These are of the mirrors that have checked in. A backup's are out of date, and a mirror that
+  // has none is safe, since it keeps all of its files and counts for nothing.
+  pub statuses: store.Table<Text, Frozen<Status>> = store.Table.new(clear_in_copies: true),
   pub releases: store.Table<Text, Listing, store.InMemory, ListingIndexes> = store.Table(),
 }
 
