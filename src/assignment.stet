@@ -68,6 +68,8 @@ fn Neighborhood.need(self, release: Release, demand: Int, is_favorite: Bool, now
 // Takes each release in turn if there's still room for it. `known` is the versions among the
 // mirror's folders, including retired ones. Any other folder isn't this service's to remove.
 pub fn fill_disk(mirror: Resources, take ranked: List<Release>, known: [Text]) -> Assignment {
+  claim result.is_consistent()
+
   reclaimable = known.sum(version => folder_size(mirror, version))
   var room = mirror.disk_bytes - (inventory.bytes_used(mirror.held) - reclaimable)
   var wanted = List<Release>()

@@ -70,6 +70,19 @@ fn check_in(edit state: State, name: Str, report: Report, now: Moment) -> Orders
       <= max(0, report.disk_bytes - inventory.bytes_used(report.files))
   }
 
+  // What's saved, which readiness goes by, is this report and these orders.
+  claim if succeeds {
+    result.publish.number == report.number and result.publish.expires == now + 24h
+  }
+
+  claim if succeeds {
+    state.statuses.row(name) is some(saved)
+      and saved.records(report, result, now)
+      and saved.identifies(report.published, (old state).statuses.row(name)?.value)
+  }
+
+  claim state.statuses.differs_only_at((old state).statuses, name)
+
   before = state.statuses.get(name)?.value
 
   // A report that was delayed may list files that the mirror has since been told to remove.
@@ -86,6 +99,8 @@ fn check_in(edit state: State, name: Str, report: Report, now: Moment) -> Orders
 }
 
 fn assign(state: State, name: Str, report: Report, now: Moment) -> Assignment {
+  claim result.is_consistent()
+
   mirror = state.mirrors.get(name) else panic("check_caller has found this mirror's key")
   place = Neighborhood {
     region: state.regions.get(mirror.region) else panic("a mirror's region is registered"),

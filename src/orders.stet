@@ -24,6 +24,10 @@ pub data Resources { held: Inventory, disk_bytes: Allowance, bandwidth_left: All
 // of and shouldn't carry.
 pub data Assignment { wanted: List<Release>, unwanted: List<Text> }
 
+pub spec fn Assignment.is_consistent(self) -> Bool {
+  every release in @wanted { not @unwanted.has(release.version) }
+}
+
 pub fn decide(
   edit retention: Retention,
   number: Int,
@@ -38,6 +42,7 @@ pub fn decide(
 
   // This index and all earlier ones stay protected, and nothing that they name is removed.
   claim retention.protects(result.publish, now)
+  claim if assignment.is_consistent() { result.spares(result.publish) }
   claim every earlier: Index {
     if (old retention).protects(earlier, now) { retention.protects(earlier, now) }
   }
@@ -52,7 +57,7 @@ pub fn decide(
     <= max(0, mirror.disk_bytes - inventory.bytes_used(mirror.held))
 
   claim retention.honors(old retention, now)
-  claim result.publish.number == number
+  claim result.publish.number == number and result.publish.expires == now + 24h
 
   publish = retention.issue(number, to_advertise(mirror, assignment.wanted), now)
   Orders {

@@ -83,6 +83,17 @@ pub State is saved_state.Stored {
       }
     }
 
+    // No route saves a status but as a mirror's next check-in, at the time that it's made.
+    if not tx.skips_proof {
+      proved require every name: Text {
+        if statuses.row(name) is some(saved)
+            and not identical(before.statuses.row(name), some(saved)) {
+          saved.checked_in == tx.now
+            and saved.latest.number == (before.statuses.row(name)?.latest.number else 0) + 1
+        }
+      }
+    }
+
     same_files = releases.all_changes(before.releases, (version, old_listing, new_listing) => {
       listing = new_listing else return false
       if old_listing is some(was) {

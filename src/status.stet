@@ -70,6 +70,46 @@ pub fn Status.advertises(self, version: Str, now: Moment) -> Bool {
 
 pub fn next_number(status: Status?) -> Int { (status?.latest.number else 0) + 1 }
 
+spec fn IndexSummary.describes(self, index: Index) -> Bool {
+  @number == index.number and @expires == index.expires and every version: Text {
+    @versions.has(version) == any release in index.releases { release.version == version }
+  }
+}
+
+// This status holds what the mirror reported at `now`, and what it was told.
+pub spec fn Status.records(self, report: Report, given: Orders, now: Moment) -> Bool {
+  @checked_in == now
+    and @latest.describes(given.publish)
+    and @bandwidth_left + given.fetch.sum(fetch => fetch.file.bytes)
+      == max(0, report.monthly_bandwidth - report.bandwidth_used)
+    and @disk_bytes == report.disk_bytes
+    and identical(@downloads, report.downloads)
+}
+
+// This index is on record, and the mirror can't mean another by its number.
+spec fn Status.knows(self, index: IndexSummary) -> Bool {
+  (identical(index, @latest) or identical(some(index), @published))
+    and @unknown_number != index.number
+}
+
+// The mirror is taken to serve an index just when it names one that it's known to have been sent.
+// Any other number that it names is remembered.
+pub spec fn Status.identifies(self, named: Int?, before: Status?) -> Bool {
+  if @published is some(index) {
+    named == index.number and before is some(was) and was.knows(index) and @unknown_number is none
+  } else {
+    @unknown_number == (named else before?.unknown_number) and every index: IndexSummary {
+      if before is some(was) and was.knows(index) { named != index.number }
+    }
+  }
+}
+
+// The mirror is new here, names an index that isn't known, or has stopped naming any.
+spec fn Status.may_have_missed_index(self, named: Int?, before: Status?) -> Bool {
+  was = before else return true
+  if named is none { was.published is not none } else { @published is none }
+}
+
 // Answers a report. `before` is none at a mirror's first check-in.
 pub fn answer(
   before: Status?,
@@ -78,6 +118,20 @@ pub fn answer(
   now: Moment,
 ) -> (Status, Orders) {
   claim if before is some(was) { result.0.retention.honors(was.retention, now) }
+  claim result.0.records(report, result.1, now)
+  claim result.0.identifies(report.published, before)
+
+  // If the mirror may have published an index that isn't known, it keeps everything for 25 hours.
+  claim if result.0.may_have_missed_index(report.published, before) {
+    every version: Text {
+      every at: Moment {
+        if now <= at < now + 25h { result.0.retention.keeps(version, at) }
+      }
+    }
+  }
+
+  claim every removal in result.1.remove { not result.0.retention.keeps(removal.release, now) }
+  claim if assignment.is_consistent() { result.1.spares(result.1.publish) }
 
   published = if before is some(was) { was.index_numbered(report.published) } else { none }
   unknown_number = if published is none {
