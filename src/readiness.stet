@@ -1,7 +1,7 @@
 // Whether enough of the world can get a release.
 import json { Json }
 import ./catalog { Release }
-import ./coverage { Member }
+import ./coverage { Coverage, Member, Region }
 import ./state { State }
 
 pub data RegionReadiness {
@@ -26,32 +26,104 @@ pub fn members(state: State, region: Str) -> List<Member> {
       and identical(status, member.status)
   }
 
+  // None is left out, and none is listed twice.
+  claim every name: Text {
+    if state.mirrors.row(name) is some(mirror)
+        and mirror.region == region
+        and state.statuses.row(name) is not none {
+      any member in result { member.name == name }
+    }
+  }
+
+  claim result.all_distinct(member => member.name)
+
   state.mirrors.all_with_key(it => it.region, region).to_list().filter_map(((name, mirror)) => {
     Member { name, volunteer: mirror.volunteer, status: try state.statuses.get(name) }
   })
 }
 
-// With no regions at all, nobody can get the release, so it isn't ready.
-pub fn is_ready(state: State, release: Release, now: Moment) -> Bool {
-  claim if result {
-    every name: Text {
-      if state.regions.row(name) is some(region) {
-        coverage.measure(members(state, name), release, now).volunteers.size
-            >= region.min_volunteers
-          and coverage.measure(members(state, name), release, now).downloads
-            >= region.launch_downloads
+// The volunteer has a mirror in the region that serves the release.
+spec fn serves_in(
+  state: State,
+  region: Str,
+  volunteer: Str,
+  release: Release,
+  now: Moment,
+) -> Bool {
+  any name: Text {
+    state.mirrors.row(name) is some(mirror)
+      and mirror.region == region
+      and mirror.volunteer == volunteer
+      and state.statuses.row(name) is some(status)
+      and coverage.serves(status, release, now)
+  }
+}
+
+fn coverage_in(state: State, region: Str, release: Release, now: Moment) -> Coverage {
+  claim every volunteer: Text {
+    result.volunteers.has(volunteer) == serves_in(state, region, volunteer, release, now)
+  }
+
+  claim result.downloads == coverage.measure(members(state, region), release, now).downloads
+
+  coverage.measure(members(state, region), release, now)
+}
+
+spec fn meets_needs(found: Coverage, needs: Region) -> Bool {
+  found.volunteers.size >= needs.min_volunteers and found.downloads >= needs.launch_downloads
+}
+
+fn is_covered(state: State, region: Str, needs: Region, release: Release, now: Moment) -> Bool {
+  claim result == meets_needs(coverage_in(state, region, release, now), needs)
+
+  // One volunteer is never enough for a region that asks for more, however many mirrors they run.
+  claim if result and needs.min_volunteers >= 2 {
+    every lost: Text {
+      any other: Text {
+        other != lost and serves_in(state, region, other, release, now)
       }
     }
   }
 
-  state.regions.size() > 0 and state.regions.all().to_list().all(((name, region)) => {
-    region.is_covered_by(coverage.measure(members(state, name), release, now))
-  })
+  needs.is_covered_by(coverage_in(state, region, release, now))
+}
+
+// With no regions at all, nobody can get the release, so it isn't ready.
+pub fn is_ready(state: State, release: Release, now: Moment) -> Bool {
+  claim result
+    == (state.regions.size() > 0 and every name: Text {
+      if state.regions.row(name) is some(region) {
+        meets_needs(coverage_in(state, name, release, now), region)
+      }
+    })
+
+  state.regions.size() > 0 and state.regions.all()
+    .to_list()
+    .all(((name, region)) => { region.is_covered_by(coverage_in(state, name, release, now)) })
+}
+
+// The line sets what was found beside what's needed, and lists each volunteer once.
+spec fn RegionReadiness.shows(self, found: Coverage, needs: Region) -> Bool {
+  @ready == meets_needs(found, needs)
+    and is_permutation(@volunteers, found.volunteers.keys())
+    and @min_volunteers == needs.min_volunteers
+    and @downloads == found.downloads
+    and @launch_downloads == needs.launch_downloads
 }
 
 pub fn report(state: State, release: Release, now: Moment) -> Readiness {
+  claim result.ready == is_ready(state, release, now)
+  claim result.ready == (not result.regions.is_empty() and result.regions.all(line => line.ready))
+
+  // It has one line for each region.
+  claim result.regions.size == state.regions.entries().size
+  claim every at, line in result.regions {
+    (name, region) = state.regions.entries()[at]
+    line.region == name and line.shows(coverage_in(state, name, release, now), region)
+  }
+
   regions = state.regions.all().to_list().map(((name, region)) => {
-    found = coverage.measure(members(state, name), release, now)
+    found = coverage_in(state, name, release, now)
     RegionReadiness {
       region: name,
       ready: region.is_covered_by(found),
