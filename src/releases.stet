@@ -6,7 +6,7 @@ import server/verbs { Verbs }
 import ./access { Maintainer }
 import ./catalog { File, Listing, Release, Stage }
 import ./readiness { Readiness }
-import ./state { database }
+import ./state { database, State }
 import ./values { Name }
 
 pub fn add_routes(edit router: http.Router<Text>) {
@@ -69,25 +69,42 @@ fn add(caller: Maintainer, request: Request, release: Release) -> Response {
   })
 }
 
-// Announcing a release again changes nothing.
 fn announce(caller: Maintainer, request: Request, version: Name) -> Response {
   database.write(request, caller, (state, tx) => {
-    var listing = error.found(state.releases.get(version))
-    match listing.stage {
-      :retired => fail retired()
-      :announced(_) => {}
-      :upcoming => {
-        if not readiness.is_ready(state, listing.release, tx.now) {
-          fail error.conflict("Not every region is ready for that release.", code: "not_ready")
-        }
-
-        listing.stage = :announced(tx.now)
-        state.releases.put(version, listing)
-      }
-    }
-
-    http.json_of(200, summary(listing))
+    http.json_of(200, summary(mark_announced(edit state, version, tx.now)))
   })
+}
+
+spec fn may_announce(state: State, version: Str, now: Moment) -> Bool {
+  listing = state.releases.row(version) else return false
+  listing.stage is :announced(_)
+    or (listing.stage is :upcoming and readiness.is_ready(state, listing.release, now))
+}
+
+fn mark_announced(edit state: State, version: Str, now: Moment) -> Listing {
+  claim succeeds == may_announce(old state, version, now)
+  claim if succeeds { state.releases.row(version) == result }
+
+  // Announcing a release again changes nothing.
+  claim if succeeds and (old state).releases.row(version) is some(was) {
+    result.stage == if was.stage is :upcoming { :announced(now) } else { was.stage }
+  }
+
+  var listing = error.found(state.releases.get(version))
+  match listing.stage {
+    :retired => fail retired()
+    :announced(_) => {}
+    :upcoming => {
+      if not readiness.is_ready(state, listing.release, now) {
+        fail error.conflict("Not every region is ready for that release.", code: "not_ready")
+      }
+
+      listing.stage = :announced(now)
+      state.releases.put(version, listing)
+    }
+  }
+
+  listing
 }
 
 fn retire(caller: Maintainer, request: Request, version: Name) -> Response {

@@ -117,6 +117,15 @@ pub State is saved_state.Stored {
       tx.keeps_rule("a release is announced only when every region is ready", announced_when_ready)
     proved require kept_announced_when_ready
 
+    stages_advance = releases.all_changes(before.releases, (_, old_listing, new_listing) => {
+      was = old_listing else return true
+      listing = new_listing else return true
+      was.stage is :upcoming or listing.stage is :retired or listing.stage == was.stage
+    })
+
+    kept_stages_advance = tx.keeps_rule("a release's stage never goes back", stages_advance)
+    proved require kept_stages_advance
+
     // A misspelled volunteer would count as an independent one.
     known_names = mirrors.all_new_values(
       before.mirrors,

@@ -1,5 +1,6 @@
 // These tests break the rules in `State.rules` on purpose. The routes never do, so nothing else
 // would notice if one were weakened.
+import ./catalog { Stage }
 import ./orders { Assignment }
 import ./samples { release, start_time }
 import ./status { Report }
@@ -17,14 +18,14 @@ fn new_status() -> Status {
   status.answer(none, report, Assignment { wanted: [], unwanted: [] }, start_time).0
 }
 
-// Returns whether the rules let this caller make the edit.
-fn is_allowed(user_id: Str, make_edit: fn(edit State)) -> Bool {
+// Returns whether the rules let this caller make the edit, when release 1.0 is at this stage.
+fn is_allowed(user_id: Str, stage: Stage = :upcoming, make_edit: fn(edit State)) -> Bool {
   var before = State {}
   before.regions.insert("eu", Region { min_volunteers: 1, launch_downloads: 0 })
   before.volunteers.insert("ann", Volunteer { contact: "ann@example.org" })
   before.mirrors.insert("m", Mirror { volunteer: "ann", region: "eu", key_hash: "1" })
   before.statuses.insert("m", Frozen.of(new_status()))
-  before.releases.insert("1.0", Listing { release: release("1.0"), stage: :upcoming, position: 0 })
+  before.releases.insert("1.0", Listing { release: release("1.0"), stage, position: 0 })
 
   role = if user_id == "mia" { access.maintainer_role } else { 0 }
   var after = copy before, tx = saved_state.fake_tx(user_id, start_time, role: role)
@@ -68,6 +69,16 @@ test "a release is announced only when every region is ready" {
     "mia",
     state => _ = state.releases.update("1.0", it => it.stage = :announced(start_time)),
   )
+}
+
+fn may_change_stage(from: Stage, to: Stage) -> Bool {
+  is_allowed("mia", stage: from, state => _ = state.releases.update("1.0", it => it.stage = to))
+}
+
+test "a release's stage never goes back" {
+  expect may_change_stage(:announced(start_time), :retired)
+  expect not may_change_stage(:announced(start_time), :upcoming)
+  expect not may_change_stage(:retired, :upcoming)
 }
 
 test "a mirror's volunteer and region are registered" {
