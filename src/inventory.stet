@@ -43,9 +43,30 @@ pub fn is_complete(held: Inventory, release: Release) -> Bool {
 
 pub fn bytes_in(folder: Folder) -> Int { folder.values().sum(file => file.bytes) }
 
-pub fn bytes_used(held: Inventory) -> Int { held.values().sum(folder => bytes_in(folder)) }
+// Every file counts, whether or not it belongs to a release.
+spec fn space_taken(held: Map<Text, Folder>) -> Int {
+  held.entry_list().sum(folder => folder.value.entry_list().sum(file => file.value.bytes))
+}
+
+pub fn bytes_used(held: Inventory) -> Int {
+  claim result == space_taken(held)
+
+  held.values().sum(folder => bytes_in(folder))
+}
 
 // How much more of the disk is in use once this file has been fetched. It replaces a damaged copy.
 pub fn growth(held: Inventory, version: Str, file: File) -> FileSize {
+  claim if with_file(held, version, file) returns after {
+    result == max(0, space_taken(after) - space_taken(held))
+  }
+
   max(0, file.bytes - (held.get(version)?.get(file.name)?.bytes else 0))
+}
+
+// What a mirror has once it has fetched this file. Only `growth`'s claim uses it.
+fn with_file(held: Inventory, version: Str, file: File) -> Map<Text, Folder> {
+  var after: Map<Text, Folder> = copy held
+  after.get_or_insert(version, Map())
+    .put(file.name, HeldFile { bytes: file.bytes, sha256: file.sha256 })
+  after
 }
