@@ -28,6 +28,37 @@ pub spec fn Assignment.is_consistent(self) -> Bool {
   every release in @wanted { not @unwanted.has(release.version) }
 }
 
+// The index has just those wanted releases that the mirror has in full, and can afford to serve.
+pub spec fn Orders.advertises_all(self, mirror: Resources, wanted: [Release]) -> Bool {
+  (every release in @publish.releases { wanted.has(release) and mirror.can_serve(release) })
+    and every release in wanted {
+      if mirror.can_serve(release) { @publish.releases.has(release) }
+    }
+}
+
+spec fn Resources.can_serve(self, release: Release) -> Bool {
+  every file in release.files {
+    is_intact(@held, release.version, file) and file.bytes <= @bandwidth_left
+  }
+}
+
+// The removals are just the mirror's files of those unwanted versions that it needn't keep.
+pub spec fn removes_all(
+  removals: [Removal],
+  held: Inventory,
+  unwanted: [Text],
+  retention: Retention,
+  now: Moment,
+) -> Bool {
+  every removal: Removal {
+    removals.has(removal)
+      == (unwanted.has(removal.release)
+        and not retention.keeps(removal.release, now)
+        and held.get(removal.release) is some(folder)
+        and folder.has(removal.name))
+  }
+}
+
 pub fn decide(
   edit retention: Retention,
   number: Int,
@@ -56,7 +87,12 @@ pub fn decide(
   claim result.fetch.sum(fetch => inventory.growth(mirror.held, fetch.release, fetch.file))
     <= max(0, mirror.disk_bytes - inventory.bytes_used(mirror.held))
 
+  // Nothing is held back that's safe to order.
+  claim result.advertises_all(mirror, assignment.wanted)
+  claim removes_all(result.remove, mirror.held, assignment.unwanted, retention, now)
+
   claim retention.honors(old retention, now)
+  claim retention.adds_only(result.publish, old retention)
   claim result.publish.number == number and result.publish.expires == now + 24h
 
   publish = retention.issue(number, to_advertise(mirror, assignment.wanted), now)
@@ -70,7 +106,9 @@ pub fn decide(
 // A mirror that's out of bandwidth keeps its files, but sends clients elsewhere.
 fn to_advertise(mirror: Resources, wanted: [Release]) -> List<Release> {
   claim every release in result {
-    inventory.is_complete(mirror.held, release) and wanted.has(release)
+    inventory.is_complete(mirror.held, release)
+      and wanted.has(release)
+      and release.download_size() <= mirror.bandwidth_left
   }
 
   claim every release in wanted {
@@ -94,6 +132,8 @@ fn to_remove(
   claim every removal in result {
     unwanted.has(removal.release) and not retention.keeps(removal.release, now)
   }
+
+  claim removes_all(result, held, unwanted, retention, now)
 
   var removals = List<Removal>()
   for version in unwanted {

@@ -43,6 +43,17 @@ pub spec fn Retention.protects(self, index: Index, now: Moment) -> Bool {
   }
 }
 
+// This keeps nothing longer than `earlier` did, except as the index needs.
+pub spec fn Retention.adds_only(self, index: Index, earlier: Retention) -> Bool {
+  every version: Text {
+    every at: Moment {
+      if @keeps(version, at) and not earlier.keeps(version, at) {
+        at < index.expires + 1h and any release in index.releases { release.version == version }
+      }
+    }
+  }
+}
+
 // An index that's protected stays so as time passes, through every change that honors the one
 // before.
 pub proof fn protection_lasts(
@@ -62,6 +73,7 @@ pub fn Retention.issue(edit self, number: Int, take releases: List<Release>, now
   claim result.expires == now + 24h
   claim @protects(result, now)
   claim @honors(old self, now)
+  claim @adds_only(result, old self)
 
   expires = now + index_lifetime
   @until.retain((_, until) => until > now)
@@ -79,7 +91,7 @@ pub fn Retention.issue(edit self, number: Int, take releases: List<Release>, now
 pub fn Retention.keep_everything(edit self, now: Moment) {
   claim every version: Text {
     every at: Moment {
-      if at < now + 25h { @keeps(version, at) }
+      @keeps(version, at) == (at < now + 25h or (old self).keeps(version, at))
     }
   }
 

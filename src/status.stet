@@ -130,6 +130,23 @@ pub fn answer(
     }
   }
 
+  // Otherwise it keeps no more than its indexes need, and neither hold lasts any longer.
+  claim if before is some(was) and not result.0.may_have_missed_index(report.published, before) {
+    result.0.retention.adds_only(result.1.publish, was.retention)
+  }
+
+  claim every version: Text {
+    every at: Moment {
+      if at >= now + 25h and result.0.retention.keeps(version, at) {
+        (before?.retention else Retention()).keeps(version, at)
+      }
+    }
+  }
+
+  claim result.1.advertises_all(report.resources(), assignment.wanted)
+  claim orders.removes_all(
+    result.1.remove, report.files, assignment.unwanted, result.0.retention, now,
+  )
   claim every removal in result.1.remove { not result.0.retention.keeps(removal.release, now) }
   claim if assignment.is_consistent() { result.1.spares(result.1.publish) }
 
