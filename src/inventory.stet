@@ -22,7 +22,12 @@ pub spec fn is_intact(held: Inventory, version: Str, file: File) -> Bool {
 }
 
 // The release's files that the mirror lacks, or has a damaged copy of.
+pub spec fn lacked(held: Inventory, release: Release) -> [File] {
+  release.files.filter(file => not is_intact(held, release.version, file))
+}
+
 pub fn missing_files(held: Inventory, release: Release) -> List<File> {
+  claim result == lacked(held, release)
   claim every file in result {
     release.files.has(file) and not is_intact(held, release.version, file)
   }

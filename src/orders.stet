@@ -1,7 +1,7 @@
 // What a mirror is told to do. Whichever releases it's been assigned, these orders are safe.
 import json { Json }
 import ./catalog { File, Release }
-import ./inventory { Inventory, is_intact }
+import ./inventory { Inventory, is_intact, lacked }
 import ./retention { Index, Retention }
 import ./values { Allowance }
 
@@ -59,6 +59,48 @@ pub spec fn removes_all(
   }
 }
 
+// Each fetch is of a wanted release's file that the mirror lacks, from that release's source.
+pub spec fn fetches_only(fetches: [Fetch], held: Inventory, wanted: [Release]) -> Bool {
+  every fetch in fetches {
+    any release in wanted { fetch.is_needed_for(release, held) }
+  }
+}
+
+spec fn Fetch.is_needed_for(self, release: Release, held: Inventory) -> Bool {
+  @release == release.version
+    and release.files.has(@file)
+    and not is_intact(held, @release, @file)
+    and @url == release.source + @file.name
+}
+
+// A release's missing files are all fetched if they fit along with those of the releases before it.
+pub spec fn fetches_all(fetches: [Fetch], mirror: Resources, wanted: [Release]) -> Bool {
+  every at, release in wanted {
+    if mirror.can_fetch(wanted[..at + 1]) { completes(fetches, mirror.held, release) }
+  }
+}
+
+spec fn completes(fetches: [Fetch], held: Inventory, release: Release) -> Bool {
+  every file in release.files {
+    is_intact(held, release.version, file)
+      or any fetch in fetches { fetch.release == release.version and fetch.file == file }
+  }
+}
+
+spec fn Resources.can_fetch(self, releases: [Release]) -> Bool {
+  releases.sum(release => traffic_for(@held, release)) <= @bandwidth_left
+    and releases.sum(release => space_for(@held, release))
+      <= max(0, @disk_bytes - inventory.bytes_used(@held))
+}
+
+spec fn traffic_for(held: Inventory, release: Release) -> Int {
+  lacked(held, release).sum(file => file.bytes)
+}
+
+spec fn space_for(held: Inventory, release: Release) -> Int {
+  lacked(held, release).sum(file => inventory.growth(held, release.version, file))
+}
+
 pub fn decide(
   edit retention: Retention,
   number: Int,
@@ -87,9 +129,11 @@ pub fn decide(
   claim result.fetch.sum(fetch => inventory.growth(mirror.held, fetch.release, fetch.file))
     <= max(0, mirror.disk_bytes - inventory.bytes_used(mirror.held))
 
-  // Nothing is held back that's safe to order.
+  // The orders carry out the assignment as far as they safely can.
   claim result.advertises_all(mirror, assignment.wanted)
   claim removes_all(result.remove, mirror.held, assignment.unwanted, retention, now)
+  claim fetches_all(result.fetch, mirror, assignment.wanted)
+  claim fetches_only(result.fetch, mirror.held, assignment.wanted)
 
   claim retention.honors(old retention, now)
   claim retention.adds_only(result.publish, old retention)
@@ -150,20 +194,27 @@ fn to_fetch(mirror: Resources, wanted: [Release]) -> List<Fetch> {
   claim result.sum(fetch => fetch.file.bytes) <= mirror.bandwidth_left
   claim result.sum(fetch => inventory.growth(mirror.held, fetch.release, fetch.file))
     <= max(0, mirror.disk_bytes - inventory.bytes_used(mirror.held))
+  claim fetches_all(result, mirror, wanted)
+  claim fetches_only(result, mirror.held, wanted)
 
   free_disk = max(0, mirror.disk_bytes - inventory.bytes_used(mirror.held))
   var fetches = List<Fetch>(), disk: Int = free_disk, bandwidth: Int = mirror.bandwidth_left
-  for release in wanted {
+  for at, release in wanted {
     invariant bandwidth >= 0
       and fetches.sum(fetch => fetch.file.bytes) + bandwidth == mirror.bandwidth_left
     invariant disk >= 0
       and fetches.sum(fetch => inventory.growth(mirror.held, fetch.release, fetch.file)) + disk
         <= free_disk
+    invariant bandwidth + wanted[..at].sum(done => traffic_for(mirror.held, done))
+      >= mirror.bandwidth_left
+    invariant disk + wanted[..at].sum(done => space_for(mirror.held, done)) >= free_disk
+    invariant every done in 0..at {
+      if mirror.can_fetch(wanted[..done + 1]) { completes(fetches, mirror.held, wanted[done]) }
+    }
 
-    needed = inventory.missing_files(mirror.held, release).map(file => {
-      Fetch { release: release.version, url: "{release.source}{file.name}", file }
-    })
+    invariant fetches_only(fetches, mirror.held, wanted)
 
+    needed = fetches_for(mirror.held, release)
     traffic = needed.sum(fetch => fetch.file.bytes)
     space = needed.sum(fetch => inventory.growth(mirror.held, fetch.release, fetch.file))
     if space > disk {
@@ -177,4 +228,16 @@ fn to_fetch(mirror: Resources, wanted: [Release]) -> List<Fetch> {
   }
 
   fetches
+}
+
+fn fetches_for(held: Inventory, release: Release) -> List<Fetch> {
+  claim completes(result, held, release)
+  claim every fetch in result { fetch.is_needed_for(release, held) }
+  claim result.sum(fetch => fetch.file.bytes) == traffic_for(held, release)
+  claim result.sum(fetch => inventory.growth(held, fetch.release, fetch.file))
+    == space_for(held, release)
+
+  inventory.missing_files(held, release).map(file => {
+    Fetch { release: release.version, url: "{release.source}{file.name}", file }
+  })
 }

@@ -147,6 +147,8 @@ pub fn answer(
   claim orders.removes_all(
     result.1.remove, report.files, assignment.unwanted, result.0.retention, now,
   )
+  claim orders.fetches_all(result.1.fetch, report.resources(), assignment.wanted)
+  claim orders.fetches_only(result.1.fetch, report.files, assignment.wanted)
   claim every removal in result.1.remove { not result.0.retention.keeps(removal.release, now) }
   claim if assignment.is_consistent() { result.1.spares(result.1.publish) }
 
