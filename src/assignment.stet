@@ -23,6 +23,12 @@ type Need = only_copy | gap | spare_copy
 // Other mirrors count only for what they're serving, and not for what they've been assigned. So
 // several may fetch a release at once, but one that's broken can't hide a gap.
 pub fn rank(place: Neighborhood, listings: [Listing], now: Moment) -> List<Release> {
+  claim result.size == listings.size
+  claim every listing in listings { result.has(listing.release) }
+  claim every release in result {
+    any listing in listings { listing.release == release }
+  }
+
   // A new release mustn't push the one that people are using out of the region.
   favorite = listings
     .filter(listing => listing.stage is :announced(_))
@@ -65,15 +71,52 @@ fn Neighborhood.need(self, release: Release, demand: Int, is_favorite: Bool, now
   if adds_independence or found.downloads < demand { :gap } else { :spare_copy }
 }
 
+// The disk that would be free if the mirror had these releases, and no other known ones.
+spec fn room_left(mirror: Resources, known: [Text], wanted: [Release]) -> Int {
+  mirror.disk_bytes
+    - inventory.bytes_used(mirror.held)
+    + known.sum(version => folder_size(mirror, version))
+    - wanted.sum(release => full_size(mirror, release))
+}
+
+spec fn full_size(mirror: Resources, release: Release) -> Int {
+  folder_size(mirror, release.version)
+    + release.files.sum(file => inventory.growth(mirror.held, release.version, file))
+}
+
+// There's room for this release too, and the mirror has begun it or can afford to fetch it.
+pub spec fn can_add(mirror: Resources, known: [Text], wanted: [Release], release: Release) -> Bool {
+  full_size(mirror, release) <= room_left(mirror, known, wanted)
+    and (mirror.held.has(release.version)
+      or release.files.sum(file => file.bytes) <= mirror.bandwidth_left)
+}
+
 // Takes each release in turn if there's still room for it. `known` is the versions among the
 // mirror's folders, including retired ones. Any other folder isn't this service's to remove.
 pub fn fill_disk(mirror: Resources, take ranked: List<Release>, known: [Text]) -> Assignment {
   claim result.is_consistent()
+  claim every release in result.wanted { (old ranked).has(release) }
+  claim every release in old ranked {
+    result.wanted.has(release) or not can_add(mirror, known, result.wanted, release)
+  }
+
+  // What's wanted fits once the rest has gone, so the mirror never waits for room that won't come.
+  claim result.wanted.is_empty() or room_left(mirror, known, result.wanted) >= 0
+
+  claim every version: Text {
+    result.unwanted.has(version)
+      == (known.has(version) and not result.wanted.any(release => release.version == version))
+  }
 
   reclaimable = known.sum(version => folder_size(mirror, version))
   var room = mirror.disk_bytes - (inventory.bytes_used(mirror.held) - reclaimable)
   var wanted = List<Release>()
-  for release in take ranked {
+  for at, release in take ranked {
+    invariant room == room_left(mirror, known, wanted) and (wanted.is_empty() or room >= 0)
+    invariant every done in (old ranked)[..at] {
+      wanted.has(done) or not can_add(mirror, known, wanted, done)
+    }
+
     // Nothing should be dropped for a release that the mirror can't afford to fetch.
     is_new = not mirror.held.has(release.version)
     if is_new and release.files.sum(file => file.bytes) > mirror.bandwidth_left { continue }
@@ -90,5 +133,12 @@ pub fn fill_disk(mirror: Resources, take ranked: List<Release>, known: [Text]) -
 }
 
 fn folder_size(mirror: Resources, version: Str) -> Int {
+  claim result
+    == if mirror.held.get(version) is some(folder) {
+      folder.entry_list().sum(file => file.value.bytes)
+    } else {
+      0
+    }
+
   inventory.bytes_in(mirror.held.get(version) else return 0)
 }

@@ -101,6 +101,26 @@ fn check_in(edit state: State, name: Str, report: Report, now: Moment) -> Orders
 fn assign(state: State, name: Str, report: Report, now: Moment) -> Assignment {
   claim result.is_consistent()
 
+  // The mirror is to carry only active releases, and as many as fit, and to give up all the others.
+  claim every release in result.wanted { state.is_active(release) }
+  claim every version: Text {
+    if state.releases.row(version) is some(listing) and listing.stage is not :retired {
+      result.wanted.has(listing.release)
+        or not assignment.can_add(
+          report.resources(),
+          known_versions(state, report),
+          result.wanted,
+          listing.release,
+        )
+    }
+  }
+
+  claim every version: Text {
+    result.unwanted.has(version)
+      == (known_versions(state, report).has(version)
+        and not result.wanted.any(release => release.version == version))
+  }
+
   mirror = state.mirrors.get(name) else panic("check_caller has found this mirror's key")
   place = Neighborhood {
     region: state.regions.get(mirror.region) else panic("a mirror's region is registered"),
@@ -109,10 +129,18 @@ fn assign(state: State, name: Str, report: Report, now: Moment) -> Assignment {
     own_downloads: report.downloads,
   }
 
-  known = report.files.keys().filter(version => state.releases.has(version))
   assignment.fill_disk(
     report.resources(),
     assignment.rank(place, state.active_releases(), now),
-    known,
+    known_versions(state, report),
   )
+}
+
+// Which of the mirror's folders are named for a release. No other is ever removed.
+fn known_versions(state: State, report: Report) -> List<Text> {
+  claim every version: Text {
+    result.has(version) == (report.files.has(version) and state.releases.row(version) is not none)
+  }
+
+  report.files.keys().filter(version => state.releases.has(version))
 }

@@ -3,7 +3,7 @@ import error
 import server/saved_state { Tx }
 import server/store
 import ./access
-import ./catalog { Listing }
+import ./catalog { Listing, Release }
 import ./coverage { Region }
 import ./readiness
 import ./status { Status }
@@ -43,8 +43,23 @@ pub type State {
 
 pub State is store.Tables
 
+pub spec fn State.is_active(self, release: Release) -> Bool {
+  any version: Text {
+    @releases.row(version) is some(listing)
+      and listing.release == release
+      and listing.stage is not :retired
+  }
+}
+
 // The releases that aren't retired, newest first.
 pub fn State.active_releases(self) -> List<Listing> {
+  claim every listing in result { @is_active(listing.release) }
+  claim every version: Text {
+    if @releases.row(version) is some(listing) and listing.stage is not :retired {
+      result.has(listing)
+    }
+  }
+
   @releases.all_by(it => it.active).reversed().values()
 }
 
