@@ -70,6 +70,16 @@ fn check_in(edit state: State, name: Str, report: Report, now: Moment) -> Orders
       <= max(0, report.disk_bytes - inventory.bytes_used(report.files))
   }
 
+  // The mirror is told to fetch, advertise and remove what its assignment calls for.
+  claim if succeeds and state.statuses.row(name) is some(saved) {
+    result.carries_out(
+      assign(old state, name, report, now),
+      report.resources(),
+      saved.retention,
+      now,
+    )
+  }
+
   // What's saved, which readiness goes by, is this report and these orders.
   claim if succeeds {
     result.publish.number == report.number and result.publish.expires == now + 24h

@@ -28,8 +28,22 @@ pub spec fn Assignment.is_consistent(self) -> Bool {
   every release in @wanted { not @unwanted.has(release.version) }
 }
 
+// These orders carry out the assignment as far as they safely can, and do nothing else.
+pub spec fn Orders.carries_out(
+  self,
+  assignment: Assignment,
+  mirror: Resources,
+  retention: Retention,
+  now: Moment,
+) -> Bool {
+  @advertises_all(mirror, assignment.wanted)
+    and removes_all(@remove, mirror.held, assignment.unwanted, retention, now)
+    and fetches_only(@fetch, mirror.held, assignment.wanted)
+    and fetches_all(@fetch, mirror, assignment.wanted)
+}
+
 // The index has just those wanted releases that the mirror has in full, and can afford to serve.
-pub spec fn Orders.advertises_all(self, mirror: Resources, wanted: [Release]) -> Bool {
+spec fn Orders.advertises_all(self, mirror: Resources, wanted: [Release]) -> Bool {
   (every release in @publish.releases { wanted.has(release) and mirror.can_serve(release) })
     and every release in wanted {
       if mirror.can_serve(release) { @publish.releases.has(release) }
@@ -43,7 +57,7 @@ spec fn Resources.can_serve(self, release: Release) -> Bool {
 }
 
 // The removals are just the mirror's files of those unwanted versions that it needn't keep.
-pub spec fn removes_all(
+spec fn removes_all(
   removals: [Removal],
   held: Inventory,
   unwanted: [Text],
@@ -60,7 +74,7 @@ pub spec fn removes_all(
 }
 
 // Each fetch is of a wanted release's file that the mirror lacks, from that release's source.
-pub spec fn fetches_only(fetches: [Fetch], held: Inventory, wanted: [Release]) -> Bool {
+spec fn fetches_only(fetches: [Fetch], held: Inventory, wanted: [Release]) -> Bool {
   every fetch in fetches {
     any release in wanted { fetch.is_needed_for(release, held) }
   }
@@ -74,7 +88,7 @@ spec fn Fetch.is_needed_for(self, release: Release, held: Inventory) -> Bool {
 }
 
 // A release's missing files are all fetched if they fit along with those of the releases before it.
-pub spec fn fetches_all(fetches: [Fetch], mirror: Resources, wanted: [Release]) -> Bool {
+spec fn fetches_all(fetches: [Fetch], mirror: Resources, wanted: [Release]) -> Bool {
   every at, release in wanted {
     if mirror.can_fetch(wanted[..at + 1]) { completes(fetches, mirror.held, release) }
   }
@@ -129,12 +143,7 @@ pub fn decide(
   claim result.fetch.sum(fetch => inventory.growth(mirror.held, fetch.release, fetch.file))
     <= max(0, mirror.disk_bytes - inventory.bytes_used(mirror.held))
 
-  // The orders carry out the assignment as far as they safely can.
-  claim result.advertises_all(mirror, assignment.wanted)
-  claim removes_all(result.remove, mirror.held, assignment.unwanted, retention, now)
-  claim fetches_all(result.fetch, mirror, assignment.wanted)
-  claim fetches_only(result.fetch, mirror.held, assignment.wanted)
-
+  claim result.carries_out(assignment, mirror, retention, now)
   claim retention.honors(old retention, now)
   claim retention.adds_only(result.publish, old retention)
   claim result.publish.number == number and result.publish.expires == now + 24h

@@ -25,6 +25,9 @@ pub data Report {
 pub Report is Json
 
 pub fn Report.resources(self) -> Resources {
+  claim identical(result.held, @files) and result.disk_bytes == @disk_bytes
+  claim result.bandwidth_left == max(0, @monthly_bandwidth - @bandwidth_used)
+
   Resources {
     held: @files,
     disk_bytes: @disk_bytes,
@@ -143,13 +146,7 @@ pub fn answer(
     }
   }
 
-  claim result.1.advertises_all(report.resources(), assignment.wanted)
-  claim orders.removes_all(
-    result.1.remove, report.files, assignment.unwanted, result.0.retention, now,
-  )
-  claim orders.fetches_all(result.1.fetch, report.resources(), assignment.wanted)
-  claim orders.fetches_only(result.1.fetch, report.files, assignment.wanted)
-  claim every removal in result.1.remove { not result.0.retention.keeps(removal.release, now) }
+  claim result.1.carries_out(assignment, report.resources(), result.0.retention, now)
   claim if assignment.is_consistent() { result.1.spares(result.1.publish) }
 
   published = if before is some(was) { was.index_numbered(report.published) } else { none }
