@@ -5,9 +5,12 @@ import json
 import server/scenarios { Reply, TestClient, kill, start, wait }
 import ./inventory { Folder, HeldFile }
 import ./orders { Orders }
+import ./readiness { Readiness, RegionReadiness }
 import ./retention { Index }
 import ./samples { bad_hash, release }
-import ./scenes { add_mirror, maintainer, next_number, post_release, put_region, with_server }
+import ./scenes {
+  Backup, add_mirror, maintainer, next_number, post_release, put_region, with_server,
+}
 import ./status { DownloadCounts, Report }
 
 with scenarios
@@ -18,7 +21,7 @@ data PretendMirror {
   bandwidth_used: Int = 0,
   files: Map<Text, Folder> = Map(),
   downloads: DownloadCounts = Map(),
-  published: Int? = none,
+  published: Index? = none,
   indexes: List<Index> = [],
 }
 
@@ -31,7 +34,7 @@ fn PretendMirror.disk_used(self) -> Int {
 fn PretendMirror.ask(edit self) -> Orders {
   report = Report {
     number: next_number(@client),
-    published: @published,
+    published: @published?.number,
     disk_bytes: @disk_bytes,
     monthly_bandwidth,
     bandwidth_used: @bandwidth_used,
@@ -67,7 +70,7 @@ fn PretendMirror.check_in(edit self, max_fetches: Int = 99) -> Orders {
   }
 
   @files.retain((_, folder) => not folder.is_empty())
-  @published = orders.publish.number
+  @published = orders.publish
   orders
 }
 
@@ -81,12 +84,19 @@ fn expect_backed(index: Index, files: Map<Text, Folder>) {
   }
 }
 
-type Which = Int where 0 <= it <= 2
+type Which = Int where 0 <= it <= 3
 type Hours = Int where 1 <= it <= 26
 type DiskSize = Int where 0 <= it <= 70
+type Volunteer = ann | bo | cy
+
+table Region | min_volunteers: Int | launch_downloads: Int {
+  asia       | 1                   | 5
+  eu         | 2                   | 20
+}
 
 type Event =
   | check_in(Which)
+  | all_check_in
   | interrupted(Which)
   | lost_reply(Which)
   | damage(Which)
@@ -94,66 +104,233 @@ type Event =
   | spend(Which)
   | new_month
   | register_again(Which)
+  | hand_over(Which, Volunteer)
+  | move(Which, Region)
   | add_release
+  | announce(Which)
   | retire(Which)
   | pass(Hours)
   | crash
+  | back_up
+  | restore
 
-fn numbered_release(number: Int) -> Reply { post_release(release("v{number}", [10, 5])) }
+const largest_file = 10
 
-test "whatever happens, no mirror is given an unsafe order" (events: List<Event>) {
+fn numbered_release(number: Int) -> Reply { post_release(release("v{number}", [largest_file, 5])) }
+
+// A mirror's last check-in. `serving` is its index if the server can know that one, and otherwise
+// `stranger` is its number. Whole indexes are compared here, so two with one number aren't
+// confused.
+data Heard { at: Moment, sent: Index, serving: Index?, stranger: Int?, bandwidth_left: Int }
+
+data Registration { volunteer: Volunteer, region: Region, heard: Heard? = none }
+type Stage = upcoming | announced | retired
+
+// What the server should know, by the numbers of the mirrors and the releases.
+data Model { mirrors: List<Registration>, stages: List<Stage> }
+
+fn Registration.downloads(self, version: Str) -> Int {
+  heard = @heard else return 0
+  serving = heard.serving else return 0
+  is_fresh = Clock.now() < heard.at + 6h and Clock.now() < serving.expires
+  is_listed = [serving, heard.sent].all(index => index.releases.any(it => it.version == version))
+  if is_fresh and is_listed { heard.bandwidth_left / largest_file } else { 0 }
+}
+
+fn Model.readiness(self, number: Int) -> Readiness {
+  regions = Region.all.map(region => {
+    serving = @mirrors.filter(it => it.region == region and it.downloads("v{number}") > 0)
+    volunteers = Volunteer.all.filter(volunteer => serving.any(it => it.volunteer == volunteer))
+    downloads = serving.sum(it => it.downloads("v{number}"))
+    RegionReadiness {
+      region: region.name,
+      ready: volunteers.size >= region.min_volunteers and downloads >= region.launch_downloads,
+      volunteers: volunteers.map(volunteer => copy volunteer.name),
+      min_volunteers: region.min_volunteers,
+      downloads,
+      launch_downloads: region.launch_downloads,
+    }
+  })
+
+  Readiness { ready: regions.all(region => region.ready), regions }
+}
+
+data World { fleet: List<PretendMirror>, model: Model, backup: Backup, model_at_backup: Model }
+
+// Two releases are just ready, and the mirrors are past their first day.
+fn World.new() -> World {
+  for region in Region.all {
+    _ = put_region(region.name, region.min_volunteers, region.launch_downloads)
+  }
+
+  for volunteer in Volunteer.all { _ = scenes.put_volunteer(volunteer.name) }
+  mirrors: List<Registration> = [
+    Registration { volunteer: :ann, region: :eu },
+    Registration { volunteer: :ann, region: :eu },
+    Registration { volunteer: :bo, region: :eu },
+    Registration { volunteer: :bo, region: :asia },
+  ]
+
+  fleet = List.filled_by(mirrors.size, at => PretendMirror {
+    client: register(at, mirrors[at]),
+    disk_bytes: 30,
+  })
+
+  model = Model { mirrors, stages: [] }
+  var world = World { fleet, model, backup: Map(), model_at_backup: model }
+  for event in [
+    Event.add_release,
+    :add_release,
+    :all_check_in,
+    :pass(26),
+    :all_check_in,
+    :back_up,
+    :all_check_in,
+  ] {
+    world.apply(event)
+  }
+
+  world
+}
+
+fn register(at: Int, mirror: Registration) -> TestClient {
+  add_mirror("m{at}", mirror.volunteer.name, mirror.region.name)
+}
+
+fn World.apply(edit self, event: Event) {
+  match event {
+    :check_in(at) => @hear(at, mirror => check_in_safely(edit mirror))
+    :all_check_in => for at in 0..@fleet.size { @hear(at, mirror => check_in_safely(edit mirror)) }
+    :interrupted(at) => @hear(at, mirror => check_in_safely(edit mirror, max_fetches: 1))
+    :lost_reply(at) => @hear(at, mirror => mirror.ask())
+    :damage(at) => if @fleet[at].files.keys().first() is some(version) {
+      @fleet[at].files.get_or_insert(version, Map())
+        .put("f0", HeldFile { bytes: largest_file, sha256: bad_hash })
+    }
+    :resize(at, size) => @fleet[at].disk_bytes = size
+    :spend(at) => @fleet[at].bandwidth_used = max(@fleet[at].bandwidth_used, monthly_bandwidth - 12)
+    :new_month => for edit mirror in @fleet { mirror.bandwidth_used = 0 }
+    :register_again(at) => @register_again(at)
+    :hand_over(at, volunteer) => @reassign(at, volunteer, @model.mirrors[at].region)
+    :move(at, region) => @reassign(at, @model.mirrors[at].volunteer, region)
+    :add_release => {
+      expect numbered_release(@model.stages.size).status() == 201
+      @model.stages.push(:upcoming)
+    }
+    :announce(number) => if number < @model.stages.size { @announce(number) }
+    :retire(number) => {
+      _ = maintainer().post("/releases/v{number}/retire", "")
+      if number < @model.stages.size { @model.stages[number] = :retired }
+    }
+    :pass(hours) => wait(1h * hours)
+    :crash => {
+      kill()
+      start([])
+    }
+    :back_up => {
+      @backup = scenes.back_up()
+      @model_at_backup = @model
+    }
+    :restore => @restore()
+  }
+}
+
+// Has a mirror check in, and notes what the server has learned from that.
+fn World.hear(edit self, at: Size, check_in: fn(edit PretendMirror) -> Orders) {
+  was = copy @fleet[at]
+  orders = check_in(edit @fleet[at])
+  is_known = @model.mirrors[at].heard is some(last)
+    and (was.published == last.sent or was.published == last.serving)
+    and was.published?.number != last.stranger
+  @model.mirrors[at].heard = Heard {
+    at: Clock.now(),
+    sent: orders.publish,
+    serving: if is_known { was.published } else { none },
+    stranger: if is_known { none } else { was.published?.number },
+    bandwidth_left: monthly_bandwidth - was.bandwidth_used - orders.fetch.sum(it => it.file.bytes),
+  }
+}
+
+fn World.register_again(edit self, at: Size) {
+  expect maintainer().delete("/mirrors/m{at}").status() == 204
+  @fleet[at].client = register(at, @model.mirrors[at])
+  @model.mirrors[at].heard = none
+}
+
+fn World.reassign(edit self, at: Size, volunteer: Volunteer, region: Region) {
+  placement = json.object().put("volunteer", volunteer.name).put("region", region.name)
+  expect maintainer().put("/mirrors/m{at}", placement.finish()).status() == 200
+  @model.mirrors[at].volunteer = volunteer
+  @model.mirrors[at].region = region
+}
+
+fn World.announce(edit self, number: Size) {
+  reply = maintainer().post("/releases/v{number}/announce", "")
+  if @model.stages[number] is :upcoming and @model.readiness(number).ready {
+    @model.stages[number] = :announced
+  }
+
+  match @model.stages[number] {
+    :upcoming => expect reply.text_at("error") == "not_ready"
+    :announced => expect reply.text_at("stage") == "announced"
+    :retired => expect reply.text_at("error") == "retired"
+  }
+}
+
+// A mirror that was registered since the backup has lost its key, so it's registered once more.
+fn World.restore(edit self) {
+  scenes.restore(@backup)
+  @model = @model_at_backup
+  for at in 0..@fleet.size {
+    if @fleet[at].client.get("/check-in").status() == 401 { @register_again(at) }
+  }
+}
+
+// Applies each event, and then compares every active release's readiness with the model's.
+fn World.play(edit self, events: [Event]) {
+  for event in events {
+    @apply(event)
+    for number, stage in @model.stages {
+      if stage is :retired { continue }
+      expect json.decode<Readiness>(shown_readiness(number).body) == @model.readiness(number)
+    }
+  }
+}
+
+test "whatever happens, orders are safe, and readiness is what the mirrors serve" (
+  events: List<Event>,
+) {
   set_time_limit(120s)
   with_server(() => {
-    _ = put_region("eu", 2, 5)
-    var release_count = 2
-    for number in 0..release_count { _ = numbered_release(number) }
-    var fleet = List.filled_by(3, at => PretendMirror {
-      client: add_mirror("m{at}", "v{at / 2}"),
-      disk_bytes: 30,
-    })
-
-    // The mirrors begin with files and published indexes, and are past their first day.
-    for edit mirror in fleet { _ = mirror.check_in() }
-    wait(26h)
-    for edit mirror in fleet { _ = mirror.check_in() }
-
-    for event in events {
-      match event {
-        :check_in(at) => check_in_safely(edit fleet[at])
-        :interrupted(at) => check_in_safely(edit fleet[at], max_fetches: 1)
-        :lost_reply(at) => _ = fleet[at].ask()
-        :damage(at) => if fleet[at].files.keys().first() is some(version) {
-          fleet[at].files.get_or_insert(version, Map())
-            .put("f0", HeldFile { bytes: 10, sha256: bad_hash })
-        }
-        :resize(at, size) => fleet[at].disk_bytes = size
-        :spend(at) =>
-          fleet[at].bandwidth_used = max(fleet[at].bandwidth_used, monthly_bandwidth - 12)
-        :new_month => for edit mirror in fleet { mirror.bandwidth_used = 0 }
-        :register_again(at) => {
-          _ = maintainer().delete("/mirrors/m{at}")
-          fleet[at].client = add_mirror("m{at}", "v{at / 2}")
-        }
-        :add_release => {
-          _ = numbered_release(release_count)
-          release_count += 1
-        }
-        :retire(number) => _ = maintainer().post("/releases/v{number}/retire", "")
-        :pass(hours) => wait(1h * hours)
-        :crash => {
-          kill()
-          start([])
-        }
-      }
-    }
-
-    for edit mirror in fleet { check_in_safely(edit mirror) }
+    var world = World()
+    world.play(events)
+    world.play([:announce(0), :all_check_in, :announce(1)])
   })
 }
 
-fn check_in_safely(edit mirror: PretendMirror, max_fetches: Int = 99) {
+test "a launch waits through a handover, a move and a restore" {
+  with_server(() => {
+    var world = World()
+    world.play([:hand_over(2, :ann), :announce(0), :move(3, :eu), :announce(0)])
+    world.play([
+      :restore,
+      :lost_reply(2),
+      :all_check_in,
+      :announce(0),
+      :lost_reply(0),
+      :announce(0),
+    ])
+    expect world.model.stages[0] == :upcoming
+    world.play([:all_check_in, :all_check_in, :announce(0)])
+    expect world.model.stages[0] == :announced
+  })
+}
+
+fn check_in_safely(edit mirror: PretendMirror, max_fetches: Int = 99) -> Orders {
   reported = copy mirror.files
-  expect_backed(mirror.check_in(max_fetches).publish, reported)
+  orders = mirror.check_in(max_fetches)
+  expect_backed(orders.publish, reported)
+  orders
 }
 
 test "full mirrors make room for a new release, keep the favorite available, and then settle" {
@@ -179,20 +356,24 @@ test "full mirrors make room for a new release, keep the favorite available, and
     _ = numbered_release(3)
 
     // The most downloaded release is always on offer. The others may have to give way for a while.
-    run_for(edit fleet, 96, () => expect readiness(2).int_at("regions.0.volunteers.size") >= 1)
-    for number in 0..4 { expect readiness(number).json_at("ready") == "true" }
+    run_for(
+      edit fleet,
+      96,
+      () => expect shown_readiness(2).int_at("regions.0.volunteers.size") >= 1,
+    )
+    for number in 0..4 { expect shown_readiness(number).json_at("ready") == "true" }
     settled = fleet.map(mirror => copy mirror.files)
-    run_for(edit fleet, 48, () => expect readiness(3).json_at("ready") == "true")
+    run_for(edit fleet, 48, () => expect shown_readiness(3).json_at("ready") == "true")
     expect fleet.map(mirror => copy mirror.files) == settled
   })
 }
 
-fn readiness(number: Int) -> Reply { maintainer().get("/releases/v{number}/readiness") }
+fn shown_readiness(number: Int) -> Reply { maintainer().get("/releases/v{number}/readiness") }
 
 // Has each mirror check in every four hours.
 fn run_for(edit fleet: List<PretendMirror>, hours: Int, after_each_round: fn()) {
   for _ in 0..hours by 4 {
-    for edit mirror in fleet { check_in_safely(edit mirror) }
+    for edit mirror in fleet { _ = check_in_safely(edit mirror) }
     after_each_round()
     wait(4h)
   }
