@@ -23,6 +23,7 @@ data PretendMirror {
   downloads: DownloadCounts = Map(),
   published: Index? = none,
   indexes: List<Index> = [],
+  lost_since_backup: List<Index> = [],
 }
 
 const monthly_bandwidth = 200
@@ -46,6 +47,12 @@ fn PretendMirror.ask(edit self) -> Orders {
   expect reply.status() == 200
   orders = json.decode<Orders>(reply.body)
   @indexes.push(orders.publish)
+  orders
+}
+
+fn PretendMirror.lose_reply(edit self) -> Orders {
+  orders = @ask()
+  @lost_since_backup.push(orders.publish)
   orders
 }
 
@@ -202,7 +209,7 @@ fn World.apply(edit self, event: Event) {
     :check_in(at) => @hear(at, mirror => check_in_safely(edit mirror))
     :all_check_in => for at in 0..@fleet.size { @hear(at, mirror => check_in_safely(edit mirror)) }
     :interrupted(at) => @hear(at, mirror => check_in_safely(edit mirror, max_fetches: 1))
-    :lost_reply(at) => @hear(at, mirror => mirror.ask())
+    :lost_reply(at) => @hear(at, mirror => mirror.lose_reply())
     :damage(at) => if @fleet[at].files.keys().first() is some(version) {
       @fleet[at].files.get_or_insert(version, Map())
         .put("f0", HeldFile { bytes: largest_file, sha256: bad_hash })
@@ -230,6 +237,7 @@ fn World.apply(edit self, event: Event) {
     :back_up => {
       @backup = scenes.back_up()
       @model_at_backup = @model
+      for edit mirror in @fleet { mirror.lost_since_backup.clear() }
     }
     :restore => @restore()
   }
@@ -277,10 +285,16 @@ fn World.announce(edit self, number: Size) {
   }
 }
 
-// A mirror that was registered since the backup has lost its key, so it's registered once more.
 fn World.restore(edit self) {
   scenes.restore(@backup)
   @model = @model_at_backup
+
+  // An index that's in no backup and never reached its mirror is now nowhere, so it needs no files.
+  for edit mirror in @fleet {
+    mirror.indexes = mirror.indexes.filter(index => not mirror.lost_since_backup.has(index))
+  }
+
+  // A mirror that was registered since the backup has lost its key, so it's registered once more.
   for at in 0..@fleet.size {
     if @fleet[at].client.get("/check-in").status() == 401 { @register_again(at) }
   }
@@ -323,6 +337,14 @@ test "a launch waits through a handover, a move and a restore" {
     expect world.model.stages[0] == :upcoming
     world.play([:all_check_in, :all_check_in, :announce(0)])
     expect world.model.stages[0] == :announced
+  })
+}
+
+test "a restore may forget an index that never reached its mirror" {
+  with_server(() => {
+    var world = World()
+    world.play([:add_release, :back_up, :pass(8), :spend(0), :pass(2), :lost_reply(0), :pass(15)])
+    world.play([:new_month, :restore, :all_check_in])
   })
 }
 
