@@ -4,6 +4,7 @@ import tasks
 import server/access_test { Customer }
 import server/request_search
 import server/scenarios { TestClient, anonymous, wait }
+import server/two_worlds
 import ./samples { release }
 import ./scenes { add_mirror, check_in, maintainer, post_release, put_region, serve, with_server }
 
@@ -110,6 +111,27 @@ test "a stranger can use only the health check, and a mirror only that and its c
     }
 
     expect scenarios.served_routes().size >= 18
+  })
+}
+
+test "neither a mirror nor a stranger can learn how to contact a volunteer" {
+  two_worlds.run(with_server, worlds => {
+    mirror = set_up()
+    other = add_mirror("other", volunteer: "bo")
+    _ = worlds.secretly_either(
+      owner: maintainer(),
+      outsiders: [mirror, other, anonymous()],
+      () => maintainer().put("/volunteers/bo", `{"contact":"bo@home.example"}`),
+      () => maintainer().put("/volunteers/bo", `{"contact":"+1 555 0100"}`),
+    )
+
+    for client in [mirror, other] {
+      serve(client, [release("1.0")])
+      expect client.post("/check-in", json.encode(scenes.report(1, []))).status() == 409
+    }
+
+    // two_worlds can't make up this request, since the region has mirrors.
+    for client in [mirror, other, anonymous()] { _ = client.delete("/regions/eu") }
   })
 }
 

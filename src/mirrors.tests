@@ -33,6 +33,20 @@ test "a key works until it's replaced or its mirror is removed" {
   })
 }
 
+test "a key is never saved, logged or listed" {
+  with_server(() => {
+    _ = put_region("eu")
+    _ = put_volunteer("ann")
+    for reply in [post_mirror("m", "ann", "eu"), maintainer().post("/mirrors/m/key", "")] {
+      key = reply.text_at("key")
+      _ = key_holder(reply).post("/check-in", json.encode(scenes.report(1, [])))
+      expect scenarios.count_writes_containing(key) == 0
+      expect not scenarios.server_log(0).any(line => line.contains(key))
+      expect not maintainer().get("/mirrors").contains(key)
+    }
+  })
+}
+
 test "a region can be removed once its mirrors have moved" {
   with_server(() => {
     for region in ["eu", "asia"] { _ = put_region(region) }
