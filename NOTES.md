@@ -16,7 +16,7 @@ SPEC.md is a brief, so each of these was decided here. The owner may want anothe
 3. Mirrors run by the same volunteer count as one toward a region's independent coverage.
 4. A release is announced only when every region has enough volunteers and bandwidth serving it.
 5. No mirror is told to fetch more than its disk, or what's left of its monthly bandwidth, can take.
-6. A release's files never change once it has been added.
+6. A release's files never change once it has been added, and its stage never goes back.
 7. Only maintainers manage regions, volunteers, mirrors and releases, and a mirror speaks only for itself.
 
 ## Other rules
