@@ -91,6 +91,13 @@ fn check_in(edit state: State, name: Str, report: Report, now: Moment) -> Orders
       and saved.identifies(report.published, (old state).statuses.row(name)?.value)
   }
 
+  // What `answer` claims about how long files are kept is true of the saved row.
+  claim if succeeds and state.statuses.row(name) is some(saved) {
+    was = (old state).statuses.row(name)?.value
+    (answered, _) = status.answer(was, report, assign(old state, name, report, now), now)
+    identical(saved.retention, answered.retention)
+  }
+
   claim state.statuses.differs_only_at((old state).statuses, name)
 
   before = state.statuses.get(name)?.value
