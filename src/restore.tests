@@ -79,3 +79,39 @@ test "an index that's newer than the backup keeps its files, whether or not it's
     expect check_in_serving(mirror, 6).int_at("remove.size") == 1
   })
 }
+
+// Each of these leaves a backup that agrees with the mirror's next report, though it has never seen
+// the mirror's last index.
+type Coincidence = no_index | second_restore | second_registration
+
+test "a forgotten index keeps its files even if the mirror's report agrees with the backup" {
+  coincidence = each(Coincidence.all)
+  with_server(() => {
+    var mirror = set_up()
+    first_backup = back_up()
+    _ = scenes.check_in(mirror, [])
+    backup = back_up()
+    wait(26h)
+    match coincidence {
+      :no_index => {}
+      :second_restore => restore(first_backup)
+      :second_registration => {
+        _ = maintainer().delete("/mirrors/m")
+        mirror = add_mirror("m")
+      }
+    }
+
+    forgotten = check_in_serving(mirror, 1)
+    expect forgotten.int_at("publish.releases.size") == 1
+
+    restore(backup)
+    mirror = scenes.key_holder(maintainer().post("/mirrors/m/key", ""))
+    _ = maintainer().post("/releases/1.0/retire", "")
+    published = if coincidence is :no_index { none } else { forgotten.int_at("publish.number") }
+    expect check_in_serving(mirror, published).int_at("remove.size") == 0
+    wait(24h + 59m)
+    expect check_in_serving(mirror, 2).int_at("remove.size") == 0
+    wait(2m)
+    expect check_in_serving(mirror, 3).int_at("remove.size") == 1
+  })
+}
