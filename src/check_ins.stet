@@ -10,6 +10,7 @@ import ./inventory { is_intact }
 import ./orders { Assignment, Orders }
 import ./readiness
 import ./retention { Index }
+import ./startup { Uptime }
 import ./state { database, State }
 import ./status { Report }
 
@@ -28,13 +29,16 @@ fn show_next(caller: SignedIn<Text>, request: Request) -> Next {
 }
 
 fn post(caller: SignedIn<Text>, request: Request, report: Report) -> Response {
+  uptime = startup.uptime()
+
   // A repeat mustn't get stored orders, whose index may name files that have gone since.
   database.write(request, rules.caller(caller).ignore_idempotency_key(), (state, tx) => {
-    http.json_of(200, check_in(edit state, access.mirror_name(tx.user_id, tx.role), report, tx.now))
+    name = access.mirror_name(tx.user_id, tx.role)
+    http.json_of(200, check_in(edit state, name, report, tx.now, uptime))
   })
 }
 
-fn check_in(edit state: State, name: Str, report: Report, now: Moment) -> Orders {
+fn check_in(edit state: State, name: Str, report: Report, now: Moment, uptime: Uptime) -> Orders {
   // A report is answered exactly when it's the next one.
   claim succeeds == (report.number == ((old state).statuses.row(name)?.latest.number else 0) + 1)
 
@@ -55,6 +59,16 @@ fn check_in(edit state: State, name: Str, report: Report, now: Moment) -> Orders
     every earlier: Index {
       if was.retention.protects(earlier, now) and now < earlier.expires + 1h {
         result.spares(earlier)
+      }
+    }
+  }
+
+  // Nor is anything that a valid index from before the server started could name, whatever the
+  // store says, unless the mirror shows that its newest index is on record.
+  claim if succeeds and not status.confirms_record(report, (old state).statuses.row(name)?.value) {
+    every forgotten: Index {
+      if forgotten.expires <= now - uptime + 24h and now < forgotten.expires + 1h {
+        result.spares(forgotten)
       }
     }
   }
@@ -94,7 +108,7 @@ fn check_in(edit state: State, name: Str, report: Report, now: Moment) -> Orders
   // What `answer` claims about how long files are kept is true of the saved row.
   claim if succeeds and state.statuses.row(name) is some(saved) {
     was = (old state).statuses.row(name)?.value
-    (answered, _) = status.answer(was, report, assign(old state, name, report, now), now)
+    (answered, _) = status.answer(was, report, assign(old state, name, report, now), now, uptime)
     identical(saved.retention, answered.retention)
   }
 
@@ -110,7 +124,7 @@ fn check_in(edit state: State, name: Str, report: Report, now: Moment) -> Orders
     )
   }
 
-  (after, given) = status.answer(before, report, assign(state, name, report, now), now)
+  (after, given) = status.answer(before, report, assign(state, name, report, now), now, uptime)
   state.statuses.put(name, Frozen.of(after))
   given
 }

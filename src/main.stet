@@ -12,6 +12,7 @@ import ./check_ins
 import ./mirrors
 import ./regions
 import ./releases
+import ./startup { Startup }
 import ./state { database }
 import ./volunteers
 
@@ -38,16 +39,18 @@ pub fn main() {
   // Check the settings first, since opening the data may upgrade it, and that can't be undone.
   http_config.validate(host)
   with saved_state.Store = database.open() {
-    cores.each(config.core_count(port), _ => {
-      http.serve(
-        host,
-        port,
-        http_config,
-        request => access.sign_in(maintainers, request),
-        http.coded_errors,
-        add_routes,
-        store: database.upkeep(),
-      )
-    })
+    with settings.Given = settings.give(Startup { at: Clock.monotonic() }) {
+      cores.each(config.core_count(port), _ => {
+        http.serve(
+          host,
+          port,
+          http_config,
+          request => access.sign_in(maintainers, request),
+          http.coded_errors,
+          add_routes,
+          store: database.upkeep(),
+        )
+      })
+    }
   }
 }

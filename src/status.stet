@@ -3,6 +3,7 @@ import json { Json }
 import ./inventory { Inventory, is_intact }
 import ./orders { Assignment, Orders, Resources }
 import ./retention { Index, Retention }
+import ./startup { Uptime }
 import ./values { Allowance, Downloads, Name }
 
 // How often a mirror has served each release in the last 30 days. Each report replaces the last, so
@@ -11,10 +12,12 @@ pub type DownloadCounts = Map<Name, Downloads>
   where it.size <= 1_000, "must have at most 1,000 releases"
 
 // `number` counts the mirror's check-ins, and the index that answers one has the same number.
-// `published` is the number of the index that the mirror is serving.
+// `published` is the number of the index that the mirror is serving, and `published_expires` is
+// that index's expiry, which tells it from any other with the same number.
 pub data Report {
   number: Int,
   published: Int?,
+  published_expires: Moment? = none,
   disk_bytes: Allowance,
   monthly_bandwidth: Allowance,
   bandwidth_used: Allowance,
@@ -113,12 +116,23 @@ spec fn Status.may_have_missed_index(self, named: Int?, before: Status?) -> Bool
   if named is none { was.published is not none } else { @published is none }
 }
 
+// The mirror gives both the number and the expiry of an index that's on record.
+pub spec fn confirms_record(report: Report, before: Status?) -> Bool {
+  was = before else return false
+  report.names(was.latest) or (was.published is some(index) and report.names(index))
+}
+
+spec fn Report.names(self, index: IndexSummary) -> Bool {
+  @published == index.number and @published_expires == index.expires
+}
+
 // Answers a report. `before` is none at a mirror's first check-in.
 pub fn answer(
   before: Status?,
   report: Report,
   assignment: Assignment,
   now: Moment,
+  _uptime: Uptime,
 ) -> (Status, Orders) {
   claim if before is some(was) { result.0.retention.honors(was.retention, now) }
   claim result.0.records(report, result.1, now)
