@@ -3,7 +3,8 @@
 ## Open questions
 SPEC.md is a brief, so each of these was decided here. The owner may want another answer.
 
-- **Should a mirror name its index by more than a number?** The store is told to forget every check-in when it opens a backup of its own making, but it can't tell a plain copy of the data folder, or a disk's snapshot, from a restart. After restoring one of those, mirrors count for what they served then, until they check in or six hours have passed since. And rule 2 can fail if a mirror's next report agrees with the copy by chance: it names the same number for another index (which takes a second restore, or a second registration), or it names no index both then and now. Having mirrors send back the index's `expires` would settle the first, but changes what every mirror has to send, so it wasn't done.
+- **Should `published_expires` be required?** The server can't tell a restart from a restored copy of its data. So to keep rule 2, a mirror that leaves that field out removes nothing for 25 hours after each start. If the server restarts daily, such a mirror never frees any space. Requiring the field would end that, but would refuse mirrors that don't send it yet.
+- **Should a restart reset readiness?** It doesn't, so after a plain copy of the data is restored, mirrors count for what they served then, until they check in or six hours have passed since. A reset would block announcements for about an hour after every start.
 - **What is "enough capacity"?** Maintainers give each region a number of independent volunteers and a number of downloads that they expect at a launch. The bandwidth left on the mirrors that serve the release has to cover that many downloads of its largest file. Traffic for other releases isn't subtracted, so the number has to allow for it, and for two launches at once.
 - **How long is an index valid?** 24 hours. Its files stay one hour longer, for slow clocks and downloads that have begun.
 - **Who says that two mirrors have the same volunteer?** A maintainer, who registers both. Nobody can sign up by themselves, since one person could then pose as several.
@@ -32,6 +33,7 @@ SPEC.md is a brief, so each of these was decided here. The owner may want anothe
 - A mirror that can't afford one download of a release's largest file keeps it, but doesn't advertise it.
 - A release's folder is removed whole, with any stray files in it. A folder that isn't named for a release counts as used space, and is never removed.
 - Nothing is removed for 25 hours after a mirror's first check-in, after it reports serving an index that isn't on record, or after it stops naming any. A restored backup may have forgotten the indexes that it published.
+- Nor is anything removed for 25 hours after the server starts, once a mirror has checked in without giving the number and the expiry of an index that's on record.
 - A check-in ignores `idempotency-key`, so old orders are never sent again.
 - Expiry goes by the server's clock. If that's more than an hour fast, files may be removed early.
 

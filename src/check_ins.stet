@@ -67,7 +67,7 @@ fn check_in(edit state: State, name: Str, report: Report, now: Moment, uptime: U
   // store says, unless the mirror shows that its newest index is on record.
   claim if succeeds and not status.confirms_record(report, (old state).statuses.row(name)?.value) {
     every forgotten: Index {
-      if forgotten.expires <= now - uptime + 24h and now < forgotten.expires + 1h {
+      if forgotten.expires - now <= 24h - uptime and now < forgotten.expires + 1h {
         result.spares(forgotten)
       }
     }
@@ -102,7 +102,7 @@ fn check_in(edit state: State, name: Str, report: Report, now: Moment, uptime: U
   claim if succeeds {
     state.statuses.row(name) is some(saved)
       and saved.records(report, result, now)
-      and saved.identifies(report.published, (old state).statuses.row(name)?.value)
+      and saved.identifies(report, (old state).statuses.row(name)?.value)
   }
 
   // What `answer` claims about how long files are kept is true of the saved row.

@@ -18,6 +18,7 @@ with scenarios
 data PretendMirror {
   client: TestClient,
   disk_bytes: Int,
+  sends_expiry: Bool = false,
   bandwidth_used: Int = 0,
   files: Map<Text, Folder> = Map(),
   downloads: DownloadCounts = Map(),
@@ -36,6 +37,7 @@ fn PretendMirror.ask(edit self) -> Orders {
   report = Report {
     number: next_number(@client),
     published: @published?.number,
+    published_expires: if @sends_expiry { @published?.expires } else { none },
     disk_bytes: @disk_bytes,
     monthly_bandwidth,
     bandwidth_used: @bandwidth_used,
@@ -181,6 +183,7 @@ fn World.new() -> World {
   fleet = List.filled_by(mirrors.size, at => PretendMirror {
     client: register(at, mirrors[at]),
     disk_bytes: 30,
+    sends_expiry: at % 2 == 0,
   })
 
   model = Model { mirrors, stages: [] }

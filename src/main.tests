@@ -5,8 +5,10 @@ import server/access_test { Customer }
 import server/request_search
 import server/scenarios { TestClient, anonymous, wait }
 import server/two_worlds
+import ./orders { Orders }
 import ./samples { release }
 import ./scenes { add_mirror, check_in, maintainer, post_release, put_region, serve, with_server }
+import ./status { Report }
 
 with scenarios
 
@@ -14,6 +16,14 @@ fn set_up() -> TestClient {
   _ = put_region("eu")
   _ = post_release(release("1.0"))
   add_mirror("m")
+}
+
+// Checks in, and returns the next report, for when the hold on a new mirror's files is over. It has
+// release 1.0, and gives the first index's expiry, so that a restart doesn't bring another hold.
+fn report_after_first_day(mirror: TestClient) -> Report {
+  first = json.decode<Orders>(check_in(mirror, []).body).publish
+  wait(26h)
+  Report { ..scenes.report(2, [release("1.0")]), published_expires: first.expires }
 }
 
 test "of two reports with the same number, only one gets orders" {
@@ -69,15 +79,12 @@ test "a mirror that's removed as it checks in leaves nothing behind" {
 test "whatever fails, an index that reached a mirror keeps its files" {
   with_server(() => {
     mirror = set_up()
-    _ = check_in(mirror, [])
-    wait(26h)
-    reply =
-      simulate(() => mirror.post("/check-in", json.encode(scenes.report(2, [release("1.0")]))))
+    var report = report_after_first_day(mirror)
+    reply = simulate(() => mirror.post("/check-in", json.encode(report)))
     expect maintainer().post("/releases/1.0/retire", "").status() == 200
 
-    // The report names no index, so only the saved record can protect the files.
-    var report = scenes.report(scenes.next_number(mirror), [release("1.0")])
-    report.published = none
+    // The report still names the first index, so only the saved record can protect the files.
+    report.number = scenes.next_number(mirror)
     removals = mirror.post("/check-in", json.encode(report)).int_at("remove.size")
     if reply.end is :status(200) { expect report.number == 3 }
     expect removals == if report.number == 3 { 0 } else { 1 }

@@ -1,7 +1,8 @@
 // The server forgets indexes, and uses their numbers again, when a backup is restored or a mirror
 // is registered again.
 import json
-import server/scenarios { Reply, TestClient, wait }
+import server/scenarios { Reply, TestClient, kill, start, wait }
+import ./orders { Orders }
 import ./samples { release }
 import ./scenes {
   add_mirror, back_up, maintainer, next_number, post_release, put_region, restore, with_server,
@@ -17,8 +18,13 @@ fn set_up() -> TestClient {
 }
 
 // Checks in as a mirror that has the files of release 1.0, and is serving this index.
-fn check_in_serving(mirror: TestClient, published: Int?) -> Reply {
-  report = Report { ..scenes.report(next_number(mirror), [release("1.0")]), published }
+fn check_in_serving(mirror: TestClient, published: Int?, expires: Moment? = none) -> Reply {
+  report = Report {
+    ..scenes.report(next_number(mirror), [release("1.0")]),
+    published,
+    published_expires: expires,
+  }
+
   reply = mirror.post("/check-in", json.encode(report))
   expect reply.status() == 200
   reply
@@ -113,5 +119,31 @@ test "a forgotten index keeps its files even if the mirror's report agrees with 
     expect check_in_serving(mirror, 2).int_at("remove.size") == 0
     wait(2m)
     expect check_in_serving(mirror, 3).int_at("remove.size") == 1
+  })
+}
+
+fn expiry_in(reply: Reply) -> Moment { json.decode<Orders>(reply.body).publish.expires }
+
+test "a restart delays removals only for a mirror that doesn't give its index's expiry" {
+  sends_expiry = each(true, false)
+  with_server(() => {
+    mirror = set_up()
+    expires = expiry_in(check_in_serving(mirror, none))
+    _ = maintainer().post("/releases/1.0/retire", "")
+    wait(26h)
+    kill()
+    start([])
+    reply = check_in_serving(mirror, 1, if sends_expiry { expires } else { none })
+    expect reply.int_at("remove.size") == if sends_expiry { 1 } else { 0 }
+  })
+}
+
+test "an index with the right number and another expiry doesn't count" {
+  difference = each(0ms, 1ms)
+  with_server(() => {
+    mirror = set_up()
+    expires = expiry_in(check_in_serving(mirror, none))
+    _ = check_in_serving(mirror, 1, expires + difference)
+    expect can_announce() == (difference == 0ms)
   })
 }

@@ -86,16 +86,16 @@ pub fn Retention.issue(edit self, number: Int, take releases: List<Release>, now
   Index { number, expires, releases }
 }
 
-// Keeps everything for as long as an index that was issued just now would need it. That's for a
+// Keeps everything for as long as an index that was issued at that time would need it. That's for a
 // mirror that may have published indexes of which there's no record here.
-pub fn Retention.keep_everything(edit self, now: Moment) {
+pub fn Retention.keep_everything(edit self, issued: Moment) {
   claim every version: Text {
     every at: Moment {
-      @keeps(version, at) == (at < now + 25h or (old self).keeps(version, at))
+      @keeps(version, at) == (at < issued + 25h or (old self).keeps(version, at))
     }
   }
 
-  claim @honors(old self, now)
+  claim @honors(old self, issued)
 
-  @all_until = max(@all_until, now + index_lifetime + grace)
+  @all_until = max(@all_until, issued + index_lifetime + grace)
 }

@@ -2,7 +2,7 @@
 import json { Json }
 import ./inventory { Inventory, is_intact }
 import ./orders { Assignment, Orders, Resources }
-import ./retention { Index, Retention }
+import ./retention { Index, Retention, grace, index_lifetime }
 import ./startup { Uptime }
 import ./values { Allowance, Downloads, Name }
 
@@ -39,6 +39,14 @@ pub fn Report.resources(self) -> Resources {
 }
 
 pub data IndexSummary { number: Int, expires: Moment, versions: Set<Text> }
+
+fn Report.may_name(self, index: IndexSummary) -> Bool {
+  claim result
+    == (@published == index.number
+      and (@published_expires is none or @published_expires == index.expires))
+
+  @published == index.number and (@published_expires else index.expires) == index.expires
+}
 
 // `latest` is the last index that the mirror was sent, and `published` is the one that it said it
 // was serving. `bandwidth_left` is what remains once it has fetched what it was told to.
@@ -100,13 +108,14 @@ spec fn Status.knows(self, index: IndexSummary) -> Bool {
 
 // The mirror is taken to serve an index just when it names one that it's known to have been sent.
 // Any other number that it names is remembered.
-pub spec fn Status.identifies(self, named: Int?, before: Status?) -> Bool {
+pub spec fn Status.identifies(self, report: Report, before: Status?) -> Bool {
   if @published is some(index) {
-    named == index.number and before is some(was) and was.knows(index) and @unknown_number is none
+    report.may_name(index) and before is some(was) and was.knows(index) and @unknown_number is none
   } else {
-    @unknown_number == (named else before?.unknown_number) and every index: IndexSummary {
-      if before is some(was) and was.knows(index) { named != index.number }
-    }
+    @unknown_number == (report.published else before?.unknown_number)
+      and every index: IndexSummary {
+        if before is some(was) and was.knows(index) { not report.may_name(index) }
+      }
   }
 }
 
@@ -119,11 +128,8 @@ spec fn Status.may_have_missed_index(self, named: Int?, before: Status?) -> Bool
 // The mirror gives both the number and the expiry of an index that's on record.
 pub spec fn confirms_record(report: Report, before: Status?) -> Bool {
   was = before else return false
-  report.names(was.latest) or (was.published is some(index) and report.names(index))
-}
-
-spec fn Report.names(self, index: IndexSummary) -> Bool {
-  @published == index.number and @published_expires == index.expires
+  report.published_expires is not none
+    and (report.may_name(was.latest) or (was.published is some(index) and report.may_name(index)))
 }
 
 // Answers a report. `before` is none at a mirror's first check-in.
@@ -132,11 +138,11 @@ pub fn answer(
   report: Report,
   assignment: Assignment,
   now: Moment,
-  _uptime: Uptime,
+  uptime: Uptime,
 ) -> (Status, Orders) {
   claim if before is some(was) { result.0.retention.honors(was.retention, now) }
   claim result.0.records(report, result.1, now)
-  claim result.0.identifies(report.published, before)
+  claim result.0.identifies(report, before)
 
   // If the mirror may have published an index that isn't known, it keeps everything for 25 hours.
   claim if result.0.may_have_missed_index(report.published, before) {
@@ -147,8 +153,19 @@ pub fn answer(
     }
   }
 
-  // Otherwise it keeps no more than its indexes need, and neither hold lasts any longer.
-  claim if before is some(was) and not result.0.may_have_missed_index(report.published, before) {
+  // So it does for the server's first 25 hours, unless it shows that its index is on record.
+  claim if uptime < 25h and not confirms_record(report, before) {
+    every version: Text {
+      every at: Moment {
+        if now <= at < now - uptime + 25h { result.0.retention.keeps(version, at) }
+      }
+    }
+  }
+
+  // Otherwise it keeps no more than its indexes need, and no hold lasts any longer.
+  claim if before is some(was)
+      and not result.0.may_have_missed_index(report.published, before)
+      and (uptime >= 25h or confirms_record(report, before)) {
     result.0.retention.adds_only(result.1.publish, was.retention)
   }
 
@@ -163,7 +180,7 @@ pub fn answer(
   claim result.1.carries_out(assignment, report.resources(), result.0.retention, now)
   claim if assignment.is_consistent() { result.1.spares(result.1.publish) }
 
-  published = if before is some(was) { was.index_numbered(report.published) } else { none }
+  published = if before is some(was) { was.index_named_by(report) } else { none }
   unknown_number = if published is none {
     report.published else before?.unknown_number
   } else {
@@ -171,11 +188,17 @@ pub fn answer(
   }
 
   // A mirror that was registered again, or whose record came from a backup, may have published
-  // indexes that aren't known here. That's ruled out if it names one that is, since it never
-  // goes back to an older one.
+  // indexes that aren't known here.
   has_published = report.published is not none or before?.published is not none
   var retention = before?.retention else Retention()
   if before is none or (has_published and published is none) { retention.keep_everything(now) }
+
+  // A backup may also agree with the report by chance, and any start may have been on one. That's
+  // ruled out by a known index's expiry, since a mirror never goes back to an older index.
+  is_confirmed = published is not none and report.published_expires is not none
+  if not is_confirmed and uptime < index_lifetime + grace {
+    retention.keep_everything(now - uptime)
+  }
 
   mirror = report.resources()
   given = orders.decide(edit retention, report.number, mirror, assignment, now)
@@ -195,12 +218,12 @@ pub fn answer(
 }
 
 // If the latest index never reached the mirror, it's still serving the one that it had before.
-fn Status.index_numbered(self, number: Int?) -> IndexSummary? {
-  if number == @unknown_number {
+fn Status.index_named_by(self, report: Report) -> IndexSummary? {
+  if report.published == @unknown_number {
     none
-  } else if number == @latest.number {
+  } else if report.may_name(@latest) {
     @latest
-  } else if number == @published?.number {
+  } else if @published is some(index) and report.may_name(index) {
     @published
   } else {
     none
