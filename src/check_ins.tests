@@ -1,4 +1,5 @@
 import server/scenarios { TestClient, kill, start, wait }
+import ./inventory { Folder }
 import ./samples { release }
 import ./scenes { add_mirror, maintainer, post_release, put_region, with_server }
 
@@ -86,5 +87,30 @@ test "a folder that isn't a release takes up space, but is never removed" {
       expect reply.int_at("remove.size") == 0 and reply.int_at("fetch.size") == 0
       wait(26h)
     }
+  })
+}
+
+test "a served release isn't given up for one that the mirror can't afford to finish" {
+  // Removing a release's files may leave its empty folder behind.
+  files_held = each(0, 1)
+  with_server(() => {
+    mirror = set_up()
+    newer = release("2.0", [1, 11])
+    _ = post_release(newer)
+    var held: Map<Text, Folder> = samples.holding([release("1.0")])
+    held["2.0"] = samples.folder_of(newer.files[..files_held])
+    report = Report { ..scenes.report(1, [], disk_bytes: 12, bandwidth: 10), files: held }
+    reply = mirror.post("/check-in", json.encode(report))
+    expect reply.int_at("fetch.size") == 0
+    expect reply.int_at("publish.releases.size") == 1
+  })
+}
+
+test "two served releases aren't given up when the mirror can afford only one new one" {
+  with_server(() => {
+    mirror = set_up()
+    for version in ["1.1", "2.0", "2.1"] { _ = post_release(release(version)) }
+    reply = scenes.check_in(mirror, [release("1.0"), release("1.1")], disk_bytes: 20, bandwidth: 19)
+    expect reply.int_at("publish.releases.size") == 1
   })
 }
