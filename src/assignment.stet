@@ -2,7 +2,7 @@
 import ./catalog { Listing, Release }
 import ./coverage { Member, Region }
 import ./inventory
-import ./orders { Assignment, Resources }
+import ./orders { Assignment, Resources, traffic_for }
 import ./status { DownloadCounts }
 
 const launch_period = 24h * 7
@@ -99,6 +99,9 @@ pub fn fill_disk(mirror: Resources, take ranked: List<Release>, known: [Text]) -
   claim every release in old ranked {
     result.wanted.has(release) or not can_add(mirror, known, result.wanted, release)
   }
+
+  // The mirror can afford all that's wanted, so it gives up nothing for a release that can't come.
+  claim result.wanted.sum(release => traffic_for(mirror.held, release)) <= mirror.bandwidth_left
 
   // What's wanted fits once the rest has gone, so the mirror never waits for room that won't come.
   claim result.wanted.is_empty() or room_left(mirror, known, result.wanted) >= 0

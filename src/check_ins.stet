@@ -132,6 +132,10 @@ fn check_in(edit state: State, name: Str, report: Report, now: Moment, uptime: U
 fn assign(state: State, name: Str, report: Report, now: Moment) -> Assignment {
   claim result.is_consistent()
 
+  // The mirror can afford to fetch all that it's assigned.
+  claim result.wanted.sum(release => orders.traffic_for(report.files, release))
+    <= max(0, report.monthly_bandwidth - report.bandwidth_used)
+
   // The mirror is to carry only active releases, and as many as fit, and to give up all the others.
   claim every release in result.wanted { state.is_active(release) }
   claim every version: Text {

@@ -107,7 +107,7 @@ spec fn Resources.can_fetch(self, releases: [Release]) -> Bool {
       <= max(0, @disk_bytes - inventory.bytes_used(@held))
 }
 
-spec fn traffic_for(held: Inventory, release: Release) -> Int {
+pub spec fn traffic_for(held: Inventory, release: Release) -> Int {
   lacked(held, release).sum(file => file.bytes)
 }
 
