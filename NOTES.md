@@ -26,7 +26,7 @@ SPEC.md is a brief, so each of these was decided here. The owner may want anothe
 - A release has a gap if the region's other mirrors have too few volunteers and this one would add another, or if they can't afford its demand.
 - Demand is the last 30 days' downloads, as reported by the region's mirrors that are still checking in. Until a week after a release is announced, it's at least the region's `launch_downloads`.
 - When a region's disks are full, a less popular release may go unadvertised there, for a day or two while mirrors make room for another, or for good if there's no room for both.
-- A mirror isn't assigned a new release that its remaining bandwidth couldn't fetch.
+- A mirror also passes over a release whose missing files it couldn't afford along with those of the releases before it. It keeps what it has of that one if the room that's left would hold all of it.
 
 **Orders**
 - A release is fetched and advertised whole. Fetches count against the mirror's bandwidth, and don't count on space that the same reply frees.

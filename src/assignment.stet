@@ -84,55 +84,92 @@ spec fn full_size(mirror: Resources, release: Release) -> Int {
     + release.files.sum(file => inventory.growth(mirror.held, release.version, file))
 }
 
-// There's room for this release too, and the mirror has begun it or can afford to fetch it.
-pub spec fn can_add(mirror: Resources, known: [Text], wanted: [Release], release: Release) -> Bool {
-  full_size(mirror, release) <= room_left(mirror, known, wanted)
-    and (mirror.held.has(release.version)
-      or release.files.sum(file => file.bytes) <= mirror.bandwidth_left)
+spec fn traffic(mirror: Resources, releases: [Release]) -> Int {
+  releases.sum(release => traffic_for(mirror.held, release))
 }
 
-// Takes each release in turn if there's still room for it. `known` is the versions among the
-// mirror's folders, including retired ones. Any other folder isn't this service's to remove.
+// The mirror has the room and the bandwidth for this release too.
+pub spec fn can_add(mirror: Resources, known: [Text], wanted: [Release], release: Release) -> Bool {
+  full_size(mirror, release) <= room_left(mirror, known, wanted)
+    and traffic(mirror, wanted) + traffic_for(mirror.held, release) <= mirror.bandwidth_left
+}
+
+// Takes each release in turn if there's still room and bandwidth for it. `known` is the versions
+// among the mirror's folders, including retired ones. Any other folder isn't this service's to
+// remove.
 pub fn fill_disk(mirror: Resources, take ranked: List<Release>, known: [Text]) -> Assignment {
   claim result.is_consistent()
-  claim every release in result.wanted { (old ranked).has(release) }
+  claim every release in result.wanted + result.postponed { (old ranked).has(release) }
   claim every release in old ranked {
     result.wanted.has(release) or not can_add(mirror, known, result.wanted, release)
   }
 
   // The mirror can afford all that's wanted, so it gives up nothing for a release that can't come.
-  claim result.wanted.sum(release => traffic_for(mirror.held, release)) <= mirror.bandwidth_left
+  claim traffic(mirror, result.wanted) <= mirror.bandwidth_left
 
-  // What's wanted fits once the rest has gone, so the mirror never waits for room that won't come.
-  claim result.wanted.is_empty() or room_left(mirror, known, result.wanted) >= 0
+  // What it keeps fits once the rest has gone, so it never waits for room that won't come.
+  claim (result.wanted + result.postponed).is_empty()
+    or room_left(mirror, known, result.wanted + result.postponed) >= 0
+
+  // It gives up a release that it has begun only for lack of room.
+  claim every release in old ranked {
+    if folder_size(mirror, release.version) > 0 {
+      (result.wanted + result.postponed).has(release)
+        or full_size(mirror, release) > room_left(mirror, known, result.wanted + result.postponed)
+    }
+  }
 
   claim every version: Text {
-    result.unwanted.has(version)
-      == (known.has(version) and not result.wanted.any(release => release.version == version))
+    result.unwanted.has(version) == (known.has(version) and not result.includes(version))
   }
 
   reclaimable = known.sum(version => folder_size(mirror, version))
   var room = mirror.disk_bytes - (inventory.bytes_used(mirror.held) - reclaimable)
-  var wanted = List<Release>()
+  var bandwidth: Int = mirror.bandwidth_left
+  var wanted = List<Release>(), unfinished = List<(Release, Int)>()
   for at, release in take ranked {
     invariant room == room_left(mirror, known, wanted) and (wanted.is_empty() or room >= 0)
+    invariant bandwidth == mirror.bandwidth_left - traffic(mirror, wanted) and bandwidth >= 0
     invariant every done in (old ranked)[..at] {
       wanted.has(done) or not can_add(mirror, known, wanted, done)
     }
 
-    // Nothing should be dropped for a release that the mirror can't afford to fetch.
-    is_new = not mirror.held.has(release.version)
-    if is_new and release.files.sum(file => file.bytes) > mirror.bandwidth_left { continue }
+    invariant every done in (old ranked)[..at] {
+      if folder_size(mirror, done.version) > 0 {
+        wanted.has(done) or any begun in unfinished { begun.0 == done }
+      }
+    }
 
-    space = folder_size(mirror, release.version)
-      + release.files.sum(file => inventory.growth(mirror.held, release.version, file))
-    if space > room { continue }
-    room -= space
-    wanted.push(release)
+    invariant every begun in unfinished {
+      (old ranked).has(begun.0) and begun.1 == full_size(mirror, begun.0)
+    }
+
+    used = folder_size(mirror, release.version)
+    space = used + release.files.sum(file => inventory.growth(mirror.held, release.version, file))
+    missing = inventory.missing_files(mirror.held, release).sum(file => file.bytes)
+    if space <= room and missing <= bandwidth {
+      room -= space
+      bandwidth -= missing
+      wanted.push(release)
+    } else if used > 0 {
+      unfinished.push((release, space))
+    }
   }
 
-  wanted_versions = Set.of(wanted.map(release => copy release.version))
-  Assignment { wanted, unwanted: known.filter(version => not wanted_versions.has(version)) }
+  // Any room that's left saves the mirror from fetching the same files again next month.
+  var postponed = List<Release>()
+  for at, (release, space) in unfinished {
+    invariant room == room_left(mirror, known, wanted + postponed)
+      and ((wanted + postponed).is_empty() or room >= 0)
+    invariant every done in unfinished[..at] { postponed.has(done.0) or done.1 > room }
+
+    if space > room { continue }
+    room -= space
+    postponed.push(release)
+  }
+
+  kept = Set.of(wanted.map(it => copy it.version) + postponed.map(it => copy it.version))
+  Assignment { wanted, postponed, unwanted: known.filter(version => not kept.has(version)) }
 }
 
 fn folder_size(mirror: Resources, version: Str) -> Int {

@@ -114,3 +114,16 @@ test "other folders and stray files leave less room" {
 
   expect wanted_versions(mirror, [release("a"), release("b")], known: ["a"]) == ["a"]
 }
+
+test "a release that the mirror can't afford to finish is kept only in room that's left over" {
+  ranked: List<Release> = [release("begun", [5, 50]), release("old")]
+  known: List<Text> = ["begun", "old"]
+  held = holding([release("begun", [5]), release("old")])
+  var mirror = Resources { held, disk_bytes: 65, bandwidth_left: 49 }
+  expect fill_disk(mirror, ranked, known)
+    == Assignment { wanted: [ranked[1]], postponed: [ranked[0]], unwanted: [] }
+  mirror.disk_bytes = 64
+  expect fill_disk(mirror, ranked, known) == Assignment { wanted: [ranked[1]], unwanted: ["begun"] }
+  mirror.bandwidth_left = 50
+  expect fill_disk(mirror, ranked, known) == Assignment { wanted: [ranked[0]], unwanted: ["old"] }
+}

@@ -137,7 +137,7 @@ fn assign(state: State, name: Str, report: Report, now: Moment) -> Assignment {
     <= max(0, report.monthly_bandwidth - report.bandwidth_used)
 
   // The mirror is to carry only active releases, and as many as fit, and to give up all the others.
-  claim every release in result.wanted { state.is_active(release) }
+  claim every release in result.wanted + result.postponed { state.is_active(release) }
   claim every version: Text {
     if state.releases.row(version) is some(listing) and listing.stage is not :retired {
       result.wanted.has(listing.release)
@@ -152,8 +152,7 @@ fn assign(state: State, name: Str, report: Report, now: Moment) -> Assignment {
 
   claim every version: Text {
     result.unwanted.has(version)
-      == (known_versions(state, report).has(version)
-        and not result.wanted.any(release => release.version == version))
+      == (known_versions(state, report).has(version) and not result.includes(version))
   }
 
   mirror = state.mirrors.get(name) else panic("check_caller has found this mirror's key")

@@ -20,12 +20,16 @@ pub spec fn Orders.spares(self, index: Index) -> Bool {
 // What a mirror has to work with.
 pub data Resources { held: Inventory, disk_bytes: Allowance, bandwidth_left: Allowance }
 
-// The releases that a mirror should carry, most important first, and the versions that it has files
-// of and shouldn't carry.
-pub data Assignment { wanted: List<Release>, unwanted: List<Text> }
+// A mirror should carry the `wanted` releases, most important first. It keeps what it has of the
+// `postponed` ones until it can afford the rest, and gives up its files of the `unwanted` versions.
+pub data Assignment { wanted: List<Release>, postponed: List<Release> = [], unwanted: List<Text> }
 
 pub spec fn Assignment.is_consistent(self) -> Bool {
   every release in @wanted { not @unwanted.has(release.version) }
+}
+
+pub spec fn Assignment.includes(self, version: Str) -> Bool {
+  (@wanted + @postponed).any(release => release.version == version)
 }
 
 // These orders carry out the assignment as far as they safely can, and do nothing else.
