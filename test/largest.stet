@@ -1,8 +1,10 @@
 // Runs the built server with the largest catalog and the largest report that it accepts, and kills
-// it to show that its data is really on the disk. The program's path is in PROGRAM, and its address
-// in URL.
+// it to show that its data is really on the disk. One mirror then leaves the largest replies
+// unread, and another has to be served anyway. The program's path is in PROGRAM, and its address in
+// URL.
 import exec
 import json { Json }
+import net
 import settings
 import web
 
@@ -20,7 +22,10 @@ fn start() -> exec.Child {
   options = exec.Start {
     output: :pipe,
     error: :inherit,
-    settings: [exec.EnvVar { name: "MAINTAINER_TOKENS", value: "mia:{token}" }],
+    settings: [
+      exec.EnvVar { name: "MAINTAINER_TOKENS", value: "mia:{token}" },
+      exec.EnvVar { name: "STET_MEMORY", value: "2G" },
+    ],
     overrides: exec.any_environment(),
   }
 
@@ -81,14 +86,30 @@ fn check_in(mirror: web.Client, number: Int, folder_count: Size) -> Orders {
   mirror.request("/check-in", request).parse_json<Orders>()
 }
 
+// Returns the new mirror's key.
+fn register(maintainer: web.Client, name: Str) -> Text {
+  mirror = json.object().put("name", name).put("volunteer", "ann").put("region", "eu")
+  maintainer.post_json<Registered>("/mirrors", mirror.finish()).key
+}
+
+// Checks in with an empty disk, and reads only the start of the reply.
+fn stall(key: Str, number: Int) -> net.Conn {
+  body = json.encode(Report { number, published: none, files: Map() })
+  connection = net.connect("127.0.0.1", settings.port("PORT") else panic("PORT isn't set"))
+  connection.add(
+    "POST /check-in HTTP/1.1\r\nhost: 127.0.0.1\r\nauthorization: Bearer {key}\r\n"
+      + "content-type: application/json\r\ncontent-length: {body.size}\r\n\r\n{body}"
+  )
+  _ = connection.next()
+  connection
+}
+
 fn main() {
   var server = start()
   maintainer = client(token)
   put(maintainer, "/regions/eu", `{"min_volunteers":1,"launch_downloads":1000}`)
   put(maintainer, "/volunteers/ann", `{"contact":"ann@example.org"}`)
-  mirror = client(
-    maintainer.post_json<Registered>("/mirrors", `{"name":"m","volunteer":"ann","region":"eu"}`).key
-  )
+  mirror = client(register(maintainer, "m"))
   for number in 0..500 {
     _ = maintainer.post_json<Ignored>("/releases", release(number))
   }
@@ -102,6 +123,12 @@ fn main() {
   if maintainer.post_json<Stage>("/releases/{version(499)}/announce", "\{}").stage != "announced" {
     panic("the release wasn't announced")
   }
+
+  stalled_key = register(maintainer, "stalled")
+  var unread = List<net.Conn>()
+  for number in 1..=50 { unread.push(stall(stalled_key, number)) }
+  if check_in(mirror, 4, 0).fetch.size != 50_000 { panic("another mirror held up its orders") }
+  unread.clear()
 
   if exec.stop(server, :term, 10s) is not :exited(0) { panic("the server didn't stop cleanly") }
 }
