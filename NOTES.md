@@ -47,3 +47,4 @@ SPEC.md is a brief, so each of these was decided here. The owner may want anothe
 - Names and versions are 1 to 64 of `a-z 0-9 . _ + -`, beginning with a letter or a digit. A file's name may have capitals and be 128 long, but two in a release can't differ only in case.
 - There can be 100 regions, 2,000 mirrors with 200 in a region, and 500 releases that aren't retired. A release has 1 to 100 files, each of 1 byte to 1 TB.
 - A report can have 32 MiB, 100,000 files, 1,000 download counts, and up to 1 PB of disk or bandwidth.
+- A mirror can have 4 calls open at once, and a maintainer 4,000. Any more get 429.

@@ -9,6 +9,13 @@ import ./state { database }
 pub const maintainer_role = 1
 const mirror_role = 0
 
+// A reply stays in memory until it's read, so without a limit one mirror could use it all up. A
+// mirror needs one call at a time, and the rest allow for connections that have been lost.
+pub const max_open_calls = 4
+
+// A maintainer may have this many times more.
+const maintainer_share = 1_000
+
 // Mirrors and maintainers share one set of ids.
 const mirror_prefix = "mirror:"
 
@@ -24,7 +31,7 @@ pub fn mirror_id(name: Str) -> Text { "{mirror_prefix}{name}" }
 
 pub fn sign_in(maintainers: config.Tokens, request: http.SignInRequest) -> auth.SignIn<Text> {
   if auth.verify_token(request.bearer(), maintainers) is some(proof) {
-    return auth.by_proof(proof, maintainer_role)
+    return auth.by_proof(proof, maintainer_role).with_tenant_size(_ => maintainer_share)
   }
 
   auth.by_hash(request.bearer(), hash => {

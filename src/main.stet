@@ -32,6 +32,7 @@ pub fn main() {
   maintainers = config.tokens_from_env("MAINTAINER_TOKENS")
   http_config = http.Config {
     max_body: 65_536,
+    calls_per_tenant: access.max_open_calls,
     staff_role: access.maintainer_role,
     logged_params: ["name", "version"],
   }

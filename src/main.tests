@@ -75,6 +75,28 @@ test "a mirror that's removed as it checks in leaves nothing behind" {
   })
 }
 
+test "a mirror may have four calls open, which holds up neither another mirror nor a maintainer" {
+  with_server(() => {
+    busy = set_up()
+    other = add_mirror("other")
+    report = json.encode(scenes.report(1, []))
+    (own, edits, another) = tasks.all(
+      () => tasks.map_index(6, _ => busy.with_slow_body(5s).post("/check-in", report).status()),
+      () => tasks.map_index(20, at => {
+        maintainer().with_slow_body(5s).put("/volunteers/v{at}", `{"contact":"x"}`).status()
+      }),
+      () => {
+        wait(1s)
+        other.post("/check-in", report).status()
+      },
+    )
+
+    expect own.sorted() == [200, 409, 409, 409, 429, 429]
+    expect another == 200 and edits.all(status => status == 200)
+    expect check_in(busy, []).status() == 200
+  })
+}
+
 // This runs many times, each with a crash, a power loss or a disk fault at a different point.
 test "whatever fails, an index that reached a mirror keeps its files" {
   with_server(() => {
