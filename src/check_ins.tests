@@ -2,6 +2,7 @@ import server/scenarios { TestClient, kill, start, wait }
 import ./inventory { Folder }
 import ./samples { release }
 import ./scenes { add_mirror, maintainer, post_release, put_region, with_server }
+import ./values { Downloads, Name }
 
 with scenarios
 
@@ -112,5 +113,26 @@ test "two served releases aren't given up when the mirror can afford only one ne
     for version in ["1.1", "2.0", "2.1"] { _ = post_release(release(version)) }
     reply = scenes.check_in(mirror, [release("1.0"), release("1.1")], disk_bytes: 20, bandwidth: 19)
     expect reply.int_at("publish.releases.size") == 1
+  })
+}
+
+// The release that an empty mirror is told to fetch, when it has room for one.
+fn first_choice(mirror: TestClient, downloads: [(Name, Downloads)] = []) -> Text {
+  var report = scenes.report(scenes.next_number(mirror), [], disk_bytes: 10)
+  report.downloads = Map.of_pairs(downloads)
+  mirror.post("/check-in", json.encode(report)).text_at("fetch.0.release")
+}
+
+test "a mirror's assignment goes by its own downloads, volunteer and region" {
+  with_server(() => {
+    for region in ["asia", "eu"] { _ = put_region(region, min_volunteers: 2) }
+    for version in ["old", "new"] { _ = post_release(release(version)) }
+    scenes.serve(add_mirror("first", "ann", "asia"), [release("new")])
+
+    expect first_choice(add_mirror("second", "ann", "asia")) == "old"
+    expect first_choice(add_mirror("abroad", "ann", "eu")) == "new"
+    independent = add_mirror("independent", "bo", "asia")
+    expect first_choice(independent) == "new"
+    expect first_choice(independent, [("old", 1)]) == "old"
   })
 }
