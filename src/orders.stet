@@ -77,10 +77,13 @@ spec fn removes_all(
   }
 }
 
-// Each fetch is of a wanted release's file that the mirror lacks, from that release's source.
+// Each fetch is of a wanted release's file that the mirror lacks, from that release's source, and
+// comes with the rest of that release.
 spec fn fetches_only(fetches: [Fetch], held: Inventory, wanted: [Release]) -> Bool {
   every fetch in fetches {
-    any release in wanted { fetch.is_needed_for(release, held) }
+    any release in wanted {
+      fetch.is_needed_for(release, held) and completes(fetches, held, release)
+    }
   }
 }
 

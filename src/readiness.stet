@@ -97,9 +97,21 @@ pub fn is_ready(state: State, release: Release, now: Moment) -> Bool {
       }
     })
 
-  state.regions.size() > 0 and state.regions.all()
-    .to_list()
-    .all(((name, region)) => { region.is_covered_by(coverage_in(state, name, release, now)) })
+  // A ready release survives the loss of any one volunteer, in each region that asks for two.
+  claim every name: Text {
+    if result and state.regions.row(name) is some(region) and region.min_volunteers >= 2 {
+      every lost: Text {
+        any other: Text {
+          other != lost and serves_in(state, name, other, release, now)
+        }
+      }
+    }
+  }
+
+  state.regions.size() > 0
+    and state.regions.all()
+      .to_list()
+      .all(((name, region)) => is_covered(state, name, region, release, now))
 }
 
 // The line sets what was found beside what's needed, and lists each volunteer once.

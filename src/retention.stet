@@ -19,7 +19,15 @@ pub Retention is store.Row
 pub Retention is Equal
 
 // This keeps nothing, so it's for a mirror that has never been sent an index.
-pub fn Retention.new() -> Retention { Retention {} }
+pub fn Retention.new() -> Retention {
+  claim every version: Text {
+    every at: Moment {
+      if at >= Moment.epoch() { not result.keeps(version, at) }
+    }
+  }
+
+  Retention {}
+}
 
 pub fn Retention.keeps(self, version: Str, at: Moment) -> Bool {
   at < @all_until or (@until.get(version) is some(until) and at < until)
