@@ -22,7 +22,7 @@ fn set_up() -> TestClient {
 // release 1.0, and gives the first index's expiry, so that a restart doesn't bring another hold.
 fn report_after_first_day(mirror: TestClient) -> Report {
   first = json.decode<Orders>(check_in(mirror, []).body).publish
-  wait(26h)
+  wait(26h, jumps: 1)
   Report { ..scenes.report(2, [release("1.0")]), published_expires: first.expires }
 }
 
@@ -41,9 +41,7 @@ test "of two reports with the same number, only one gets orders" {
 test "a check-in that races a retirement doesn't lose the files of the index that it's sent" {
   with_server(() => {
     mirror = set_up()
-    _ = check_in(mirror, [])
-    wait(26h)
-    report = json.encode(scenes.report(2, [release("1.0")]))
+    report = json.encode(report_after_first_day(mirror))
     replies = simulate(only: [], () => tasks.map_index(2, at => {
       if at == 0 {
         mirror.post("/check-in", report)
