@@ -4,12 +4,14 @@
 SPEC.md is a brief, so each of these was decided here. The owner may want another answer.
 
 - **Should `published_expires` be required?** The server can't tell a restart from a restored copy of its data. So to keep rule 2, a mirror that leaves that field out removes nothing for 25 hours after each start. If the server restarts daily, such a mirror never frees any space. Requiring the field would end that, but would refuse mirrors that don't send it yet.
+- **Should an upcoming release outrank extra copies of a popular one?** It doesn't while the popular one's last 30 days of downloads are more than `launch_downloads`, and more than the region's other mirrors can still afford. If disks are full, the new release may then get no mirror, and can't be announced. Putting it first would take bandwidth from the release that people are using.
 - **Should a restart reset readiness?** It doesn't, so after a plain copy of the data is restored, mirrors count for what they served then, until they check in or six hours have passed since. A reset would block announcements for about an hour after every start.
 - **What is "enough capacity"?** Maintainers give each region a number of independent volunteers and a number of downloads that they expect at a launch. The bandwidth left on the mirrors that serve the release has to cover that many downloads of its largest file. Traffic for other releases isn't subtracted, so the number has to allow for it, and for two launches at once.
 - **How long is an index valid?** 24 hours. Its files stay one hour longer, for slow clocks and downloads that have begun.
 - **Who says that two mirrors have the same volunteer?** A maintainer, who registers both. Nobody can sign up by themselves, since one person could then pose as several.
 - **May a release be downloaded before it's announced?** Yes. Mirrors advertise it as soon as they have it, and readiness is measured by that. So there's no embargo for a security release.
-- **Are mirrors believed?** Yes. The service never calls a mirror, so it goes by the files, usage and downloads that each one reports.
+- **Are mirrors believed?** Yes. The service never calls a mirror, so it goes by the files, usage and downloads that each one reports. One mirror that overstates a release's downloads can make the others in its region give up other releases for it.
+- **Is the server's clock believed?** Yes. If it's more than an hour fast, files may be removed early, which breaks rule 2. Each removal could carry a time for the mirror to check against its own clock, but every mirror would have to change.
 
 ## Rules that must always hold
 1. No mirror is told to publish an index that names a file it lacks, or has a damaged copy of.
@@ -35,7 +37,6 @@ SPEC.md is a brief, so each of these was decided here. The owner may want anothe
 - Nothing is removed for 25 hours after a mirror's first check-in, after it reports serving an index that isn't on record, or after it stops naming any. A restored backup may have forgotten the indexes that it published.
 - Nor is anything removed for 25 hours after the server starts, once a mirror has checked in without giving the number and the expiry of an index that's on record.
 - A check-in ignores `idempotency-key`, so old orders are never sent again.
-- Expiry goes by the server's clock. If that's more than an hour fast, files may be removed early.
 
 **Readiness**
 - A mirror counts for a release if it checked in within six hours, the release is in both the unexpired index that it says it's serving and the last one it was sent, and it can afford a download.
