@@ -29,6 +29,7 @@ SPEC.md is a brief, so each of these was decided here. The owner may want anothe
 - Demand is the last 30 days' downloads, as reported by the region's mirrors that are still checking in. Until a week after a release is announced, it's at least the region's `launch_downloads`.
 - When a region's disks are full, a less popular release may go unadvertised there, for a day or two while mirrors make room for another, or for good if there's no room for both.
 - A mirror also passes over a release whose missing files it couldn't afford along with those of the releases before it. It keeps what it has of that one if the room that's left would hold all of it.
+- Stray files and oversized copies in a release's folder count toward its size. If it then doesn't fit, it's removed and fetched afresh.
 
 **Orders**
 - A release is fetched and advertised whole. Fetches count against the mirror's bandwidth, and don't count on space that the same reply frees.
@@ -47,5 +48,5 @@ SPEC.md is a brief, so each of these was decided here. The owner may want anothe
 **Limits**
 - Names and versions are 1 to 64 of `a-z 0-9 . _ + -`, beginning with a letter or a digit. A file's name may have capitals and be 128 long, but two in a release can't differ only in case.
 - There can be 100 regions, 2,000 mirrors with 200 in a region, and 500 releases that aren't retired. A release has 1 to 100 files, each of 1 byte to 1 TB.
-- A report can have 32 MiB, 100,000 files, 1,000 download counts, and up to 1 PB of disk or bandwidth.
+- A report can have 32 MiB, 100,000 files of up to 1 TB each, 1,000 download counts, and up to 1 PB of disk or bandwidth.
 - A mirror can have 4 calls open at once, and a maintainer 4,000. Any more get 429.
