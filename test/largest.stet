@@ -1,7 +1,7 @@
 // Runs the built server with the largest catalog and the largest report that it accepts, and kills
 // it to show that its data is really on the disk. One mirror then leaves the largest replies
-// unread, and another has to be served anyway. The program's path is in PROGRAM, and its address in
-// URL.
+// unread, and another has to be served anyway. Reports that are over a limit have to be refused.
+// The program's path is in PROGRAM, and its address in URL.
 import exec
 import json { Json }
 import net
@@ -104,6 +104,48 @@ fn stall(key: Str, number: Int) -> net.Conn {
   connection
 }
 
+data Next is Json { next_number: Int }
+data Refusal is Json { message: Text }
+
+fn next_number(mirror: web.Client) -> Int { mirror.get_json<Next>("/check-in").next_number }
+
+// A JSON object with this many members, which all have the same value.
+fn object_of(count: Int, value: Str) -> Text {
+  var members = ""
+  for at in 0..count { members.add(",\"{at.to_radix(36, 1)}\":{value}") }
+  "\{{members.trim_prefix(",")}}"
+}
+
+// Sends the mirror's next report, which ends with these fields.
+fn send_report(mirror: web.Client, fields: Str) -> web.Response {
+  limits = `"disk_bytes":0,"monthly_bandwidth":0,"bandwidth_used":0`
+  body = "\{\"number\":{next_number(mirror)},{limits},{fields}}"
+  request = web.Request { method: "POST", body: :bytes("application/json", body.into_bytes()) }
+  :response(response) = mirror.send("/check-in", request) else panic("a report got no response")
+  response
+}
+
+fn expect_refused(mirror: web.Client, fields: Str, reason: Str) {
+  number = next_number(mirror)
+  response = send_report(mirror, fields)
+  if response.status != 400 or not json.decode<Refusal>(response.body).message.contains(reason) {
+    Log.line("expected 400 {reason}, and got {response.status} {response.lossy_text()}")
+    panic("a mirror wasn't told what's wrong with its report")
+  }
+
+  if next_number(mirror) != number { panic("a report that was refused has been saved") }
+}
+
+fn try_limits(mirror: web.Client) {
+  if send_report(mirror, `"files":` + object_of(100_000, `{}`)).status != 200 {
+    panic("a report with 100,000 folders was refused")
+  }
+
+  for count in [2_000_000, 1_000_000, 100_001] {
+    expect_refused(mirror, `"files":` + object_of(count, `{}`), "at most 100,000 folders")
+  }
+}
+
 fn main() {
   var server = start()
   maintainer = client(token)
@@ -129,6 +171,8 @@ fn main() {
   for number in 1..=50 { unread.push(stall(stalled_key, number)) }
   if check_in(mirror, 4, 0).fetch.size != 50_000 { panic("another mirror held up its orders") }
   unread.clear()
+
+  try_limits(mirror)
 
   if exec.stop(server, :term, 10s) is not :exited(0) { panic("the server didn't stop cleanly") }
 }
