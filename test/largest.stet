@@ -144,6 +144,21 @@ fn try_limits(mirror: web.Client) {
   for count in [2_000_000, 1_000_000, 100_001] {
     expect_refused(mirror, `"files":` + object_of(count, `{}`), "at most 100,000 folders")
   }
+
+  // Whichever part of a report fills most of the 32 MiB, the reply says what's wrong with it.
+  file = json.encode(HeldFile { bytes: 0, sha256: hash })
+  zeros = "[{"0,".repeat(16_000_000)}0]"
+  for (fields, reason) in [
+    (`"files":` + object_of(1, object_of(340_000, file)), "at most 100,000 files"),
+    (`"files":` + object_of(85_000, object_of(4, file)), "at most 100,000 files"),
+    (`"files":` + object_of(320_000, object_of(1, file)), "at most 100,000 folders"),
+    (`"files":` + object_of(3_100_000, `{}`), "at most 100,000 folders"),
+    (`"files":{},"downloads":` + object_of(3_400_000, "0"), "at most 1,000 releases"),
+    (`"files":` + zeros, "must be an object"),
+    (`"files":{},"extra":` + zeros, "isn't a known field"),
+  ] {
+    expect_refused(mirror, fields, reason)
+  }
 }
 
 fn main() {
