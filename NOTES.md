@@ -47,5 +47,5 @@ None.
 **Limits**
 - Names and versions are 1 to 64 of `a-z 0-9 . _ + -`, beginning with a letter or a digit. A file's name may have capitals and be 128 long, but two in a release can't differ only in case.
 - There can be 100 regions, 2,000 mirrors with 200 in a region, and 500 releases that aren't retired. A release has 1 to 100 files, each of 1 byte to 1 TB.
-- A report can have 32 MiB, 100,000 files of up to 1 TB each, 1,000 download counts, and up to 1 PB of disk or bandwidth.
+- A report can have 32 MiB, 100,000 folders, 100,000 files of up to 1 TB each, 1,000 download counts, and up to 1 PB of disk or bandwidth. One that has more, within the 32 MiB, gets 400 with a message that gives the limit, and changes nothing.
 - A mirror can have 4 calls open at once, and a maintainer 4,000. Any more get 429.

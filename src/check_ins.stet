@@ -16,7 +16,10 @@ import ./status { Report }
 
 pub fn add_routes(edit router: http.Router<Text>) {
   router.read("GET /check-in", show_next)
-  router.with(http.Options { max_body: 32 << 20 }, group => group.write("POST /check-in", post))
+
+  // Finding what's wrong with a report of this size can take a few times the usual 250 ms.
+  limits = http.Options { max_body: 32 << 20, cpu: 3s }
+  router.with(limits, group => group.write("POST /check-in", post))
 }
 
 data Next is Json { next_number: Int }

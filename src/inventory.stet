@@ -10,7 +10,10 @@ pub HeldFile is Json
 // files too, under any name, since they take up its disk.
 pub type Folder = Map<Text, HeldFile>
 
-pub type Inventory = Map<Text, Folder>
+// The JSON reader stops at a limit on `size`, so millions of folders are never held in memory.
+pub type Folders = Map<Text, Folder> where it.size <= 100_000, "must have at most 100,000 folders"
+
+pub type Inventory = Folders
   where it.values().sum(folder => folder.size) <= 100_000, "must have at most 100,000 files"
 
 // The mirror has this file, with the right size and contents.
