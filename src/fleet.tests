@@ -1,97 +1,17 @@
-// These tests run the real server against pretend mirrors that follow their orders. Each mirror
-// checks what it's told against its own disk and the indexes that it has seen, and shares no logic
-// with the server.
+// These tests run the real server against pretend mirrors.
 import json
 import server/scenarios { Reply, TestClient, kill, start, wait }
-import ./inventory { Folder, HeldFile }
+import ./inventory { HeldFile }
 import ./orders { Orders }
+import ./pretend { PretendMirror, check_in_safely }
 import ./readiness { Readiness, RegionReadiness }
 import ./retention { Index }
 import ./samples { bad_hash, release }
-import ./scenes {
-  Backup, add_mirror, maintainer, next_number, post_release, put_region, with_server,
-}
-import ./status { DownloadCounts, Report }
+import ./scenes { Backup, add_mirror, maintainer, post_release, put_region, with_server }
 
 with scenarios
 
-data PretendMirror {
-  client: TestClient,
-  disk_bytes: Int,
-  sends_expiry: Bool = false,
-  bandwidth_used: Int = 0,
-  files: Map<Text, Folder> = Map(),
-  downloads: DownloadCounts = Map(),
-  published: Index? = none,
-  indexes: List<Index> = [],
-  lost_since_backup: List<Index> = [],
-}
-
 const monthly_bandwidth = 200
-
-fn PretendMirror.disk_used(self) -> Int {
-  @files.values().sum(folder => folder.values().sum(file => file.bytes))
-}
-
-fn PretendMirror.ask(edit self) -> Orders {
-  report = Report {
-    number: next_number(@client),
-    published: @published?.number,
-    published_expires: if @sends_expiry { @published?.expires } else { none },
-    disk_bytes: @disk_bytes,
-    monthly_bandwidth,
-    bandwidth_used: @bandwidth_used,
-    files: @files,
-    downloads: @downloads,
-  }
-
-  reply = @client.post("/check-in", json.encode(report))
-  expect reply.status() == 200
-  orders = json.decode<Orders>(reply.body)
-  @indexes.push(orders.publish)
-  orders
-}
-
-fn PretendMirror.lose_reply(edit self) -> Orders {
-  orders = @ask()
-  @lost_since_backup.push(orders.publish)
-  orders
-}
-
-// Follows the orders, but gets through at most `max_fetches` of the fetches.
-fn PretendMirror.check_in(edit self, max_fetches: Int = 99) -> Orders {
-  orders = @ask()
-  for fetch in orders.fetch.first_items(max_fetches) {
-    used_before = @disk_used()
-    file = HeldFile { bytes: fetch.file.bytes, sha256: fetch.file.sha256 }
-    @files.get_or_insert(fetch.release, Map()).put(fetch.file.name, file)
-    @bandwidth_used += file.bytes
-    expect @disk_used() <= max(@disk_bytes, used_before) and @bandwidth_used <= monthly_bandwidth
-  }
-
-  for removal in orders.remove {
-    for index in @indexes {
-      expect index.expires <= Clock.now() or index.releases.all(it => it.version != removal.release)
-    }
-
-    edit folder = @files.get(removal.release) else panic("it was told to remove what it lacks")
-    expect folder.swap_remove(removal.name) is not none
-  }
-
-  @files.retain((_, folder) => not folder.is_empty())
-  @published = orders.publish
-  orders
-}
-
-// The server only knows what a mirror had when it reported, so this is given that.
-fn expect_backed(index: Index, files: Map<Text, Folder>) {
-  for named in index.releases {
-    for file in named.files {
-      expect files.get(named.version)?.get(file.name)
-        == HeldFile { bytes: file.bytes, sha256: file.sha256 }
-    }
-  }
-}
 
 type Which = Int where 0 <= it <= 3
 type Hours = Int where 1 <= it <= 26
@@ -183,6 +103,7 @@ fn World.new() -> World {
   fleet = List.filled_by(mirrors.size, at => PretendMirror {
     client: register(at, mirrors[at]),
     disk_bytes: 30,
+    monthly_bandwidth,
     sends_expiry: at % 2 == 0,
   })
 
@@ -351,13 +272,6 @@ test "a restore may forget an index that never reached its mirror" {
   })
 }
 
-fn check_in_safely(edit mirror: PretendMirror, max_fetches: Int = 99) -> Orders {
-  reported = copy mirror.files
-  orders = mirror.check_in(max_fetches)
-  expect_backed(orders.publish, reported)
-  orders
-}
-
 test "full mirrors make room for a new release, keep the favorite available, and then settle" {
   with_server(() => {
     _ = put_region("eu", 2, 5)
@@ -367,6 +281,7 @@ test "full mirrors make room for a new release, keep the favorite available, and
     var fleet = List.filled_by(4, at => PretendMirror {
       client: add_mirror("m{at}", "v{at}"),
       disk_bytes: 30,
+      monthly_bandwidth,
     })
 
     for edit mirror in fleet {
