@@ -10,13 +10,20 @@ with scenarios
 // The mirrors check in hourly, in order and a minute apart. `hour` is that of their next round.
 data Launch { mirrors: List<PretendMirror>, hour: Int }
 
-// The region needs two volunteers, and has ten mirrors with room for one release each. They serve
-// 1.0, which was announced over a week ago. Then 2.0 is added, just before hour 0.
-fn Launch.new(downloads: Downloads, launch_downloads: Int) -> Launch {
-  _ = put_region("eu", min_volunteers: 2, launch_downloads: launch_downloads)
+const ten_volunteers = [0, 1, 2, 3, 4, 5, 6, 7, 8, 9]
+
+// Each mirror has room for one release, and bandwidth for 100 downloads. They all serve 1.0, which
+// was announced over a week ago. Then 2.0 is added, just before hour 0.
+fn Launch.new(
+  downloads: Downloads,
+  launch_downloads: Int,
+  volunteers: [Int] = ten_volunteers,
+  min_volunteers: Int = 2,
+) -> Launch {
+  _ = put_region("eu", min_volunteers, launch_downloads)
   _ = post_release(release("1.0"))
-  mirrors = List.filled_by(10, at => PretendMirror {
-    client: add_mirror("m{at}", "v{at}"),
+  mirrors = List.filled_by(volunteers.size, at => PretendMirror {
+    client: add_mirror("m{at}", "v{volunteers[at]}"),
     disk_bytes: 10,
     monthly_bandwidth: 1000,
     sends_expiry: true,
@@ -88,5 +95,38 @@ test "a launch that needs six mirrors' bandwidth takes just six" {
   with_server(() => {
     var launch = Launch(downloads: 50, launch_downloads: 600)
     launch.expect_old_through(0, "6789")
+  })
+}
+
+type Few = Int where 1 <= it <= 4
+type Level = Int where 0 <= it <= 8
+type Volunteers = List<Few> where it.size <= 3
+
+test "any launch gets its volunteers, and takes no more of what the old release needs" (
+  min_volunteers: Few,
+  first_volunteers: Volunteers,
+  popularity: Level,
+  launch_size: Level,
+) {
+  set_time_limit(120s)
+  volunteers = first_volunteers.map(it => Int(it)) + [1, 2, 3, 4, 5]
+  downloads = popularity * 25
+  launch_downloads = launch_size * 50
+  with_server(() => {
+    var launch = Launch(downloads, launch_downloads, volunteers, min_volunteers)
+    launch.run_through(0)
+    kept = launch.advertising("1.0")
+    var changed = List<Int>()
+    for at, volunteer in volunteers {
+      if not kept.contains("{at}") { changed.push(volunteer) }
+    }
+
+    expect not kept.is_empty() and Set.of(changed).size >= min_volunteers
+
+    // The launch needed the last mirror that changed over, or else 1.0 didn't.
+    _ = changed.pop()
+    expect Set.of(changed).size < min_volunteers
+      or changed.size * 100 < launch_downloads
+      or kept.size * 100 >= volunteers.size * downloads
   })
 }
