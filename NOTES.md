@@ -11,6 +11,7 @@ None.
 5. No mirror is told to fetch more than its disk, or what's left of its monthly bandwidth, can take.
 6. A release's files never change once it has been added, and its stage never goes back.
 7. Only maintainers manage regions, volunteers, mirrors and releases, and a mirror speaks only for itself.
+8. A mirror that's only preparing a release never counts toward readiness or an announcement.
 
 ## Other rules
 **Who is believed**
@@ -19,6 +20,8 @@ None.
 - Maintainers say who runs a mirror. Nobody can sign up by themselves, since one person could then pose as several.
 
 **Assigning releases**
+- A mirror is *preparing* a release if it checked in within six hours, was assigned the release then, and can afford a download of it. That includes waiting for room, but not merely keeping part of a release that it can't afford.
+- It stops preparing 48 hours after the first of its unbroken run of check-ins that assigned it the release. Neither a restart nor a silence resets that time. In older data, nobody is preparing until their next check-in.
 - A mirror takes releases in this order, passing over any that doesn't fit its disk: the region's most downloaded announced release if no other mirror there serves it, then those with a gap, then the rest. Within each group, higher demand comes first, and then the newer release.
 - A release has a gap if the region's other mirrors have too few volunteers and this one would add another, or if they can't afford its demand.
 - Demand is the last 30 days' downloads, as reported by the region's mirrors that are still checking in. Until a week after a release is announced, it's at least the region's `launch_downloads`.

@@ -108,6 +108,12 @@ fn check_in(edit state: State, name: Str, report: Report, now: Moment, uptime: U
       and saved.identifies(report, (old state).statuses.row(name)?.value)
   }
 
+  // So is its assignment, which tells the region's other mirrors what it's preparing.
+  claim if succeeds and state.statuses.row(name) is some(saved) {
+    was = (old state).statuses.row(name)?.value
+    saved.tracks(assign(old state, name, report, now).wanted, was, now)
+  }
+
   // What `answer` claims about how long files are kept is true of the saved row.
   claim if succeeds and state.statuses.row(name) is some(saved) {
     was = (old state).statuses.row(name)?.value

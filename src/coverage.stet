@@ -41,10 +41,46 @@ pub fn measure(members: [Member], release: Release, now: Moment) -> Coverage {
     }
   })
 
+  add_up(members, release, status => status.advertises(release.version, now))
+}
+
+// A mirror is preparing a release if it has been heard from in the last six hours, has been
+// assigned the release for less than 48 hours, and can afford a download.
+pub spec fn prepares(status: Status, release: Release, now: Moment) -> Bool {
+  now - 6h < status.checked_in < now + 6h
+    and status.assigned_since.get(release.version) is some(since)
+    and now < since + 48h
+    and status.bandwidth_left >= release.download_size()
+}
+
+// The coverage if those who are preparing the release served it too. Nobody can download it from
+// them yet, so this is only for assigning releases, and never for readiness.
+pub fn forecast(members: [Member], release: Release, now: Moment) -> Coverage {
+  claim every volunteer: Text {
+    result.volunteers.has(volunteer) == any member in members {
+      member.volunteer == volunteer
+        and (serves(member.status, release, now) or prepares(member.status, release, now))
+    }
+  }
+
+  claim result.downloads == members.sum(member => {
+    if serves(member.status, release, now) or prepares(member.status, release, now) {
+      member.status.bandwidth_left / release.download_size()
+    } else {
+      0
+    }
+  })
+
+  add_up(members, release, status => {
+    status.advertises(release.version, now) or status.is_newly_assigned(release.version, now)
+  })
+}
+
+fn add_up(members: [Member], release: Release, counts: fn(Status) -> Bool) -> Coverage {
   size = release.download_size()
   var coverage = Coverage {}
   for member in members {
-    if member.status.advertises(release.version, now) and member.status.bandwidth_left >= size {
+    if counts(member.status) and member.status.bandwidth_left >= size {
       coverage.volunteers.add(member.volunteer)
       coverage.downloads += member.status.bandwidth_left / size
     }

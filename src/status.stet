@@ -1,5 +1,6 @@
 // What a mirror reports when it checks in, and what's remembered of it until the next time.
 import json { Json }
+import ./catalog { Release }
 import ./inventory { Inventory, is_intact }
 import ./orders { Assignment, Orders, Resources }
 import ./retention { Index, Retention, grace, index_lifetime }
@@ -54,6 +55,9 @@ fn Report.may_name(self, index: IndexSummary) -> Bool {
 // If it was serving an index that isn't on record, `unknown_number` is that index's. Numbers go
 // back when a backup is restored or a mirror is registered again, so a new index may get the same
 // one.
+//
+// `assigned_since` has each version that the mirror was last assigned, with the time of the first
+// of its unbroken run of check-ins that assigned it that one.
 pub data Status {
   checked_in: Moment,
   latest: IndexSummary,
@@ -64,9 +68,13 @@ pub data Status {
   disk_used: Int,
   bandwidth_left: Allowance,
   downloads: DownloadCounts,
+  assigned_since: Map<Text, Moment> = Map(),
 }
 
 const max_silence = 6h
+
+// After this long, a mirror that's stuck no longer holds up a launch.
+const max_preparation = 48h
 
 // A check-in that's far in the future was timed by a wrong clock, so it doesn't count either.
 pub fn Status.is_live(self, now: Moment) -> Bool {
@@ -80,6 +88,11 @@ pub fn Status.advertises(self, version: Str, now: Moment) -> Bool {
     and @published is some(index)
     and now < index.expires
     and index.versions.has(version)
+}
+
+// The mirror has been assigned this release, and recently enough that it may yet serve it.
+pub fn Status.is_newly_assigned(self, version: Str, now: Moment) -> Bool {
+  @is_live(now) and @assigned_since.get(version) is some(since) and now < since + max_preparation
 }
 
 pub fn next_number(status: Status?) -> Int { (status?.latest.number else 0) + 1 }
@@ -98,6 +111,18 @@ pub spec fn Status.records(self, report: Report, given: Orders, now: Moment) -> 
       == max(0, report.monthly_bandwidth - report.bandwidth_used)
     and @disk_bytes == report.disk_bytes
     and identical(@downloads, report.downloads)
+}
+
+// Just the wanted releases have a time, and one that was assigned at the last check-in keeps its
+// own.
+pub spec fn Status.tracks(self, wanted: [Release], before: Status?, now: Moment) -> Bool {
+  every version: Text {
+    if any release in wanted { release.version == version } {
+      @assigned_since.get(version) == (before?.assigned_since.get(version) else now)
+    } else {
+      not @assigned_since.has(version)
+    }
+  }
 }
 
 // This index is on record, and the mirror can't mean another by its number.
@@ -143,6 +168,7 @@ pub fn answer(
   claim if before is some(was) { result.0.retention.honors(was.retention, now) }
   claim result.0.records(report, result.1, now)
   claim result.0.identifies(report, before)
+  claim result.0.tracks(assignment.wanted, before, now)
 
   // If the mirror may have published an index that isn't known, it keeps everything for 25 hours.
   claim if result.0.may_have_missed_index(report.published, before) {
@@ -212,6 +238,9 @@ pub fn answer(
     disk_used: inventory.bytes_used(report.files),
     bandwidth_left: mirror.bandwidth_left - given.fetch.sum(fetch => fetch.file.bytes),
     downloads: report.downloads,
+    assigned_since: Map.of(assignment.wanted, release => {
+      (copy release.version, before?.assigned_since.get(release.version) else now)
+    }),
   }
 
   (status, given)
