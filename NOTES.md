@@ -12,6 +12,8 @@ None.
 6. A release's files never change once it has been added, and its stage never goes back.
 7. Only maintainers manage regions, volunteers, mirrors and releases, and a mirror speaks only for itself.
 8. A mirror that's only preparing a release never counts toward readiness or an announcement.
+9. A launch never pushes a region's most downloaded announced release off the last mirror that serves it.
+10. Making room for a launch removes no file that a valid index names.
 
 ## Other rules
 **Who is believed**
@@ -20,11 +22,13 @@ None.
 - Maintainers say who runs a mirror. Nobody can sign up by themselves, since one person could then pose as several.
 
 **Assigning releases**
+- A release is *launching* while it's upcoming, and until a week after it's announced.
 - A mirror is *preparing* a release if it checked in within six hours, was assigned the release then, and can afford a download of it. That includes waiting for room, but not merely keeping part of a release that it can't afford.
 - It stops preparing 48 hours after the first of its unbroken run of check-ins that assigned it the release. Neither a restart nor a silence resets that time. In older data, nobody is preparing until their next check-in.
-- A mirror takes releases in this order, passing over any that doesn't fit its disk: the region's most downloaded announced release if no other mirror there serves it, then those with a gap, then the rest. Within each group, higher demand comes first, and then the newer release.
-- A release has a gap if the region's other mirrors have too few volunteers and this one would add another, or if they can't afford its demand.
-- Demand is the last 30 days' downloads, as reported by the region's mirrors that are still checking in. Until a week after a release is announced, it's at least the region's `launch_downloads`.
+- A mirror takes releases in this order, passing over any that doesn't fit its disk: the region's most downloaded announced release if no other mirror there serves it, then launching releases for which the region's other mirrors have too few volunteers and this one would add another, then others with a gap, then the rest. Within each group, higher demand comes first, and then the newer release.
+- A release has a gap if the region's other mirrors have too few volunteers and this one would add another, or if they can't afford its demand. A launch that lacks only bandwidth has an ordinary gap.
+- When a mirror ranks a launching release that it doesn't have in full, it counts the others that are preparing it as if they served it, each once, for volunteers and for bandwidth. Otherwise, and always for the first group, it counts only those that serve the release.
+- Demand is the last 30 days' downloads, as reported by the region's mirrors that are still checking in. While a release is launching, it's at least the region's `launch_downloads`.
 - When a region's disks are full, a less popular release may go unadvertised there, for a day or two while mirrors make room for another, or for good if there's no room for both.
 - A mirror also passes over a release whose missing files it couldn't afford along with those of the releases before it. It keeps what it has of that one if the room that's left would hold all of it.
 - Stray files and oversized copies in a release's folder count toward its size. If it then doesn't fit, it's removed and fetched afresh.

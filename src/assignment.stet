@@ -1,7 +1,7 @@
 // Which releases a mirror should carry. This is policy, and orders.stet keeps any choice safe.
 import ./catalog { Listing, Release }
 import ./coverage { Member, Region }
-import ./inventory
+import ./inventory { Inventory }
 import ./orders { Assignment, Resources, traffic_for }
 import ./status { DownloadCounts }
 
@@ -16,13 +16,16 @@ pub data Neighborhood {
 }
 
 // Why a region needs this mirror to carry a release, most pressing first.
-type Need = only_copy | gap | spare_copy
+type Need = only_copy | launch | gap | spare_copy
 
 // Orders the releases by how much the region needs them here, then by demand, then newest first.
-//
-// Other mirrors count only for what they're serving, and not for what they've been assigned. So
-// several may fetch a release at once, but one that's broken can't hide a gap.
-pub fn rank(place: Neighborhood, listings: [Listing], now: Moment) -> List<Release> {
+// `held` is what this mirror has.
+pub fn rank(
+  place: Neighborhood,
+  held: Inventory,
+  listings: [Listing],
+  now: Moment,
+) -> List<Release> {
   claim result.size == listings.size
   claim every listing in listings { result.has(listing.release) }
   claim every release in result {
@@ -37,7 +40,7 @@ pub fn rank(place: Neighborhood, listings: [Listing], now: Moment) -> List<Relea
   var priorities = List<(Int, Int, Int, Size)>()
   for at, listing in listings {
     demand = place.demand(listing, now)
-    need = place.need(listing.release, demand, is_favorite: listing.position == favorite, now)
+    need = place.need(listing, held, demand, is_favorite: listing.position == favorite, now)
     priorities.push((Int(need), -demand, -listing.position, at))
   }
 
@@ -50,24 +53,44 @@ fn Neighborhood.downloads(self, version: Str, now: Moment) -> Int {
   })
 }
 
-// A release has few downloads to show until its launch is over, so the region's estimate stands in.
-fn Neighborhood.demand(self, listing: Listing, now: Moment) -> Int {
-  is_launching = match listing.stage {
+fn is_launching(listing: Listing, now: Moment) -> Bool {
+  match listing.stage {
     :upcoming => true
     :announced(at) => now < at + launch_period
     :retired => false
   }
-
-  downloads = @downloads(listing.release.version, now)
-  if is_launching { max(downloads, @region.launch_downloads) } else { downloads }
 }
 
-fn Neighborhood.need(self, release: Release, demand: Int, is_favorite: Bool, now: Moment) -> Need {
-  found = coverage.measure(@others, release, now)
-  if is_favorite and found.volunteers.is_empty() { return :only_copy }
+// A release has few downloads to show until its launch is over, so the region's estimate stands in.
+fn Neighborhood.demand(self, listing: Listing, now: Moment) -> Int {
+  downloads = @downloads(listing.release.version, now)
+  if is_launching(listing, now) { max(downloads, @region.launch_downloads) } else { downloads }
+}
+
+fn Neighborhood.need(
+  self,
+  listing: Listing,
+  held: Inventory,
+  demand: Int,
+  is_favorite: Bool,
+  now: Moment,
+) -> Need {
+  release = listing.release
+  if is_favorite and coverage.measure(@others, release, now).volunteers.is_empty() {
+    return :only_copy
+  }
+
+  // Counting those who are preparing a launch keeps every mirror from making room for it at once.
+  // But a mirror that has the release mustn't give it up for copies that may never come.
+  found = if is_launching(listing, now) and not inventory.is_complete(held, release) {
+    coverage.forecast(@others, release, now)
+  } else {
+    coverage.measure(@others, release, now)
+  }
 
   adds_independence =
     found.volunteers.size < @region.min_volunteers and not found.volunteers.has(@volunteer)
+  if adds_independence and is_launching(listing, now) { return :launch }
   if adds_independence or found.downloads < demand { :gap } else { :spare_copy }
 }
 

@@ -18,14 +18,26 @@ fn other(volunteer: Str, versions: [Text], bandwidth_left: Allowance = 1_000_000
     disk_used: 0,
     bandwidth_left,
     downloads: Map(),
+    assigned_since: Map.of(versions, version => (copy version, start_time)),
   }
 
   Member { name: "other", volunteer, status: Frozen.of(status) }
 }
 
+// A mirror that has just been assigned these versions, and doesn't serve them yet.
+fn preparing(volunteer: Str, versions: [Text], bandwidth_left: Allowance = 1_000_000) -> Member {
+  var member = other(volunteer, versions, bandwidth_left)
+  member.status.edit_value(it => it.published = none)
+  member
+}
+
 // The ranking for Ann's mirror, in a region that wants two volunteers and 100 downloads at a
 // launch. The releases are given oldest first, each with its downloads from Ann's mirror.
-fn ranking(releases: [(Name, Stage, Downloads)], take others: List<Member> = []) -> List<Text> {
+fn ranking(
+  releases: [(Name, Stage, Downloads)],
+  take others: List<Member> = [],
+  held: [Release] = [],
+) -> List<Text> {
   place = Neighborhood {
     region: Region { min_volunteers: 2, launch_downloads: 100 },
     others,
@@ -37,7 +49,7 @@ fn ranking(releases: [(Name, Stage, Downloads)], take others: List<Member> = [])
     Listing { release: release(releases[at].0), stage: releases[at].1, position: at }
   })
 
-  rank(place, listings, start_time).map(it => copy it.version)
+  rank(place, holding(held), listings, start_time).map(it => copy it.version)
 }
 
 test "popular releases come first, and the newer of two that tie" {
@@ -69,7 +81,8 @@ test "too little bandwidth for a release's demand is a gap" {
 }
 
 test "a release is ranked by the launch estimate until a week after it's announced" {
-  others: List<Member> = [other("bo", ["old"])]
+  // The new release has its volunteers but not its bandwidth, so each release has an ordinary gap.
+  others: List<Member> = [other("bo", ["old", "new"], 10), other("cy", ["new"], 10)]
   expect ranking([("old", long_ago, 99), ("new", :upcoming, 0)], others)[0] == "new"
   expect ranking([("old", long_ago, 101), ("new", :upcoming, 0)], others)[0] == "old"
   expect ranking([("old", long_ago, 99), ("new", :announced(start_time - 167h), 0)], others)[0]
@@ -80,6 +93,46 @@ test "a release is ranked by the launch estimate until a week after it's announc
 
 test "a region's only copy of its favorite release isn't given up for a new one" {
   expect ranking([("old", long_ago, 1), ("new", :upcoming, 0)]) == ["old", "new"]
+}
+
+test "a launch outranks other gaps while this mirror would add a volunteer that it needs" {
+  hit = other("bo", ["hit"])
+  for (stage, first) in [
+    (Stage.upcoming, "new"),
+    (:announced(start_time - 167h), "new"),
+    (:announced(start_time - 168h), "hit"),
+  ] {
+    expect ranking([("hit", long_ago, 900), ("new", stage, 0)], [hit])[0] == first
+  }
+
+  releases: List<(Name, Stage, Downloads)> = [("hit", long_ago, 900), ("new", :upcoming, 0)]
+  expect ranking(releases, [hit, preparing("bo", ["new"]), preparing("bo", ["new"])])[0] == "new"
+  expect ranking(releases, [hit, preparing("bo", ["new"]), other("cy", ["new"])])[0] == "hit"
+  expect ranking(releases, [hit, preparing("ann", ["new"])])[0] == "hit"
+}
+
+test "a preparing mirror's bandwidth counts for a launch, and only once if it's serving too" {
+  releases: List<(Name, Stage, Downloads)> = [("old", long_ago, 1), ("new", :upcoming, 0)]
+  both = other("bo", ["old", "new"], 500)
+  expect ranking(releases, [both, preparing("cy", ["new"], 500)])[0] == "old"
+  expect ranking(releases, [both, preparing("cy", ["new"], 499)])[0] == "new"
+}
+
+test "preparing mirrors don't count for one that has the release, or once the launch is over" {
+  others: List<Member> = [other("bo", ["old"]), preparing("bo", ["new"]), preparing("cy", ["new"])]
+  releases: List<(Name, Stage, Downloads)> = [("old", long_ago, 9), ("new", :upcoming, 0)]
+  expect ranking(releases, others, held: [release("new")])[0] == "new"
+  expect ranking(releases, others, held: [release("new", [9])])[0] == "old"
+  expect ranking([("old", long_ago, 9), ("rare", long_ago, 1), ("new", long_ago, 2)], others)
+    == ["old", "new", "rare"]
+}
+
+test "a favorite that others are only preparing still comes first" {
+  releases: List<(Name, Stage, Downloads)> = [
+    ("hit", :announced(start_time), 1),
+    ("new", :upcoming, 0),
+  ]
+  expect ranking(releases, [preparing("bo", ["hit"]), preparing("cy", ["hit"])])[0] == "hit"
 }
 
 fn wanted_versions(

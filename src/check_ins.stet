@@ -174,7 +174,7 @@ fn assign(state: State, name: Str, report: Report, now: Moment) -> Assignment {
 
   assignment.fill_disk(
     report.resources(),
-    assignment.rank(place, state.active_releases(), now),
+    assignment.rank(place, report.files, state.active_releases(), now),
     known_versions(state, report),
   )
 }

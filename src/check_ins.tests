@@ -127,7 +127,8 @@ test "a mirror's assignment goes by its own downloads, volunteer and region" {
   with_server(() => {
     for region in ["asia", "eu"] { _ = put_region(region, min_volunteers: 2) }
     for version in ["old", "new"] { _ = post_release(release(version)) }
-    scenes.serve(add_mirror("first", "ann", "asia"), [release("new")])
+    first = add_mirror("first", "ann", "asia")
+    for _ in 0..2 { _ = scenes.check_in(first, [release("new")], disk_bytes: 10) }
 
     expect first_choice(add_mirror("second", "ann", "asia")) == "old"
     expect first_choice(add_mirror("abroad", "ann", "eu")) == "new"

@@ -1,14 +1,18 @@
 // Launches in a region whose mirrors are all full with a popular release.
-import server/scenarios { Reply, wait }
+import json
+import tasks
+import server/scenarios { Reply, kill, start, wait }
+import ./inventory { HeldFile }
 import ./pretend { PretendMirror, check_in_safely }
-import ./samples { holding, release }
+import ./samples { bad_hash, holding, release }
 import ./scenes { add_mirror, maintainer, post_release, put_region, with_server }
 import ./values { Downloads }
 
 with scenarios
 
 // The mirrors check in hourly, in order and a minute apart. `hour` is that of their next round.
-data Launch { mirrors: List<PretendMirror>, hour: Int }
+// The `stuck` one never finishes a fetch, and the `silent` one doesn't check in.
+data Launch { mirrors: List<PretendMirror>, hour: Int, stuck: Int? = none, silent: Int? = none }
 
 const ten_volunteers = [0, 1, 2, 3, 4, 5, 6, 7, 8, 9]
 
@@ -43,9 +47,12 @@ fn Launch.new(
 fn Launch.run_through(edit self, last_hour: Int) {
   while @hour <= last_hour {
     next_round = Clock.now() + 1h
-    for edit mirror in @mirrors {
+    for at, edit mirror in @mirrors {
       mirror.bandwidth_used = 0
-      _ = check_in_safely(edit mirror)
+      if at != @silent {
+        _ = check_in_safely(edit mirror, max_fetches: if at == @stuck { 0 } else { 1 })
+      }
+
       wait(1m, jumps: 1)
     }
 
@@ -77,6 +84,7 @@ fn Launch.expect_old_through(edit self, last_hour: Int, numbers: Str) {
 fn announce() -> Reply { maintainer().post("/releases/2.0/announce", "") }
 
 test "a launch takes two mirrors from a more popular release, until a week after it's announced" {
+  set_time_limit(120s)
   with_server(() => {
     var launch = Launch(downloads: 200, launch_downloads: 150)
     launch.expect_old_through(0, "23456789")
@@ -95,6 +103,82 @@ test "a launch that needs six mirrors' bandwidth takes just six" {
   with_server(() => {
     var launch = Launch(downloads: 50, launch_downloads: 600)
     launch.expect_old_through(0, "6789")
+  })
+}
+
+test "a launch that lacks only bandwidth doesn't outrank a more popular release" {
+  with_server(() => {
+    var launch = Launch(downloads: 200, launch_downloads: 600)
+    launch.expect_old_through(30, "23456789")
+    expect maintainer().get("/releases/2.0/readiness").json_at("regions.0")
+      == `{"region":"eu","ready":false,"volunteers":["v0","v1"],"min_volunteers":2,"downloads":200,"launch_downloads":600}`
+  })
+}
+
+test "only one of a volunteer's mirrors makes room for a launch" {
+  with_server(() => {
+    var launch =
+      Launch(downloads: 200, launch_downloads: 150, volunteers: [0, 0, 2, 3, 4, 5, 6, 7, 8, 9])
+    launch.expect_old_through(0, "13456789")
+  })
+}
+
+test "a stuck mirror is replaced after 48 hours, even if the server restarts" {
+  with_server(() => {
+    var launch = Launch(downloads: 200, launch_downloads: 150)
+    launch.stuck = 0
+    launch.expect_old_through(39, "23456789")
+    kill()
+    start([])
+    launch.expect_old_through(47, "23456789")
+    expect announce().text_at("error") == "not_ready"
+    launch.expect_old_through(48, "3456789")
+  })
+}
+
+test "a silent mirror is replaced after six hours" {
+  with_server(() => {
+    var launch = Launch(downloads: 200, launch_downloads: 150)
+    launch.run_through(0)
+    launch.silent = 0
+    launch.expect_old_through(5, "23456789")
+    launch.expect_old_through(6, "3456789")
+  })
+}
+
+test "a mirror that stands in for a damaged copy goes back once that's repaired" {
+  with_server(() => {
+    var launch = Launch(downloads: 200, launch_downloads: 150)
+    launch.run_through(30)
+    expect announce().status() == 200
+    launch.run_through(59)
+    launch.mirrors[0].files["2.0"] =
+      Map.of_pairs([("f0", HeldFile { bytes: 10, sha256: bad_hash })])
+    launch.expect_old_through(60, "3456789")
+    expect launch.advertising("2.0") == "1"
+    launch.expect_old_through(61, "3456789")
+    expect launch.advertising("2.0") == "01"
+    launch.expect_old_through(62, "23456789")
+    expect launch.mirrors[2].files == holding([release("1.0")])
+  })
+}
+
+test "of three mirrors that check in at once, one stays with the old release" {
+  min_volunteers = each(2, 3)
+  with_server(() => {
+    _ = put_region("eu", min_volunteers, launch_downloads: 0)
+    _ = post_release(release("1.0"))
+    mirrors = List.filled_by(3, at => add_mirror("m{at}", "v{at}"))
+    for mirror in mirrors { scenes.serve(mirror, [release("1.0")]) }
+    expect maintainer().post("/releases/1.0/announce", "").status() == 200
+    _ = post_release(release("2.0"))
+
+    report = json.encode(scenes.report(3, [release("1.0")], disk_bytes: 10))
+    index_sizes = simulate(only: [], () => tasks.map_index(3, at => {
+      mirrors[at].post("/check-in", report).int_at("publish.releases.size")
+    }))
+
+    expect index_sizes.sorted() == [0, 0, 1]
   })
 }
 
