@@ -182,6 +182,24 @@ test "of three mirrors that check in at once, one stays with the old release" {
   })
 }
 
+test "a launch isn't fetched with the bandwidth that the favorite's last mirror needs to serve it" {
+  bandwidth = each(10, 19, 20)
+  is_last = each(true, false)
+  with_server(() => {
+    _ = put_region("eu")
+    _ = post_release(release("1.0"))
+    mirror = add_mirror("m")
+    scenes.serve(mirror, [release("1.0")])
+    if not is_last { scenes.serve(add_mirror("other"), [release("1.0")]) }
+    expect maintainer().post("/releases/1.0/announce", "").status() == 200
+    _ = post_release(release("2.0"))
+
+    reply = scenes.check_in(mirror, [release("1.0")], bandwidth: bandwidth)
+    expect maintainer().get("/releases/1.0/readiness").json_at("ready") == "true"
+    expect reply.int_at("fetch.size") == if is_last and bandwidth < 20 { 0 } else { 1 }
+  })
+}
+
 type Few = Int where 1 <= it <= 4
 type Level = Int where 0 <= it <= 8
 type Volunteers = List<Few> where it.size <= 3
