@@ -32,19 +32,52 @@ pub fn rank(
     any listing in listings { listing.release == release }
   }
 
-  // A new release mustn't push the one that people are using out of the region.
-  favorite = listings
-    .filter(listing => listing.stage is :announced(_))
-    .max_by(listing => (place.downloads(listing.release.version, now), listing.position))?.position
+  claim if place.last_copy(listings, now) is some(favorite) { result.first() == favorite }
 
+  last_copy = place.last_copy(listings, now)
   var priorities = List<(Int, Int, Int, Size)>()
   for at, listing in listings {
     demand = place.demand(listing, now)
-    need = place.need(listing, held, demand, is_favorite: listing.position == favorite, now)
+    need = if listing.release == last_copy {
+      Need.only_copy
+    } else {
+      place.need(listing, held, demand, now)
+    }
+
     priorities.push((Int(need), -demand, -listing.position, at))
   }
 
   priorities.sorted().map(((_, _, _, at)) => copy listings[at].release)
+}
+
+// The region's favorite release, if no other mirror serves it. A new release mustn't push the one
+// that people are using out of the region.
+pub fn Neighborhood.last_copy(self, listings: [Listing], now: Moment) -> Release? {
+  claim every listing in listings {
+    if @is_favorite(listing, listings, now)
+        and every other in @others { not coverage.serves(other.status, listing.release, now) } {
+      result == listing.release
+    }
+  }
+
+  announced = listings.filter(listing => listing.stage is :announced(_))
+  favorite = try announced.max_by(it => (@downloads(it.release.version, now), it.position))
+  is_served = not coverage.measure(@others, favorite.release, now).volunteers.is_empty()
+  if is_served { none } else { favorite.release }
+}
+
+// The favorite is the most downloaded announced release, and the newest of any that tie.
+spec fn Neighborhood.is_favorite(self, listing: Listing, listings: [Listing], now: Moment) -> Bool {
+  listing.stage is :announced(_) and every rival in listings {
+    if rival.stage is :announced(_) and rival != listing {
+      (@downloads(rival.release.version, now), rival.position)
+        < (@downloads(listing.release.version, now), listing.position)
+    }
+  }
+}
+
+pub fn is_another_launching(release: Release, listings: [Listing], now: Moment) -> Bool {
+  listings.any(listing => listing.release.version != release.version and is_launching(listing, now))
 }
 
 fn Neighborhood.downloads(self, version: Str, now: Moment) -> Int {
@@ -67,18 +100,8 @@ fn Neighborhood.demand(self, listing: Listing, now: Moment) -> Int {
   if is_launching(listing, now) { max(downloads, @region.launch_downloads) } else { downloads }
 }
 
-fn Neighborhood.need(
-  self,
-  listing: Listing,
-  held: Inventory,
-  demand: Int,
-  is_favorite: Bool,
-  now: Moment,
-) -> Need {
+fn Neighborhood.need(self, listing: Listing, held: Inventory, demand: Int, now: Moment) -> Need {
   release = listing.release
-  if is_favorite and coverage.measure(@others, release, now).volunteers.is_empty() {
-    return :only_copy
-  }
 
   // Counting those who are preparing a launch keeps every mirror from making room for it at once.
   // But a mirror that has the release mustn't give it up for copies that may never come.

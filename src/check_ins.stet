@@ -97,6 +97,24 @@ fn check_in(edit state: State, name: Str, report: Report, now: Moment, uptime: U
     )
   }
 
+  // The last mirror of the region's favorite release goes on advertising it if it can, and during
+  // a launch it's left the bandwidth for a download.
+  claim if succeeds and state.statuses.row(name) is some(saved) {
+    listings = (old state).active_releases()
+    if neighborhood(old state, name, report).last_copy(listings, now) is some(favorite)
+        and report.resources().can_serve(favorite)
+        and assignment.can_add(
+          report.resources(),
+          known_versions(old state, report),
+          [],
+          favorite,
+        ) {
+      result.publish.releases.has(favorite)
+        and (saved.bandwidth_left >= favorite.download_size()
+          or not assignment.is_another_launching(favorite, listings, now))
+    }
+  }
+
   // What's saved, which readiness goes by, is this report and these orders.
   claim if succeeds {
     result.publish.number == report.number and result.publish.expires == now + 24h
@@ -164,19 +182,22 @@ fn assign(state: State, name: Str, report: Report, now: Moment) -> Assignment {
       == (known_versions(state, report).has(version) and not result.includes(version))
   }
 
-  mirror = state.mirrors.get(name) else panic("check_caller has found this mirror's key")
-  place = Neighborhood {
-    region: state.regions.get(mirror.region) else panic("a mirror's region is registered"),
-    others: readiness.members(state, mirror.region).filter(member => member.name != name),
-    volunteer: mirror.volunteer,
-    own_downloads: report.downloads,
-  }
-
+  place = neighborhood(state, name, report)
   assignment.fill_disk(
     report.resources(),
     assignment.rank(place, report.files, state.active_releases(), now),
     known_versions(state, report),
   )
+}
+
+fn neighborhood(state: State, name: Str, report: Report) -> Neighborhood {
+  mirror = state.mirrors.get(name) else panic("check_caller has found this mirror's key")
+  Neighborhood {
+    region: state.regions.get(mirror.region) else panic("a mirror's region is registered"),
+    others: readiness.members(state, mirror.region).filter(member => member.name != name),
+    volunteer: mirror.volunteer,
+    own_downloads: report.downloads,
+  }
 }
 
 // Which of the mirror's folders are named for a release. No other is ever removed.

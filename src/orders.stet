@@ -54,7 +54,7 @@ spec fn Orders.advertises_all(self, mirror: Resources, wanted: [Release]) -> Boo
     }
 }
 
-spec fn Resources.can_serve(self, release: Release) -> Bool {
+pub spec fn Resources.can_serve(self, release: Release) -> Bool {
   every file in release.files {
     is_intact(@held, release.version, file) and file.bytes <= @bandwidth_left
   }
