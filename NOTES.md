@@ -1,7 +1,7 @@
 # Notes
 
 ## Open questions
-None.
+- **Should the last mirror of the most downloaded release always hold back bandwidth for it?** It does only while another release is launching, since that's all that rule 9 asks. At other times, a fetch can leave it unable to afford a download, and it then stops advertising that release.
 
 ## Rules that must always hold
 1. No mirror is told to publish an index that names a file it lacks, or has a damaged copy of.
@@ -31,6 +31,7 @@ None.
 - Demand is the last 30 days' downloads, as reported by the region's mirrors that are still checking in. While a release is launching, it's at least the region's `launch_downloads`.
 - When a region's disks are full, a less popular release may go unadvertised there, for a day or two while mirrors make room for another, or for good if there's no room for both.
 - A mirror also passes over a release whose missing files it couldn't afford along with those of the releases before it. It keeps what it has of that one if the room that's left would hold all of it.
+- While another release is launching, the last mirror that can serve the region's most downloaded announced release keeps the bandwidth for one download of it. It passes over any release that it could fetch only by spending that.
 - Stray files and oversized copies in a release's folder count toward its size. If it then doesn't fit, it's removed and fetched afresh.
 
 **Orders**

@@ -37,6 +37,13 @@ pub fn rank(
   last_copy = place.last_copy(listings, now)
   var priorities = List<(Int, Int, Int, Size)>()
   for at, listing in listings {
+    invariant priorities.size == at
+    invariant every done, priority in priorities {
+      priority.3 == done
+        and priority.0 >= 0
+        and (priority.0 == 0) == (listings[done].release == last_copy)
+    }
+
     demand = place.demand(listing, now)
     need = if listing.release == last_copy {
       Need.only_copy
@@ -47,12 +54,25 @@ pub fn rank(
     priorities.push((Int(need), -demand, -listing.position, at))
   }
 
-  priorities.sorted().map(((_, _, _, at)) => copy listings[at].release)
+  spec unsorted = priorities
+  ranked = priorities.sorted()
+  prove every priority in unsorted { ranked.has(priority) }
+  prove every priority in ranked { ranked[0].0 <= priority.0 }
+  prove if last_copy is not none {
+    any priority in unsorted { priority.0 == 0 }
+  }
+
+  prove if last_copy is not none { unsorted.has(ranked[0]) and ranked[0].0 == 0 }
+  ranked.map(((_, _, _, at)) => copy listings[at].release)
 }
 
 // The region's favorite release, if no other mirror serves it. A new release mustn't push the one
 // that people are using out of the region.
 pub fn Neighborhood.last_copy(self, listings: [Listing], now: Moment) -> Release? {
+  claim if result is some(favorite) {
+    any listing in listings { listing.release == favorite }
+  }
+
   claim every listing in listings {
     if @is_favorite(listing, listings, now)
         and every other in @others { not coverage.serves(other.status, listing.release, now) } {
@@ -74,6 +94,34 @@ spec fn Neighborhood.is_favorite(self, listing: Listing, listings: [Listing], no
         < (@downloads(listing.release.version, now), listing.position)
     }
   }
+}
+
+// What the mirror may spend on fetches. During a launch, the favorite's last mirror holds back the
+// bandwidth for one download of it, without which it would stop advertising it.
+pub fn Neighborhood.budget(
+  self,
+  take mirror: Resources,
+  listings: [Listing],
+  now: Moment,
+) -> Resources {
+  claim identical(result.held, (old mirror).held) and result.disk_bytes == (old mirror).disk_bytes
+  claim (old mirror).bandwidth_left - result.bandwidth_left
+    == if @last_copy(listings, now) is some(favorite)
+        and is_another_launching(favorite, listings, now)
+        and (old mirror).can_serve(favorite) {
+          favorite.download_size()
+        } else {
+          0
+        }
+
+  if @last_copy(listings, now) is some(favorite)
+      and is_another_launching(favorite, listings, now)
+      and inventory.is_complete(mirror.held, favorite)
+      and favorite.download_size() <= mirror.bandwidth_left {
+    mirror.bandwidth_left -= favorite.download_size()
+  }
+
+  mirror
 }
 
 pub fn is_another_launching(release: Release, listings: [Listing], now: Moment) -> Bool {
@@ -101,6 +149,8 @@ fn Neighborhood.demand(self, listing: Listing, now: Moment) -> Int {
 }
 
 fn Neighborhood.need(self, listing: Listing, held: Inventory, demand: Int, now: Moment) -> Need {
+  claim result is not :only_copy
+
   release = listing.release
 
   // Counting those who are preparing a launch keeps every mirror from making room for it at once.
@@ -150,6 +200,11 @@ pub fn fill_disk(mirror: Resources, take ranked: List<Release>, known: [Text]) -
     result.wanted.has(release) or not can_add(mirror, known, result.wanted, release)
   }
 
+  // Nothing takes the place of the first.
+  claim if (old ranked).first() is some(first) and can_add(mirror, known, [], first) {
+    result.wanted.has(first)
+  }
+
   // The mirror can afford all that's wanted, so it gives up nothing for a release that can't come.
   claim traffic(mirror, result.wanted) <= mirror.bandwidth_left
 
@@ -176,6 +231,12 @@ pub fn fill_disk(mirror: Resources, take ranked: List<Release>, known: [Text]) -
   for at, release in take ranked {
     invariant room == room_left(mirror, known, wanted) and (wanted.is_empty() or room >= 0)
     invariant bandwidth == mirror.bandwidth_left - traffic(mirror, wanted) and bandwidth >= 0
+    invariant if at == 0 {
+      wanted.is_empty()
+    } else {
+      wanted.has((old ranked)[0]) or not can_add(mirror, known, [], (old ranked)[0])
+    }
+
     invariant every done in (old ranked)[..at] {
       wanted.has(done) or not can_add(mirror, known, wanted, done)
     }

@@ -169,7 +169,8 @@ fn assign(state: State, name: Str, report: Report, now: Moment) -> Assignment {
     if state.releases.row(version) is some(listing) and listing.stage is not :retired {
       result.wanted.has(listing.release)
         or not assignment.can_add(
-          report.resources(),
+          neighborhood(state, name, report)
+            .budget(report.resources(), state.active_releases(), now),
           known_versions(state, report),
           result.wanted,
           listing.release,
@@ -182,10 +183,22 @@ fn assign(state: State, name: Str, report: Report, now: Moment) -> Assignment {
       == (known_versions(state, report).has(version) and not result.includes(version))
   }
 
+  // The favorite's last mirror keeps it, and during a launch the bandwidth for a download too.
+  claim if neighborhood(state, name, report).last_copy(state.active_releases(), now)
+        is some(favorite)
+      and report.resources().can_serve(favorite)
+      and assignment.can_add(report.resources(), known_versions(state, report), [], favorite) {
+    traffic = result.wanted.sum(release => orders.traffic_for(report.files, release))
+    result.wanted.has(favorite)
+      and (traffic + favorite.download_size() <= report.resources().bandwidth_left
+        or not assignment.is_another_launching(favorite, state.active_releases(), now))
+  }
+
   place = neighborhood(state, name, report)
+  listings = state.active_releases()
   assignment.fill_disk(
-    report.resources(),
-    assignment.rank(place, report.files, state.active_releases(), now),
+    place.budget(report.resources(), listings, now),
+    assignment.rank(place, report.files, listings, now),
     known_versions(state, report),
   )
 }

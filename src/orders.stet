@@ -44,6 +44,8 @@ pub spec fn Orders.carries_out(
     and removes_all(@remove, mirror.held, assignment.unwanted, retention, now)
     and fetches_only(@fetch, mirror.held, assignment.wanted)
     and fetches_all(@fetch, mirror, assignment.wanted)
+    and @fetch.sum(fetch => fetch.file.bytes)
+      <= assignment.wanted.sum(release => traffic_for(mirror.held, release))
 }
 
 // The index has just those wanted releases that the mirror has in full, and can afford to serve.
@@ -115,6 +117,8 @@ spec fn Resources.can_fetch(self, releases: [Release]) -> Bool {
 }
 
 pub spec fn traffic_for(held: Inventory, release: Release) -> Int {
+  claim if every file in release.files { is_intact(held, release.version, file) } { result == 0 }
+
   lacked(held, release).sum(file => file.bytes)
 }
 
@@ -212,6 +216,8 @@ fn to_fetch(mirror: Resources, wanted: [Release]) -> List<Fetch> {
     <= max(0, mirror.disk_bytes - inventory.bytes_used(mirror.held))
   claim fetches_all(result, mirror, wanted)
   claim fetches_only(result, mirror.held, wanted)
+  claim result.sum(fetch => fetch.file.bytes)
+    <= wanted.sum(release => traffic_for(mirror.held, release))
 
   free_disk = max(0, mirror.disk_bytes - inventory.bytes_used(mirror.held))
   var fetches = List<Fetch>(), disk: Int = free_disk, bandwidth: Int = mirror.bandwidth_left
