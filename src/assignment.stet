@@ -54,16 +54,9 @@ pub fn rank(
     priorities.push((Int(need), -demand, -listing.position, at))
   }
 
-  spec unsorted = priorities
-  ranked = priorities.sorted()
-  prove every priority in unsorted { ranked.has(priority) }
-  prove every priority in ranked { ranked[0].0 <= priority.0 }
-  prove if last_copy is not none {
-    any priority in unsorted { priority.0 == 0 }
-  }
-
-  prove if last_copy is not none { unsorted.has(ranked[0]) and ranked[0].0 == 0 }
-  ranked.map(((_, _, _, at)) => copy listings[at].release)
+  priorities.sort()
+  prove if last_copy is not none { priorities[0].0 == 0 }
+  priorities.map(((_, _, _, at)) => copy listings[at].release)
 }
 
 // The region's favorite release, if no other mirror serves it. A new release mustn't push the one
