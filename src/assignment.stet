@@ -19,11 +19,12 @@ pub data Neighborhood {
 type Need = only_copy | launch | gap | spare_copy
 
 // Orders the releases by how much the region needs them here, then by demand, then newest first.
-// `held` is what this mirror has.
+// `held` is what this mirror has, and `last_copy` is what `Neighborhood.last_copy` found.
 pub fn rank(
   place: Neighborhood,
   held: Inventory,
   listings: [Listing],
+  last_copy: Release?,
   now: Moment,
 ) -> List<Release> {
   claim result.size == listings.size
@@ -32,9 +33,8 @@ pub fn rank(
     any listing in listings { listing.release == release }
   }
 
-  claim if place.last_copy(listings, now) is some(favorite) { result.first() == favorite }
+  claim if last_copy is some(favorite) and result.has(favorite) { result.first() == favorite }
 
-  last_copy = place.last_copy(listings, now)
   var priorities = List<(Int, Int, Int, Size)>()
   for at, listing in listings {
     invariant priorities.size == at
@@ -55,7 +55,7 @@ pub fn rank(
   }
 
   priorities.sort()
-  prove if last_copy is not none { priorities[0].0 == 0 }
+  prove if listings.any(listing => listing.release == last_copy) { priorities[0].0 == 0 }
   priorities.map(((_, _, _, at)) => copy listings[at].release)
 }
 
@@ -91,15 +91,15 @@ spec fn Neighborhood.is_favorite(self, listing: Listing, listings: [Listing], no
 
 // What the mirror may spend on fetches. During a launch, the favorite's last mirror holds back the
 // bandwidth for one download of it, without which it would stop advertising it.
-pub fn Neighborhood.budget(
-  self,
+pub fn budget(
   take mirror: Resources,
   listings: [Listing],
+  last_copy: Release?,
   now: Moment,
 ) -> Resources {
   claim identical(result.held, (old mirror).held) and result.disk_bytes == (old mirror).disk_bytes
   claim (old mirror).bandwidth_left - result.bandwidth_left
-    == if @last_copy(listings, now) is some(favorite)
+    == if last_copy is some(favorite)
         and is_another_launching(favorite, listings, now)
         and (old mirror).can_serve(favorite) {
           favorite.download_size()
@@ -107,7 +107,7 @@ pub fn Neighborhood.budget(
           0
         }
 
-  if @last_copy(listings, now) is some(favorite)
+  if last_copy is some(favorite)
       and is_another_launching(favorite, listings, now)
       and inventory.is_complete(mirror.held, favorite)
       and favorite.download_size() <= mirror.bandwidth_left {

@@ -49,7 +49,8 @@ fn ranking(
     Listing { release: release(releases[at].0), stage: releases[at].1, position: at }
   })
 
-  rank(place, holding(held), listings, start_time).map(it => copy it.version)
+  rank(place, holding(held), listings, place.last_copy(listings, start_time), start_time)
+    .map(it => copy it.version)
 }
 
 test "popular releases come first, and the newer of two that tie" {

@@ -167,10 +167,10 @@ fn assign(state: State, name: Str, report: Report, now: Moment) -> Assignment {
   claim every release in result.wanted + result.postponed { state.is_active(release) }
   claim every version: Text {
     if state.releases.row(version) is some(listing) and listing.stage is not :retired {
+      favorite = neighborhood(state, name, report).last_copy(state.active_releases(), now)
       result.wanted.has(listing.release)
         or not assignment.can_add(
-          neighborhood(state, name, report)
-            .budget(report.resources(), state.active_releases(), now),
+          assignment.budget(report.resources(), state.active_releases(), favorite, now),
           known_versions(state, report),
           result.wanted,
           listing.release,
@@ -196,9 +196,10 @@ fn assign(state: State, name: Str, report: Report, now: Moment) -> Assignment {
 
   place = neighborhood(state, name, report)
   listings = state.active_releases()
+  last_copy = place.last_copy(listings, now)
   assignment.fill_disk(
-    place.budget(report.resources(), listings, now),
-    assignment.rank(place, report.files, listings, now),
+    assignment.budget(report.resources(), listings, last_copy, now),
+    assignment.rank(place, report.files, listings, last_copy, now),
     known_versions(state, report),
   )
 }
