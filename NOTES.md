@@ -2,6 +2,7 @@
 
 ## Open questions
 - **Should the last mirror of the most downloaded release always hold back bandwidth for it?** It does only while another release is launching, since that's all that rule 9 asks. At other times, a fetch can leave it unable to afford a download, and it then stops advertising that release.
+- **Should a mirror that's waiting for room have its fetch subtracted from its bandwidth?** It isn't until the fetch is ordered, since six mirrors with 1,000 bytes each are to cover 600 downloads of 10 bytes. So a launch that's only just covered falls short a day later, and another mirror then changes over.
 
 ## Rules that must always hold
 1. No mirror is told to publish an index that names a file it lacks, or has a damaged copy of.
