@@ -1,8 +1,7 @@
 # Notes
 
 ## Open questions
-- **Should the last mirror of the most downloaded release always hold back bandwidth for it?** It does only while another release is launching, since that's all that rule 9 asks. At other times, a fetch can leave it unable to afford a download, and it then stops advertising that release.
-- **Should a mirror that's waiting for room have its fetch subtracted from its bandwidth?** It isn't until the fetch is ordered, since six mirrors with 1,000 bytes each are to cover 600 downloads of 10 bytes. So a launch that's only just covered falls short a day later, and another mirror then changes over.
+- **Should a release be refused if its `source` can't be redirected to?** That form allows a user name or password, a backslash, or a malformed host or port, and Stet's server sends no redirect to those. Such a release is still accepted, as it always was, but a download that no mirror can take gets 503 `bad_source`. A mirror's address like that gets 400.
 
 ## Rules that must always hold
 1. No mirror is told to publish an index that names a file it lacks, or has a damaged copy of.
@@ -15,6 +14,9 @@
 8. A mirror that's only preparing a release never counts toward readiness or an announcement.
 9. A launch never pushes a region's most downloaded announced release off the last mirror that serves it.
 10. Making room for a launch removes no file that a valid index names.
+11. A downloader is sent only to a mirror that serves the announced release, or to its source.
+12. Between two of a mirror's check-ins, barring a restart, it's never sent more bytes of downloads than it had left, however many people ask at once.
+13. No call to a download route changes readiness or a mirror's orders, or shows a volunteer's name or contact.
 
 ## Other rules
 **Who is believed**
@@ -32,12 +34,13 @@
 - Demand is the last 30 days' downloads, as reported by the region's mirrors that are still checking in. While a release is launching, it's at least the region's `launch_downloads`.
 - When a region's disks are full, a less popular release may go unadvertised there, for a day or two while mirrors make room for another, or for good if there's no room for both.
 - A mirror also passes over a release whose missing files it couldn't afford along with those of the releases before it. It keeps what it has of that one if the room that's left would hold all of it.
-- While another release is launching, the last mirror that can serve the region's most downloaded announced release keeps the bandwidth for one download of it. It passes over any release that it could fetch only by spending that.
+- While another release is launching, the last mirror that can serve the region's most downloaded announced release keeps the bandwidth for one download of it. It passes over any release that it could fetch only by spending that. At other times it holds nothing back, so a fetch can leave it unable to advertise that release.
+- A mirror that's waiting for room has its fetch subtracted from its bandwidth only once the fetch is ordered. So a launch that's only just covered can fall short a day later, and another mirror then changes over.
 - Stray files and oversized copies in a release's folder count toward its size. If it then doesn't fit, it's removed and fetched afresh.
 
 **Orders**
 - An index is valid for 24 hours. Its files stay one hour longer, for slow clocks and downloads that have begun.
-- There's no embargo. Mirrors advertise a release as soon as they have it, even before it's announced.
+- There's no embargo. Mirrors advertise a release as soon as they have it, even before it's announced. Only the download routes hide it until then.
 - A release is fetched and advertised whole. Fetches count against the mirror's bandwidth, and don't count on space that the same reply frees.
 - A mirror that can't afford one download of a release's largest file keeps it, but doesn't advertise it.
 - A release's folder is removed whole, with any stray files in it. A folder that isn't named for a release counts as used space, and is never removed.
@@ -52,6 +55,16 @@
 - Once a mirror has named an index that isn't on record, that number counts for nothing until it names another, even if a new index is given the same number.
 - With no regions, no release is ready.
 - An announced release stays announced if its coverage drops. Retiring is final.
+
+**Downloads**
+- A mirror's address has the form of a release's `source`. No two mirrors have the same one, byte for byte, so two spellings of one address aren't noticed. It outlasts a change of volunteer, region or key.
+- A download is refused for the first of these that applies: an unknown or upcoming release (the same 404), a retired one even if it was never announced (410), an unknown file (404), an unknown region (400), and over ten names in `avoid` (400).
+- A *candidate* has an address, counts for the release as in readiness, and can afford the file: that and its charges fit the bandwidth that its last check-in left.
+- `avoid` passes over every mirror of the volunteers who now run the named ones. Unknown and repeated names count toward the ten, and empty ones don't. An empty `region` is as if it were left out.
+- One of the region's candidates is drawn, or one of all if it has none, in proportion to bandwidth left after charges. With no candidate, the downloader goes to the source.
+- Each redirect to a mirror charges it the file's size, even for a HEAD request. Only its next accepted check-in, deleting it or a restart clears its charges.
+- A region has an entry in `GET /gaps` for each announced release for which none of its mirrors both has an address and counts in readiness. That isn't the *gap* that assigns releases.
+- Readiness and orders take no account of addresses or charges, and `GET /gaps` takes none of charges.
 
 **Limits**
 - Names and versions are 1 to 64 of `a-z 0-9 . _ + -`, beginning with a letter or a digit. A file's name may have capitals and be 128 long, but two in a release can't differ only in case.
