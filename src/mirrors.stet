@@ -6,6 +6,7 @@ import server/auth
 import server/http { Request, Response }
 import server/verbs { Verbs }
 import ./access { Maintainer }
+import ./catalog { Source }
 import ./state { database, Mirror, State }
 import ./status { Status }
 import ./values { Name }
@@ -15,6 +16,8 @@ pub fn add_routes(edit router: http.Router<Text>) {
   router.write("POST /mirrors", register)
   router.write("PUT /mirrors/:name", reassign)
   router.write("POST /mirrors/:name/key", replace_key)
+  router.write("PUT /mirrors/:name/url", set_url)
+  router.write("DELETE /mirrors/:name/url", clear_url)
   router.write("DELETE /mirrors/:name", remove)
 }
 
@@ -30,13 +33,14 @@ data MirrorView is Json {
   name: Text,
   volunteer: Text,
   region: Text,
+  url: Text?,
   last_check_in: CheckInView? = none,
 }
 
 data Mirrors is Json { mirrors: List<MirrorView>, next: Text? }
 
 fn view(name: Str, mirror: Mirror) -> MirrorView {
-  MirrorView { name, volunteer: mirror.volunteer, region: mirror.region }
+  MirrorView { name, volunteer: mirror.volunteer, region: mirror.region, url: mirror.url }
 }
 
 fn check_in_view(status: Status, now: Moment) -> CheckInView {
@@ -120,6 +124,33 @@ fn replace_key(caller: Maintainer, request: Request, name: Name) -> Response {
       http.json_of(200, view(name, mirror))
     })
     .with_token("key", key)
+}
+
+data Address is Json { url: Source }
+
+fn set_url(caller: Maintainer, request: Request, name: Name, address: Address) -> Response {
+  // Otherwise every download that drew this mirror would fail.
+  _ = http.any_redirect(302, address.url) catch _ {
+    fail error.bad_request("An address needs a valid host and port, and no user name or backslash.")
+  }
+
+  database.write(request, caller, (state, _) => {
+    var mirror = error.found(state.mirrors.get(name))
+    if state.mirrors.find(it => it.url, address.url) is some((holder, _)) and holder != name {
+      fail error.conflict("Another mirror has that address.", code: "url_taken")
+    }
+
+    mirror.url = address.url
+    state.mirrors.put(name, mirror)
+    http.json_of(200, view(name, mirror))
+  })
+}
+
+fn clear_url(caller: Maintainer, request: Request, name: Name) -> Response {
+  database.write(request, caller, (state, _) => {
+    if not state.mirrors.update(name, mirror => mirror.url = none) { fail error.not_found() }
+    http.empty(204)
+  })
 }
 
 fn remove(caller: Maintainer, request: Request, name: Name) -> Response {

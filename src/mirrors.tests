@@ -1,7 +1,7 @@
-import server/scenarios
+import server/scenarios { kill, start }
 import ./samples { release }
 import ./scenes {
-  add_mirror, key_holder, maintainer, post_mirror, put_region, put_volunteer, with_server,
+  add_mirror, key_holder, maintainer, post_mirror, put_region, put_url, put_volunteer, with_server,
 }
 
 with scenarios
@@ -71,5 +71,64 @@ test "mirrors are listed in pages, each with its last check-in" {
     expect first.int_at("mirrors.0.last_check_in.bandwidth_left") == 70
     expect maintainer().get("/mirrors?from={first.text_at("next")}").body
       == `{"mirrors":[{"name":"b","volunteer":"ann","region":"eu"}]}`
+  })
+}
+
+const address = "https://e1.example/pub/"
+
+test "an address belongs to one mirror, until it's cleared or the mirror is removed" {
+  with_server(() => {
+    _ = put_region("eu")
+    for name in ["e1", "e2"] { _ = add_mirror(name) }
+    expect put_url("e1", address).body
+      == `{"name":"e1","volunteer":"ann","region":"eu","url":"https://e1.example/pub/"}`
+
+    taken = put_url("e2", address)
+    expect taken.status() == 409 and taken.text_at("error") == "url_taken"
+    expect put_url("e1", address).status() == 200
+
+    for _ in 0..2 {
+      expect maintainer().delete("/mirrors/e1/url").status() == 204
+    }
+
+    expect not maintainer().get("/mirrors").body.contains("url")
+    expect put_url("e2", address).status() == 200
+
+    _ = maintainer().delete("/mirrors/e2")
+    _ = add_mirror("e2")
+    expect not maintainer().get("/mirrors").body.contains("url")
+    expect put_url("e1", address).status() == 200
+  })
+}
+
+test "an address needs a known mirror, the form of a source, and to work in a redirect" {
+  with_server(() => {
+    _ = put_region("eu")
+    _ = add_mirror("e1")
+    expect put_url("nobody", address).status() == 404
+    expect maintainer().delete("/mirrors/nobody/url").status() == 404
+    for url in [
+      "ftp://x.example/",
+      "https://x.example/pub",
+      "https://ann:secret@x.example/",
+      "https://x.example:99999/",
+      `https://x.example/a\b/`,
+    ] {
+      expect put_url("e1", url).status() == 400
+    }
+  })
+}
+
+test "an address outlasts a new volunteer, region or key, and a restart" {
+  with_server(() => {
+    for region in ["eu", "na"] { _ = put_region(region) }
+    _ = add_mirror("e1")
+    _ = put_volunteer("bo")
+    _ = put_url("e1", address)
+    expect maintainer().put("/mirrors/e1", `{"volunteer":"bo","region":"na"}`).status() == 200
+    expect maintainer().post("/mirrors/e1/key", "").status() == 200
+    kill()
+    start([])
+    expect maintainer().get("/mirrors").text_at("mirrors.0.url") == address
   })
 }

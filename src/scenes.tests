@@ -45,6 +45,10 @@ pub fn add_mirror(name: Str, volunteer: Str = "ann", region: Str = "eu") -> Test
   key_holder(post_mirror(name, volunteer, region))
 }
 
+pub fn put_url(name: Str, url: Str) -> Reply {
+  maintainer().put("/mirrors/{name}/url", json.object().put("url", url).finish())
+}
+
 pub fn post_release(release: Release) -> Reply {
   maintainer().post("/releases", json.encode(release))
 }

@@ -3,7 +3,7 @@ import error
 import server/saved_state { Tx }
 import server/store
 import ./access
-import ./catalog { Listing, Release }
+import ./catalog { Listing, Release, Source }
 import ./coverage { Region }
 import ./readiness
 import ./status { Status }
@@ -12,13 +12,20 @@ import ./values { Downloads, Name }
 pub type Contact = Text where not it.is_blank() and it.size <= 320, "must be 1 to 320 bytes"
 pub data Volunteer { contact: Contact }
 
-pub data Mirror { volunteer: Name, region: Name, key_hash: Text }
-pub data MirrorIndexes { key_hash: store.Index<Text>, region: store.Index<Text> }
+// Downloaders find a mirror's files at `url` followed by VERSION/NAME.
+pub data Mirror { volunteer: Name, region: Name, key_hash: Text, url: Source? = none }
+
+pub data MirrorIndexes {
+  key_hash: store.Index<Text>,
+  region: store.Index<Text>,
+  url: store.Index<Text>,
+}
 
 pub MirrorIndexes is store.Indexes<Text, Mirror> {
   fn add_keys(edit self, _name: Text, mirror: Mirror) {
     @key_hash.add_unique(mirror.key_hash)
     @region.add(mirror.region)
+    if mirror.url is some(url) { @url.add_unique(url) }
   }
 }
 
