@@ -9,6 +9,7 @@ import server/http
 import server/saved_state
 import ./access
 import ./check_ins
+import ./downloads
 import ./mirrors
 import ./regions
 import ./releases
@@ -22,6 +23,7 @@ fn add_routes(edit router: http.Router<Text>) {
   mirrors.add_routes(edit router)
   releases.add_routes(edit router)
   check_ins.add_routes(edit router)
+  downloads.add_routes(edit router)
   router.health("/healthz", () => true)
 }
 

@@ -127,17 +127,17 @@ test "a mirror that serves an index of which there's no record keeps its files" 
   })
 }
 
-test "a stranger can use only the health check, and a mirror only that and its check-in" {
+test "a stranger can use only downloads and the health check, and a mirror those and its check-in" {
   with_server(() => {
     mirror = set_up()
     for (method, pattern) in scenarios.served_routes() {
-      if pattern == "/healthz" { continue }
+      if pattern is "/healthz" | "/download/:version" | "/download/:version/:file" { continue }
       path = pattern.replace(":name", "m").replace(":version", "1.0")
       expect anonymous().call(method, path, "").status() == 401
       if path != "/check-in" { expect mirror.call(method, path, "").status() == 403 }
     }
 
-    expect scenarios.served_routes().size >= 18
+    expect scenarios.served_routes().size >= 22
   })
 }
 

@@ -1,0 +1,110 @@
+// The cases that the owner gave for downloads, and others like them.
+import server/scenarios { Reply, TestClient, anonymous }
+import ./samples { good_hash }
+import ./scenes { add_mirror, maintainer, post_release, put_region, put_url, serve, with_server }
+import ./values { Name }
+
+with scenarios
+
+fn two_files(version: Name) -> Release {
+  Release {
+    version,
+    source: "https://src.example/{version}/",
+    files: [
+      File { name: "a.tgz", bytes: 10, sha256: good_hash },
+      File { name: "b.zip", bytes: 40, sha256: "c".repeat(64) },
+    ],
+  }
+}
+
+const first = two_files("1.0")
+
+data Fleet { e1: TestClient, e2: TestClient, e3: TestClient, n1: TestClient }
+
+fn Fleet.all(self) -> List<TestClient> { [@e1, @e2, @e3, @n1] }
+
+fn add_serving(name: Str, volunteer: Str, region: Str) -> TestClient {
+  mirror = add_mirror(name, volunteer, region)
+  expect put_url(name, "https://{name}.example/pub/").status() == 200
+  serve(mirror, [first], bandwidth: 100)
+  mirror
+}
+
+fn announce(version: Str) {
+  expect maintainer().post("/releases/{version}/announce", "").status() == 200
+}
+
+// Runs a scene in which four mirrors serve the announced release 1.0, with 100 bytes left each.
+fn with_fleet(scene: fn(Fleet)) {
+  with_server(() => {
+    for region in ["eu", "na"] { _ = put_region(region) }
+    _ = post_release(first)
+    fleet = Fleet {
+      e1: add_serving("e1", "ann", "eu"),
+      e2: add_serving("e2", "ann", "eu"),
+      e3: add_serving("e3", "bo", "eu"),
+      n1: add_serving("n1", "cy", "na"),
+    }
+
+    announce("1.0")
+    scene(fleet)
+  })
+}
+
+fn get(path: Str) -> Reply { anonymous().get("/download/{path}") }
+
+test "a release can be downloaded from when it's announced until it's retired" {
+  with_fleet(fleet => {
+    second = two_files("2.0")
+    _ = post_release(second)
+    for mirror in fleet.all() { serve(mirror, [first, second], bandwidth: 100) }
+    for rest in ["", "/a.tgz?region=eu", "/c.zip", "/a.tgz?region=mars", "/a.tgz?region=%ff"] {
+      (upcoming, unknown) = (get("2.0{rest}"), get("9.9{rest}"))
+      expect upcoming.status() == 404 and unknown.status() == 404 and upcoming.body == unknown.body
+    }
+
+    announce("2.0")
+    expect get("2.0").body == "\{\"version\":\"2.0\",\"files\":{json.encode(second.files)}}"
+    expect get("2.0/a.tgz?region=eu").status() == 302
+    expect get("2.0/c.zip?region=eu").status() == 404
+      and get("2.0/c.zip?region=mars").status() == 404
+    for region in ["mars", "EU", "a".repeat(20_000)] {
+      refused = get("2.0/a.tgz?region={region}")
+      expect refused.status() == 400 and refused.text_at("error") == "unknown_region"
+    }
+
+    _ = maintainer().post("/releases/2.0/retire", "")
+    for rest in ["", "/a.tgz?region=eu", "/-c.zip?region=mars"] {
+      refused = get("2.0{rest}")
+      expect refused.status() == 410 and refused.text_at("error") == "retired"
+    }
+  })
+}
+
+fn clear_urls() {
+  for name in ["e1", "e2", "e3", "n1"] {
+    expect maintainer().delete("/mirrors/{name}/url").status() == 204
+  }
+}
+
+test "if no mirror has an address, a downloader is sent to the source" {
+  with_fleet(_ => {
+    clear_urls()
+    reply = get("1.0/b.zip")
+    expect reply.status() == 302 and reply.header("location") == "https://src.example/1.0/b.zip"
+    expect reply.header("cache-control") == "no-store" and not reply.contains("x-mirror")
+  })
+}
+
+test "a source's password isn't shown to a downloader" {
+  with_fleet(fleet => {
+    guarded = Release { ..two_files("2.0"), source: "https://mirrors:secret@src.example/2.0/" }
+    _ = post_release(guarded)
+    for mirror in fleet.all() { serve(mirror, [first, guarded]) }
+    announce("2.0")
+    clear_urls()
+    reply = get("2.0/a.tgz")
+    expect reply.status() == 503 and reply.text_at("error") == "bad_source"
+    expect not reply.contains("secret") and not get("2.0").contains("secret")
+  })
+}
