@@ -4,6 +4,8 @@ import json { Json }
 import server/http { Anyone, Response }
 import server/verbs { Verbs }
 import ./catalog { File, Release }
+import ./lottery
+import ./outlets { Outlet }
 import ./state { database, State }
 
 pub fn add_routes(edit router: http.Router<Text>) {
@@ -39,10 +41,28 @@ fn download(_: Anyone, version: Str, file: Str, query: http.Later<Preferences>) 
     fail error.bad_request("There is no such region.", code: "unknown_region")
   }
 
+  now = Clock.now()
+  nearby = if preferences.region is some(region) {
+    choose(state, region, release, now)
+  } else {
+    none
+  }
+
+  if (nearby else choose(state, none, release, now)) is some(outlet) {
+    return redirect("{outlet.url}{release.version}/{wanted.name}").header("x-mirror", outlet.name)
+  }
+
   // A source may have a password, for example, which no redirect can carry.
   redirect("{release.source}{wanted.name}") catch _ {
     fail error.new(503, "A release's source can't be redirected to.", code: "bad_source")
   }
+}
+
+// Draws one of the candidates in the region, or anywhere if it's none.
+fn choose(state: State, region: Str?, release: Release, now: Moment) -> Outlet? {
+  download_size = release.download_size()
+  serving = outlets.find(state, region).filter(it => it.serves(release.version, download_size, now))
+  serving[try lottery.draw(serving.map(it => it.status.bandwidth_left))]
 }
 
 fn redirect(location: Str) -> Response {

@@ -1,7 +1,9 @@
 // The cases that the owner gave for downloads, and others like them.
-import server/scenarios { Reply, TestClient, anonymous }
-import ./samples { good_hash }
-import ./scenes { add_mirror, maintainer, post_release, put_region, put_url, serve, with_server }
+import server/scenarios { Reply, TestClient, anonymous, wait }
+import ./samples { bad_hash, good_hash }
+import ./scenes {
+  add_mirror, check_in, maintainer, post_release, put_region, put_url, serve, with_server,
+}
 import ./values { Name }
 
 with scenarios
@@ -52,6 +54,25 @@ fn with_fleet(scene: fn(Fleet)) {
 }
 
 fn get(path: Str) -> Reply { anonymous().get("/download/{path}") }
+
+// Asks for a file of release 1.0, and returns the name of the mirror that it's sent to, or
+// "source".
+fn sent_to(file: Str, query: Str = "region=eu") -> Text {
+  reply = get("1.0/{file}?{query}")
+  expect reply.status() == 302 and reply.header("cache-control") == "no-store"
+  if not reply.contains("x-mirror") {
+    expect reply.header("location") == "https://src.example/1.0/{file}"
+    return "source"
+  }
+
+  name = reply.header("x-mirror")
+  expect reply.header("location") == "https://{name}.example/pub/1.0/{file}"
+  name
+}
+
+fn downloads_in_eu() -> Int {
+  maintainer().get("/releases/1.0/readiness").int_at("regions.0.downloads")
+}
 
 test "a release can be downloaded from when it's announced until it's retired" {
   with_fleet(fleet => {
@@ -106,5 +127,37 @@ test "a source's password isn't shown to a downloader" {
     reply = get("2.0/a.tgz")
     expect reply.status() == 503 and reply.text_at("error") == "bad_source"
     expect not reply.contains("secret") and not get("2.0").contains("secret")
+  })
+}
+
+test "mirrors with an address are drawn in proportion to their bandwidth" {
+  set_time_limit(120s)
+  with_fleet(fleet => {
+    _ = check_in(fleet.e1, [first], bandwidth: 9_000_000)
+    _ = check_in(fleet.e3, [first], bandwidth: 1_000_000)
+    _ = maintainer().delete("/mirrors/e2/url")
+    drawn = List.filled_by(1_000, _ => sent_to("a.tgz"))
+    expect 850 <= drawn.count(it => it == "e1") <= 950 and drawn.all(it => it is "e1" | "e3")
+    expect downloads_in_eu() == 250_002
+  })
+}
+
+test "a downloader isn't sent to a mirror that has fallen silent, or has a damaged file" {
+  with_fleet(fleet => {
+    in_eu = [fleet.e1, fleet.e2, fleet.e3]
+    for _ in 0..5 {
+      wait(1h)
+      for mirror in in_eu { _ = check_in(mirror, [first], bandwidth: 100) }
+    }
+
+    wait(59m)
+    expect sent_to("a.tgz", "region=na") == "n1"
+    wait(1m)
+    expect sent_to("a.tgz", "region=na") is "e1" | "e2" | "e3"
+
+    var damaged = first
+    damaged.files[0].sha256 = bad_hash
+    for mirror in in_eu { _ = check_in(mirror, [damaged], bandwidth: 100) }
+    expect sent_to("b.zip") == "source"
   })
 }

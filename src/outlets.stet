@@ -1,0 +1,25 @@
+// The mirrors that a downloader can be sent to.
+import ./catalog { PositiveFileSize, Source }
+import ./state { State }
+import ./status { Status }
+
+// A mirror that has an address and has checked in.
+pub data Outlet { name: Text, url: Source, status: Frozen<Status> }
+
+// Those in the region, or everywhere if it's none.
+pub fn find(state: State, region: Str?) -> List<Outlet> {
+  rows = if region is some(wanted) {
+    state.mirrors.all_with_key(it => it.region, wanted).to_list()
+  } else {
+    state.mirrors.all().to_list()
+  }
+
+  rows.filter_map(((name, mirror)) => {
+    Outlet { name, url: try mirror.url, status: try state.statuses.get(name) }
+  })
+}
+
+// Whether it counts for a release as in readiness. `download_size` is that release's.
+pub fn Outlet.serves(self, version: Str, download_size: PositiveFileSize, now: Moment) -> Bool {
+  @status.advertises(version, now) and @status.bandwidth_left >= download_size
+}
