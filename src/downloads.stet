@@ -4,9 +4,11 @@ import json { Json }
 import server/http { Anyone, Response }
 import server/verbs { Verbs }
 import ./catalog { File, Release }
+import ./charges { Budget, Charges }
 import ./lottery
 import ./outlets { Outlet }
 import ./state { database, State }
+import ./values { Allowance }
 
 pub fn add_routes(edit router: http.Router<Text>) {
   router.read("GET /download/:version", show_files)
@@ -33,36 +35,49 @@ fn show_files(_: Anyone, version: Str) -> Contents {
 data Preferences is http.Query { region: Text? }
 
 fn download(_: Anyone, version: Str, file: Str, query: http.Later<Preferences>) -> Response {
-  state = database.state()
-  release = announced_release(state, version)
-  wanted = release.files.first_where(it => it.name == file) else fail error.not_found()
-  preferences = query.read()
-  if preferences.region is some(region) and not state.regions.has(region) {
-    fail error.bad_request("There is no such region.", code: "unknown_region")
-  }
+  // An attempt is only lost to another download, so some caller always gets through.
+  loop {
+    state = database.state()
+    release = announced_release(state, version)
+    wanted = release.files.first_where(it => it.name == file) else fail error.not_found()
+    preferences = query.read()
+    if preferences.region is some(region) and not state.regions.has(region) {
+      fail error.bad_request("There is no such region.", code: "unknown_region")
+    }
 
-  now = Clock.now()
-  nearby = if preferences.region is some(region) {
-    choose(state, region, release, now)
-  } else {
-    none
-  }
-
-  if (nearby else choose(state, none, release, now)) is some(outlet) {
-    return redirect("{outlet.url}{release.version}/{wanted.name}").header("x-mirror", outlet.name)
-  }
-
-  // A source may have a password, for example, which no redirect can carry.
-  redirect("{release.source}{wanted.name}") catch _ {
-    fail error.new(503, "A release's source can't be redirected to.", code: "bad_source")
+    if send(state, release, wanted, preferences.region, Clock.now()) is some(response) {
+      return response
+    }
   }
 }
 
+// Returns none if another core charged the chosen mirror first, and it can't take this download.
+fn send(state: State, release: Release, file: File, region: Str?, now: Moment) -> Response? {
+  nearby = if region is none { none } else { choose(state, region, release, file, now) }
+  outlet = nearby else choose(state, none, release, file, now) else return to_source(release, file)
+  response = redirect("{outlet.url}{release.version}/{file.name}").header("x-mirror", outlet.name)
+  if Charges.charge(outlet.budget, file.bytes) { response } else { none }
+}
+
 // Draws one of the candidates in the region, or anywhere if it's none.
-fn choose(state: State, region: Str?, release: Release, now: Moment) -> Outlet? {
+fn choose(state: State, region: Str?, release: Release, file: File, now: Moment) -> Outlet? {
   download_size = release.download_size()
   serving = outlets.find(state, region).filter(it => it.serves(release.version, download_size, now))
-  serving[try lottery.draw(serving.map(it => it.status.bandwidth_left))]
+  weights = serving.map(it => weight(it.budget, Charges.charged(it.budget), file))
+  serving[try lottery.draw(weights)]
+}
+
+// The bandwidth that's left after charges, or 0 if that's too little for the file.
+fn weight(budget: Budget, charged: Allowance, file: File) -> Allowance {
+  left = budget.bytes - charged
+  if left >= file.bytes { left } else { 0 }
+}
+
+fn to_source(release: Release, file: File) -> Response {
+  // A source may have a password, for example, which no redirect can carry.
+  redirect("{release.source}{file.name}") catch _ {
+    fail error.new(503, "A release's source can't be redirected to.", code: "bad_source")
+  }
 }
 
 fn redirect(location: Str) -> Response {

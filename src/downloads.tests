@@ -1,5 +1,7 @@
 // The cases that the owner gave for downloads, and others like them.
+import tasks
 import server/scenarios { Reply, TestClient, anonymous, wait }
+import ./charges { Period }
 import ./samples { bad_hash, good_hash }
 import ./scenes {
   add_mirror, check_in, maintainer, post_release, put_region, put_url, serve, with_server,
@@ -160,4 +162,76 @@ test "a downloader isn't sent to a mirror that has fallen silent, or has a damag
     for mirror in in_eu { _ = check_in(mirror, [damaged], bandwidth: 100) }
     expect sent_to("b.zip") == "source"
   })
+}
+
+// What e1, e2, e3 and n1 have been charged.
+fn charges() -> List<Int> {
+  listed = maintainer().get("/mirrors")
+  List.filled_by(4, at => listed.int_at("mirrors.{at}.charged"))
+}
+
+fn use_up_bandwidth() {
+  for file in ["b.zip", "a.tgz"] {
+    drawn = List.filled_by(9, _ => sent_to(file))
+    expect drawn[..6].sorted() == ["e1", "e1", "e2", "e2", "e3", "e3"]
+    expect drawn[6..] == ["n1", "n1", "source"]
+  }
+}
+
+test "downloads use up the region's mirrors, then the others, and then go to the source" {
+  with_fleet(_ => {
+    use_up_bandwidth()
+    expect charges() == [100, 100, 100, 100]
+    expect downloads_in_eu() == 6
+  })
+}
+
+test "an accepted check-in clears a mirror's charges, and a refused one or an edit doesn't" {
+  with_fleet(fleet => {
+    use_up_bandwidth()
+    expect fleet.e3.post("/check-in", json.encode(scenes.report(1, [first]))).status() == 409
+    expect maintainer().delete("/mirrors/e3/url").status() == 204
+    expect put_url("e3", "https://new.example/").status() == 200
+    expect maintainer().put("/mirrors/e3", `{"volunteer":"cy","region":"na"}`).status() == 200
+    expect maintainer().put("/mirrors/e3", `{"volunteer":"bo","region":"eu"}`).status() == 200
+    e3 = scenes.key_holder(maintainer().post("/mirrors/e3/key", ""))
+    expect sent_to("a.tgz") == "source"
+
+    _ = check_in(e3, [first], bandwidth: 45)
+    expect charges() == [100, 100, 0, 100]
+    expect get("1.0/b.zip?region=eu").header("location") == "https://new.example/1.0/b.zip"
+    expect sent_to("b.zip") == "source"
+
+    // It could afford this file, but not the release's largest.
+    _ = check_in(e3, [first], bandwidth: 39)
+    expect sent_to("a.tgz") == "source"
+  })
+}
+
+test "a mirror that's registered again has no charges, even at the same check-in number" {
+  with_fleet(_ => {
+    use_up_bandwidth()
+    _ = maintainer().delete("/mirrors/e1")
+    e1 = add_mirror("e1")
+    expect maintainer().get("/mirrors").json_at("mirrors.0")
+      == `{"name":"e1","volunteer":"ann","region":"eu","charged":0}`
+    expect put_url("e2", "https://e1.example/pub/").status() == 200
+
+    _ = put_url("e1", "https://new.example/")
+    serve(e1, [first], bandwidth: 100)
+    expect get("1.0/b.zip").header("x-mirror") == "e1" and charges() == [40, 100, 100, 100]
+  })
+}
+
+test "of 200 downloads at once, each mirror gets just the 10 that it can afford" {
+  with_fleet(_ => {
+    drawn = tasks.map_index(200, _ => sent_to("a.tgz", ""))
+    for name in ["e1", "e2", "e3", "n1"] { expect drawn.count(it => it == name) == 10 }
+    expect drawn.count(it => it == "source") == 160
+  })
+}
+
+test "a mirror's weight is what it has left after charges" {
+  budget = Budget { mirror: "m", period: Period { registration: "", check_in: 1 }, bytes: 100 }
+  expect [0, 30, 60, 61].map(charged => weight(budget, charged, first.files[1])) == [100, 70, 40, 0]
 }

@@ -8,6 +8,7 @@ import server/config
 import server/http
 import server/saved_state
 import ./access
+import ./charges { Charges, Ledger }
 import ./check_ins
 import ./downloads
 import ./mirrors
@@ -42,7 +43,7 @@ pub fn main() {
   // Check the settings first, since opening the data may upgrade it, and that can't be undone.
   http_config.validate(host)
   with saved_state.Store = database.open() {
-    with settings.Given = settings.give(Startup { at: Clock.monotonic() }) {
+    with settings.Given = settings.give(Startup { at: Clock.monotonic() }), Charges = Ledger() {
       cores.each(config.core_count(port), _ => {
         http.serve(
           host,

@@ -7,6 +7,7 @@ import server/http { Request, Response }
 import server/verbs { Verbs }
 import ./access { Maintainer }
 import ./catalog { Source }
+import ./charges { Charges }
 import ./state { database, Mirror, State }
 import ./status { Status }
 import ./values { Name }
@@ -29,11 +30,13 @@ data CheckInView {
   advertises: List<Text>,
 }
 
+// Only the list shows `charged` and `last_check_in`.
 data MirrorView is Json {
   name: Text,
   volunteer: Text,
   region: Text,
   url: Text?,
+  charged: Int? = none,
   last_check_in: CheckInView? = none,
 }
 
@@ -58,14 +61,21 @@ data Wanted is http.Query { from: Text = "", limit: PageSize = 50 }
 
 fn list(_: Maintainer, request: Request, wanted: Wanted) -> Mirrors {
   now = Clock.now()
-  database.read(request, state => {
-    page = state.mirrors.all().page(wanted.from, wanted.limit, (name, mirror) => {
+  page = database.read(request, state => {
+    state.mirrors.all().page(wanted.from, wanted.limit, (name, mirror) => {
       last_check_in = state.statuses.read(name, status => check_in_view(status, now))
-      some(MirrorView { ..view(name, mirror), last_check_in })
+      budget = state.statuses.read(name, status => mirror.budget(name, status))
+      some((MirrorView { ..view(name, mirror), last_check_in }, budget))
     })
-
-    Mirrors { mirrors: page.items, next: page.next }
   })
+
+  var mirrors = List<MirrorView>()
+  for (shown, budget) in take page.items {
+    charged = if budget is some(current) { Charges.charged(current) } else { 0 }
+    mirrors.push(MirrorView { ..shown, charged })
+  }
+
+  Mirrors { mirrors, next: page.next }
 }
 
 fn check_registered(state: State, volunteer: Str, region: Str) {
@@ -83,7 +93,7 @@ data NewMirror is Json { name: Name, volunteer: Name, region: Name }
 fn register(caller: Maintainer, request: Request, new: NewMirror) -> Response {
   key = auth.new_token()
   database
-    .write(request, caller, (state, _) => {
+    .write(request, caller, (state, tx) => {
       check_registered(state, new.volunteer, new.region)
       if state.mirrors.has(new.name) {
         fail error.conflict("A mirror already has that name.", code: "mirror_exists")
@@ -93,6 +103,7 @@ fn register(caller: Maintainer, request: Request, new: NewMirror) -> Response {
         volunteer: new.volunteer,
         region: new.region,
         key_hash: codec.hex(key.hash),
+        registration: tx.new_id(),
       }
 
       state.mirrors.insert(new.name, mirror)

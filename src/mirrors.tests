@@ -16,7 +16,7 @@ test "a mirror needs a new name, a registered volunteer and a region" {
     expect post_mirror("m", "ann", "eu").status() == 201
     expect post_mirror("m", "ann", "eu").text_at("error") == "mirror_exists"
     expect maintainer().get("/mirrors").json_at("mirrors")
-      == `[{"name":"m","volunteer":"ann","region":"eu"}]`
+      == `[{"name":"m","volunteer":"ann","region":"eu","charged":0}]`
   })
 }
 
@@ -70,7 +70,7 @@ test "mirrors are listed in pages, each with its last check-in" {
     expect first.int_at("mirrors.0.last_check_in.disk_used") == 10
     expect first.int_at("mirrors.0.last_check_in.bandwidth_left") == 70
     expect maintainer().get("/mirrors?from={first.text_at("next")}").body
-      == `{"mirrors":[{"name":"b","volunteer":"ann","region":"eu"}]}`
+      == `{"mirrors":[{"name":"b","volunteer":"ann","region":"eu","charged":0}]}`
   })
 }
 

@@ -1,10 +1,11 @@
 // The mirrors that a downloader can be sent to.
 import ./catalog { PositiveFileSize, Source }
+import ./charges { Budget }
 import ./state { State }
 import ./status { Status }
 
 // A mirror that has an address and has checked in.
-pub data Outlet { name: Text, url: Source, status: Frozen<Status> }
+pub data Outlet { name: Text, url: Source, budget: Budget, status: Frozen<Status> }
 
 // Those in the region, or everywhere if it's none.
 pub fn find(state: State, region: Str?) -> List<Outlet> {
@@ -15,7 +16,9 @@ pub fn find(state: State, region: Str?) -> List<Outlet> {
   }
 
   rows.filter_map(((name, mirror)) => {
-    Outlet { name, url: try mirror.url, status: try state.statuses.get(name) }
+    url = try mirror.url
+    status = try state.statuses.get(name)
+    Outlet { name, url, budget: mirror.budget(name, status), status }
   })
 }
 

@@ -4,6 +4,7 @@ import server/saved_state { Tx }
 import server/store
 import ./access
 import ./catalog { Listing, Release, Source }
+import ./charges { Budget, Period }
 import ./coverage { Region }
 import ./readiness
 import ./status { Status }
@@ -12,8 +13,24 @@ import ./values { Downloads, Name }
 pub type Contact = Text where not it.is_blank() and it.size <= 320, "must be 1 to 320 bytes"
 pub data Volunteer { contact: Contact }
 
-// Downloaders find a mirror's files at `url` followed by VERSION/NAME.
-pub data Mirror { volunteer: Name, region: Name, key_hash: Text, url: Source? = none }
+// Downloaders find a mirror's files at `url` followed by VERSION/NAME. `registration` sorts after
+// that of any earlier mirror with the same name.
+pub data Mirror {
+  volunteer: Name,
+  region: Name,
+  key_hash: Text,
+  url: Source? = none,
+  registration: Text = "",
+}
+
+// What the mirror may be sent until its next check-in.
+pub fn Mirror.budget(self, name: Str, status: Status) -> Budget {
+  Budget {
+    mirror: name,
+    period: Period { registration: @registration, check_in: status.latest.number },
+    bytes: status.bandwidth_left,
+  }
+}
 
 pub data MirrorIndexes {
   key_hash: store.Index<Text>,
@@ -156,6 +173,16 @@ pub State is saved_state.Stored {
     ) and mirrors.all_new_values(before.mirrors, it => it.region, name => regions.has(name))
     kept_known_names = tx.keeps_rule("a mirror's volunteer and region are registered", known_names)
     proved require kept_known_names
+
+    // A new one would clear the mirror's charges.
+    same_registration = mirrors.all_changes(before.mirrors, (_, old_mirror, new_mirror) => {
+      was = old_mirror else return true
+      mirror = new_mirror else return true
+      mirror.registration == was.registration
+    })
+
+    kept_same_registration = tx.keeps_rule("a mirror keeps its registration", same_registration)
+    proved require kept_same_registration
 
     none_stranded = regions.all_changes(before.regions, (name, _, _) => {
       regions.has(name) or mirrors.count_by(it => it.region, name) == 0

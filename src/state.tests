@@ -86,6 +86,10 @@ test "a mirror's volunteer and region are registered" {
   expect not is_allowed("mia", state => _ = state.mirrors.update("m", it => it.region = "asia"))
 }
 
+test "a mirror keeps its registration" {
+  expect not is_allowed("mia", state => _ = state.mirrors.update("m", it => it.registration = "2"))
+}
+
 fn add_mirrors(edit state: State, count: Int, per_region: Int) {
   for number in 0..count {
     region: Name = "r{number / per_region}"
