@@ -8,7 +8,7 @@ import ./charges { Budget, Charges }
 import ./lottery
 import ./outlets { Outlet }
 import ./state { database, State }
-import ./values { Allowance }
+import ./values { Allowance, Name }
 
 pub fn add_routes(edit router: http.Router<Text>) {
   router.read("GET /download/:version", show_files)
@@ -32,38 +32,54 @@ fn show_files(_: Anyone, version: Str) -> Contents {
   Contents { version: release.version, files: release.files }
 }
 
-data Preferences is http.Query { region: Text? }
+data Preferences is http.Query { region: Text?, avoid: Text = "" }
+
+// A file of an announced release, and the volunteers whose mirrors are to be passed over.
+data Download { release: Release, file: File, region: Text?, avoided: Set<Name> }
 
 fn download(_: Anyone, version: Str, file: Str, query: http.Later<Preferences>) -> Response {
   // An attempt is only lost to another download, so some caller always gets through.
   loop {
     state = database.state()
-    release = announced_release(state, version)
-    wanted = release.files.first_where(it => it.name == file) else fail error.not_found()
-    preferences = query.read()
-    if preferences.region is some(region) and not state.regions.has(region) {
-      fail error.bad_request("There is no such region.", code: "unknown_region")
-    }
-
-    if send(state, release, wanted, preferences.region, Clock.now()) is some(response) {
+    if send(state, look_up(state, version, file, query), Clock.now()) is some(response) {
       return response
     }
   }
 }
 
+fn look_up(state: State, version: Str, name: Str, query: http.Later<Preferences>) -> Download {
+  release = announced_release(state, version)
+  file = release.files.first_where(it => it.name == name) else fail error.not_found()
+  preferences = query.read()
+  if preferences.region is some(region) and not state.regions.has(region) {
+    fail error.bad_request("There is no such region.", code: "unknown_region")
+  }
+
+  failed = preferences.avoid.split(',').filter(mirror => not mirror.is_empty())
+  if failed.size > 10 { fail error.bad_request("avoid can name at most 10 mirrors.") }
+  avoided = Set.of(failed.filter_map(mirror => state.mirrors.read(mirror, it => copy it.volunteer)))
+  Download { release, file, region: preferences.region, avoided }
+}
+
 // Returns none if another core charged the chosen mirror first, and it can't take this download.
-fn send(state: State, release: Release, file: File, region: Str?, now: Moment) -> Response? {
-  nearby = if region is none { none } else { choose(state, region, release, file, now) }
-  outlet = nearby else choose(state, none, release, file, now) else return to_source(release, file)
-  response = redirect("{outlet.url}{release.version}/{file.name}").header("x-mirror", outlet.name)
-  if Charges.charge(outlet.budget, file.bytes) { response } else { none }
+fn send(state: State, wanted: Download, now: Moment) -> Response? {
+  nearby = if wanted.region is some(region) { choose(state, region, wanted, now) } else { none }
+  outlet = nearby else choose(state, none, wanted, now) else return to_source(wanted)
+  response = redirect("{outlet.url}{wanted.release.version}/{wanted.file.name}")
+  if not Charges.charge(outlet.budget, wanted.file.bytes) { return none }
+  response.header("x-mirror", outlet.name)
 }
 
 // Draws one of the candidates in the region, or anywhere if it's none.
-fn choose(state: State, region: Str?, release: Release, file: File, now: Moment) -> Outlet? {
-  download_size = release.download_size()
-  serving = outlets.find(state, region).filter(it => it.serves(release.version, download_size, now))
-  weights = serving.map(it => weight(it.budget, Charges.charged(it.budget), file))
+fn choose(state: State, region: Str?, wanted: Download, now: Moment) -> Outlet? {
+  download_size = wanted.release.download_size()
+  serving = outlets.find(state, region).filter(outlet => {
+    outlet.serves(wanted.release.version, download_size, now)
+      and not wanted.avoided.has(outlet.volunteer)
+  })
+
+  weights =
+    serving.map(outlet => weight(outlet.budget, Charges.charged(outlet.budget), wanted.file))
   serving[try lottery.draw(weights)]
 }
 
@@ -73,9 +89,9 @@ fn weight(budget: Budget, charged: Allowance, file: File) -> Allowance {
   if left >= file.bytes { left } else { 0 }
 }
 
-fn to_source(release: Release, file: File) -> Response {
+fn to_source(wanted: Download) -> Response {
   // A source may have a password, for example, which no redirect can carry.
-  redirect("{release.source}{file.name}") catch _ {
+  redirect("{wanted.release.source}{wanted.file.name}") catch _ {
     fail error.new(503, "A release's source can't be redirected to.", code: "bad_source")
   }
 }

@@ -235,3 +235,29 @@ test "a mirror's weight is what it has left after charges" {
   budget = Budget { mirror: "m", period: Period { registration: "", check_in: 1 }, bytes: 100 }
   expect [0, 30, 60, 61].map(charged => weight(budget, charged, first.files[1])) == [100, 70, 40, 0]
 }
+
+test "avoid passes over every mirror of the named mirrors' volunteers" {
+  with_fleet(_ => {
+    for _ in 0..4 {
+      expect sent_to("a.tgz", "region=eu&avoid=e1") == "e3"
+      expect sent_to("a.tgz", "region=eu&avoid=e2,e3,nobody") == "n1"
+      expect sent_to("a.tgz", "region=eu&avoid=e1,e3,n1") == "source"
+    }
+
+    // The mirror that failed may no longer be a candidate itself.
+    _ = maintainer().delete("/mirrors/e1/url")
+    for _ in 0..4 { expect sent_to("a.tgz", "avoid=e1,n1") == "e3" }
+
+    _ = maintainer().put("/mirrors/n1", `{"volunteer":"bo","region":"na"}`)
+    expect sent_to("a.tgz", "region=eu&avoid=e1,e3") == "source"
+  })
+}
+
+test "avoid takes ten names of any kind, and a request with more charges nothing" {
+  with_fleet(_ => {
+    ten = "e1,B,c,d,e,f,g,h,%00,{"j".repeat(20_000)}"
+    expect get("1.0/a.tgz?region=eu&avoid={ten},k").status() == 400 and charges() == [0, 0, 0, 0]
+    expect sent_to("a.tgz", "region=eu&avoid={ten},") == "e3"
+    expect sent_to("a.tgz", "region=&avoid=") != "source"
+  })
+}

@@ -3,9 +3,10 @@ import ./catalog { PositiveFileSize, Source }
 import ./charges { Budget }
 import ./state { State }
 import ./status { Status }
+import ./values { Name }
 
 // A mirror that has an address and has checked in.
-pub data Outlet { name: Text, url: Source, budget: Budget, status: Frozen<Status> }
+pub data Outlet { name: Text, volunteer: Name, url: Source, budget: Budget, status: Frozen<Status> }
 
 // Those in the region, or everywhere if it's none.
 pub fn find(state: State, region: Str?) -> List<Outlet> {
@@ -18,7 +19,7 @@ pub fn find(state: State, region: Str?) -> List<Outlet> {
   rows.filter_map(((name, mirror)) => {
     url = try mirror.url
     status = try state.statuses.get(name)
-    Outlet { name, url, budget: mirror.budget(name, status), status }
+    Outlet { name, volunteer: mirror.volunteer, url, budget: mirror.budget(name, status), status }
   })
 }
 
