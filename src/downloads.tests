@@ -72,6 +72,8 @@ fn sent_to(file: Str, query: Str = "region=eu") -> Text {
   name
 }
 
+fn gaps() -> Text { maintainer().get("/gaps").json_at("gaps") }
+
 fn downloads_in_eu() -> Int {
   maintainer().get("/releases/1.0/readiness").int_at("regions.0.downloads")
 }
@@ -156,11 +158,14 @@ test "a downloader isn't sent to a mirror that has fallen silent, or has a damag
     expect sent_to("a.tgz", "region=na") == "n1"
     wait(1m)
     expect sent_to("a.tgz", "region=na") is "e1" | "e2" | "e3"
+    expect gaps() == `[{"region":"na","version":"1.0","sent_to":"abroad"}]`
 
     var damaged = first
     damaged.files[0].sha256 = bad_hash
     for mirror in in_eu { _ = check_in(mirror, [damaged], bandwidth: 100) }
     expect sent_to("b.zip") == "source"
+    expect gaps()
+      == `[{"region":"eu","version":"1.0","sent_to":"source"},{"region":"na","version":"1.0","sent_to":"source"}]`
   })
 }
 
@@ -182,7 +187,7 @@ test "downloads use up the region's mirrors, then the others, and then go to the
   with_fleet(_ => {
     use_up_bandwidth()
     expect charges() == [100, 100, 100, 100]
-    expect downloads_in_eu() == 6
+    expect downloads_in_eu() == 6 and gaps() == "[]"
   })
 }
 

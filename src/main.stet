@@ -11,6 +11,7 @@ import ./access
 import ./charges { Charges, Ledger }
 import ./check_ins
 import ./downloads
+import ./gaps
 import ./mirrors
 import ./regions
 import ./releases
@@ -25,6 +26,7 @@ fn add_routes(edit router: http.Router<Text>) {
   releases.add_routes(edit router)
   check_ins.add_routes(edit router)
   downloads.add_routes(edit router)
+  gaps.add_routes(edit router)
   router.health("/healthz", () => true)
 }
 

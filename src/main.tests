@@ -137,7 +137,7 @@ test "a stranger can use only downloads and the health check, and a mirror those
       if path != "/check-in" { expect mirror.call(method, path, "").status() == 403 }
     }
 
-    expect scenarios.served_routes().size >= 22
+    expect scenarios.served_routes().size >= 23
   })
 }
 
