@@ -1,6 +1,7 @@
 // The cases that the owner gave for downloads, and others like them.
 import tasks
-import server/scenarios { Reply, TestClient, anonymous, wait }
+import server/scenarios { Reply, TestClient, anonymous, kill, start, wait }
+import server/two_worlds
 import ./charges { Period }
 import ./samples { bad_hash, good_hash }
 import ./scenes {
@@ -38,22 +39,22 @@ fn announce(version: Str) {
   expect maintainer().post("/releases/{version}/announce", "").status() == 200
 }
 
-// Runs a scene in which four mirrors serve the announced release 1.0, with 100 bytes left each.
-fn with_fleet(scene: fn(Fleet)) {
-  with_server(() => {
-    for region in ["eu", "na"] { _ = put_region(region) }
-    _ = post_release(first)
-    fleet = Fleet {
-      e1: add_serving("e1", "ann", "eu"),
-      e2: add_serving("e2", "ann", "eu"),
-      e3: add_serving("e3", "bo", "eu"),
-      n1: add_serving("n1", "cy", "na"),
-    }
+// Four mirrors serve the announced release 1.0, with 100 bytes left each.
+fn set_up() -> Fleet {
+  for region in ["eu", "na"] { _ = put_region(region) }
+  _ = post_release(first)
+  fleet = Fleet {
+    e1: add_serving("e1", "ann", "eu"),
+    e2: add_serving("e2", "ann", "eu"),
+    e3: add_serving("e3", "bo", "eu"),
+    n1: add_serving("n1", "cy", "na"),
+  }
 
-    announce("1.0")
-    scene(fleet)
-  })
+  announce("1.0")
+  fleet
 }
+
+fn with_fleet(scene: fn(Fleet)) { with_server(() => scene(set_up())) }
 
 fn get(path: Str) -> Reply { anonymous().get("/download/{path}") }
 
@@ -264,5 +265,79 @@ test "avoid takes ten names of any kind, and a request with more charges nothing
     expect get("1.0/a.tgz?region=eu&avoid={ten},k").status() == 400 and charges() == [0, 0, 0, 0]
     expect sent_to("a.tgz", "region=eu&avoid={ten},") == "e3"
     expect sent_to("a.tgz", "region=&avoid=") != "source"
+  })
+}
+
+// Runs a scene on several cores, with one mirror that can afford one download of b.zip.
+fn with_last_download(scene: fn(TestClient)) {
+  with_server(() => {
+    _ = put_region("eu")
+    _ = post_release(first)
+    mirror = add_serving("e1", "ann", "eu")
+    announce("1.0")
+    kill()
+    start(["STET_CORES=4"])
+    expect sent_to("b.zip") == "e1"
+    scene(mirror)
+  })
+}
+
+test "of downloads that race on several cores, one gets a mirror's last bytes" {
+  with_last_download(_ => {
+    drawn = simulate(only: [], () => tasks.map_index(3, _ => sent_to("b.zip")))
+    expect drawn.sorted() == ["e1", "source", "source"]
+  })
+}
+
+test "downloads that race a check-in are charged either before it or after it" {
+  with_last_download(mirror => {
+    report = json.encode(scenes.report(3, [first], bandwidth: 80))
+    (raced, _) = simulate(
+      only: [],
+      () => tasks.all(
+        () => tasks.map_index(3, _ => sent_to("b.zip")),
+        () => expect mirror.post("/check-in", report).status() == 200,
+      ),
+    )
+
+    charged = maintainer().get("/mirrors").int_at("mirrors.0.charged")
+    sent_before = raced.count(it => it == "e1") * 40 - charged
+    expect sent_before is 0 | 40
+    if raced.has("source") { expect sent_before == 40 or charged == 80 }
+    expect List.filled_by(3, _ => sent_to("b.zip")).count(it => it == "e1") * 40 == 80 - charged
+  })
+}
+
+test "downloads save nothing, and change neither readiness nor the next orders" {
+  with_fleet(fleet => {
+    _ = post_release(two_files("2.0"))
+    orders = check_in(fleet.e1, [first], bandwidth: 150)
+    _ = check_in(fleet.e1, [first], bandwidth: 150)
+    (saved, readiness) = (scenes.back_up(), maintainer().get("/releases/1.0/readiness").body)
+    use_up_bandwidth()
+    expect scenes.back_up() == saved
+      and maintainer().get("/releases/1.0/readiness").body == readiness
+
+    next_orders = check_in(fleet.e1, [first], bandwidth: 150)
+    for part in ["fetch", "remove", "publish.releases"] {
+      expect next_orders.json_at(part) == orders.json_at(part)
+    }
+  })
+}
+
+test "a downloader can't learn a volunteer's name or contact" {
+  two_worlds.run(with_server, worlds => {
+    _ = set_up()
+    for name in ["di", "ed"] { _ = scenes.put_volunteer(name) }
+    _ = worlds.secretly_either(
+      owner: maintainer(),
+      outsiders: [anonymous()],
+      () => maintainer().put("/mirrors/e3", `{"volunteer":"di","region":"eu"}`),
+      () => maintainer().put("/mirrors/e3", `{"volunteer":"ed","region":"eu"}`),
+    )
+
+    expect sent_to("a.tgz", "region=eu&avoid=e1") == "e3"
+    expect sent_to("a.tgz", "avoid=e1,n1,di") == "e3" and sent_to("a.tgz", "avoid=e1,e3") == "n1"
+    expect get("1.0").status() == 200
   })
 }
