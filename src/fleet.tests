@@ -1,6 +1,6 @@
 // These tests run the real server against pretend mirrors.
 import json
-import server/scenarios { Reply, TestClient, kill, start, wait }
+import server/scenarios { Reply, TestClient, anonymous, kill, start, wait }
 import ./inventory { HeldFile }
 import ./orders { Orders }
 import ./pretend { PretendMirror, check_in_safely }
@@ -35,6 +35,7 @@ type Event =
   | register_again(Which)
   | hand_over(Which, Volunteer)
   | move(Which, Region)
+  | toggle_url(Which)
   | add_release
   | announce(Which)
   | retire(Which)
@@ -50,9 +51,22 @@ fn numbered_release(number: Int) -> Reply { post_release(release("v{number}", [l
 // A mirror's last check-in. `serving` is its index if the server can know that one, and otherwise
 // `stranger` is its number. Whole indexes are compared here, so two with one number aren't
 // confused.
-data Heard { at: Moment, sent: Index, serving: Index?, stranger: Int?, bandwidth_left: Int }
+data Heard {
+  at: Moment,
+  sent: Index,
+  serving: Index?,
+  stranger: Int?,
+  bandwidth_left: Int,
+  charged: Int = 0,
+}
 
-data Registration { volunteer: Volunteer, region: Region, heard: Heard? = none }
+data Registration {
+  volunteer: Volunteer,
+  region: Region,
+  has_url: Bool = true,
+  heard: Heard? = none,
+}
+
 type Stage = upcoming | announced | retired
 
 // What the server should know, by the numbers of the mirrors and the releases.
@@ -82,6 +96,33 @@ fn Model.readiness(self, number: Int) -> Readiness {
   })
 
   Readiness { ready: regions.all(region => region.ready), regions }
+}
+
+// What the mirror has left after charges, if it has an address and counts for the release.
+fn Registration.spare_bytes(self, version: Str) -> Int? {
+  heard = try @heard
+  if @has_url and @downloads(version) > 0 { heard.bandwidth_left - heard.charged } else { none }
+}
+
+fn Model.gaps(self) -> Text {
+  var gaps = List<Text>()
+  for region in Region.all {
+    for number, stage in reverse @stages {
+      offering = @mirrors.filter(it => it.spare_bytes("v{number}") is not none)
+      if stage is not :announced or offering.any(it => it.region == region) { continue }
+      sent_to = if offering.is_empty() { "source" } else { "abroad" }
+      gap = json.object().put("region", region.name).put("version", "v{number}")
+      gaps.push(gap.put("sent_to", sent_to).finish())
+    }
+  }
+
+  "[{gaps.join(",")}]"
+}
+
+fn Model.forget_charges(edit self) {
+  for edit mirror in @mirrors {
+    if edit mirror.heard is some(heard) { heard.charged = 0 }
+  }
 }
 
 data World { fleet: List<PretendMirror>, model: Model, backup: Backup, model_at_backup: Model }
@@ -125,7 +166,17 @@ fn World.new() -> World {
 }
 
 fn register(at: Int, mirror: Registration) -> TestClient {
-  add_mirror("m{at}", mirror.volunteer.name, mirror.region.name)
+  client = add_mirror("m{at}", mirror.volunteer.name, mirror.region.name)
+  set_url(at, mirror.has_url)
+  client
+}
+
+fn set_url(at: Int, has_url: Bool) {
+  if has_url {
+    expect scenes.put_url("m{at}", "https://m{at}.example/").status() == 200
+  } else {
+    expect maintainer().delete("/mirrors/m{at}/url").status() == 204
+  }
 }
 
 fn World.apply(edit self, event: Event) {
@@ -144,6 +195,10 @@ fn World.apply(edit self, event: Event) {
     :register_again(at) => @register_again(at)
     :hand_over(at, volunteer) => @reassign(at, volunteer, @model.mirrors[at].region)
     :move(at, region) => @reassign(at, @model.mirrors[at].volunteer, region)
+    :toggle_url(at) => {
+      @model.mirrors[at].has_url = not @model.mirrors[at].has_url
+      set_url(at, @model.mirrors[at].has_url)
+    }
     :add_release => {
       expect numbered_release(@model.stages.size).status() == 201
       @model.stages.push(:upcoming)
@@ -157,6 +212,7 @@ fn World.apply(edit self, event: Event) {
     :crash => {
       kill()
       start([])
+      @model.forget_charges()
     }
     :back_up => {
       @backup = scenes.back_up()
@@ -212,6 +268,7 @@ fn World.announce(edit self, number: Size) {
 fn World.restore(edit self) {
   scenes.restore(@backup)
   @model = @model_at_backup
+  @model.forget_charges()
 
   // An index that's in no backup and never reached its mirror is now nowhere, so it needs no files.
   for edit mirror in @fleet {
@@ -243,6 +300,65 @@ test "whatever happens, orders are safe, and readiness is what the mirrors serve
     var world = World()
     world.play(events)
     world.play([:announce(0), :all_check_in, :announce(1)])
+  })
+}
+
+type FirstTwo = Int where 0 <= it <= 1
+data Downloader { number: FirstTwo, is_small: Bool, region: Region?, avoid: Which? }
+
+// Asks for a file, and expects to be sent to one of the model's candidates.
+fn World.download(edit self, asking: Downloader) {
+  (version, mirrors) = ("v{asking.number}", copy @model.mirrors)
+  (file, bytes) = if asking.is_small { ("f1", 5) } else { ("f0", largest_file) }
+  avoid = if asking.avoid is some(at) { "m{at}" } else { "" }
+  reply =
+    anonymous().get("/download/{version}/{file}?region={asking.region?.name else ""}&avoid={avoid}")
+  expect reply.status() == match @model.stages[asking.number] {
+    :upcoming => 404
+    :announced => 302
+    :retired => 410
+  }
+
+  if reply.status() != 302 { return }
+
+  var candidates = List.filled_by(mirrors.size, at => at).filter(at => {
+    is_avoided = asking.avoid is some(failed) and mirrors[failed].volunteer == mirrors[at].volunteer
+    mirrors[at].spare_bytes(version) is some(spare) and bytes <= spare and not is_avoided
+  })
+
+  if candidates.any(at => mirrors[at].region == asking.region) {
+    candidates.retain(at => mirrors[at].region == asking.region)
+  }
+
+  location = reply.header("location")
+  if candidates.is_empty() {
+    expect location == "https://example.org/{version}/{file}"
+    return
+  }
+
+  at = candidates.first_where(it => location == "https://m{it}.example/{version}/{file}")
+    else panic("it was sent to {location}, which isn't a candidate")
+  if edit @model.mirrors[at].heard is some(heard) { heard.charged += bytes }
+}
+
+test "whatever happens, downloads, charges and gaps are those of a plain model" (
+  steps: List<(Event, Downloader)>,
+) {
+  set_time_limit(120s)
+  with_server(() => {
+    var world = World()
+
+    // Two of the mirrors can then afford only one large download each.
+    world.play([:announce(0), :announce(1), :spend(0), :spend(3), :all_check_in])
+    for (event, downloader) in steps {
+      world.apply(event)
+      for _ in 0..2 { world.download(downloader) }
+      expect maintainer().get("/gaps").json_at("gaps") == world.model.gaps()
+      listed = maintainer().get("/mirrors")
+      for at, mirror in world.model.mirrors {
+        expect listed.int_at("mirrors.{at}.charged") == (mirror.heard?.charged else 0)
+      }
+    }
   })
 }
 
