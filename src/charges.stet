@@ -19,23 +19,55 @@ pub data Budget { mirror: Text, period: Period, bytes: Allowance }
 
 data Tab { period: Period, bytes: Allowance }
 
-// It has each mirror's tab for the latest period in which it was charged.
-pub type Ledger { tabs: Map<Text, Tab> = Map() }
+data Charge { mirror: Text, period: Period, bytes: Allowance }
+
+spec fn total_for(history: [Charge], mirror: Str, period: Period) -> Int {
+  history.sum(it => if it.mirror == mirror and it.period == period { it.bytes } else { 0 })
+}
+
+// It has each mirror's tab for the latest period in which it was charged. `history` is every charge
+// that it has accepted, which only the proofs keep.
+pub type Ledger { tabs: Map<Text, Tab> = Map(), history: ProofOnly<List<Charge>> = proof_only([]) }
+  claim every mirror, tab in @tabs { tab.bytes == total_for(@history, mirror, tab.period) }
+  claim every it in @history {
+    @tabs.get(it.mirror) is some(tab) and it.period <= tab.period
+  }
+
+spec fn Ledger.is_past(self, budget: Budget) -> Bool {
+  @tabs.get(budget.mirror) is some(tab) and tab.period > budget.period
+}
 
 pub locked port Charges = Ledger { charged, charge }
 
 pub fn Ledger.new() -> Ledger { Ledger {} }
 
 pub fn Ledger.charged(self, budget: Budget) -> Allowance {
+  claim if not @is_past(budget) { result == total_for(@history, budget.mirror, budget.period) }
+
   if @tabs.get(budget.mirror) is some(tab) and tab.period == budget.period { tab.bytes } else { 0 }
 }
 
 // Returns false if the bytes don't fit, or if the budget is out of date because a later period has
 // been charged.
 pub fn Ledger.charge(edit self, budget: Budget, bytes: Allowance) -> Bool {
+  claim result
+    == (not (old self).is_past(budget) and (old self).charged(budget) + bytes <= budget.bytes)
+  claim @history
+    == if result {
+      old @history + [Charge { mirror: budget.mirror, period: budget.period, bytes }]
+    } else {
+      old @history
+    }
+
+  // In whatever order charges come, all of those for a period fit its budget.
+  claim if result {
+    total_for(@history, budget.mirror, budget.period) <= budget.bytes
+  }
+
   if @tabs.get(budget.mirror) is some(tab) and tab.period > budget.period { return false }
   total = @charged(budget) + bytes
   if total > budget.bytes { return false }
   @tabs[budget.mirror] = Tab { period: budget.period, bytes: total }
+  @history = proof_only(@history + [Charge { mirror: budget.mirror, period: budget.period, bytes }])
   true
 }

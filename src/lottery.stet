@@ -2,12 +2,29 @@
 import ./values { Allowance }
 
 // Returns the position of one of the weights, or none if they're all 0.
-pub fn draw(weights: [Allowance]) -> Size? { winner(weights, Random.below(weights.sum())) }
+pub fn draw(weights: [Allowance]) -> Size? {
+  claim if result is some(at) {
+    at < weights.size and weights[at] > 0
+  } else {
+    every weight in weights { weight == 0 }
+  }
+
+  winner(weights, Random.below(weights.sum()))
+}
 
 // The tickets are numbered from 0, and each position holds as many as its weight.
 fn winner(weights: [Allowance], ticket: Int) -> Size? {
+  proved require ticket >= 0
+  claim if result is some(at) {
+    at < weights.size and weights[..at].sum() <= ticket < weights[..at].sum() + weights[at]
+  } else {
+    ticket >= weights.sum()
+  }
+
   var sold = 0
   for at, weight in weights {
+    invariant sold == weights[..at].sum() and sold <= ticket
+
     sold += weight
     if ticket < sold { return at }
   }
