@@ -95,7 +95,11 @@ fn send(state: State, wanted: Download, now: Moment) -> Response? {
     outlet.is_in(state, none) and wanted.may_use(outlet, now) and identical(asked, wanted)
   }
 
-  claim before to_source(asked) { identical(asked, wanted) }
+  claim before to_source(asked) {
+    identical(asked, wanted)
+      and any choose(_, region, _, _) returned chosen { region is none and chosen is none }
+  }
+
   claim never uses http.any_redirect except [to_mirror, to_source]
 
   nearby = if wanted.region is some(region) { choose(state, region, wanted, now) } else { none }
@@ -125,14 +129,36 @@ fn to_mirror(outlet: Outlet, wanted: Download) -> Response? {
 fn choose(state: State, region: Str?, wanted: Download, now: Moment) -> Outlet? {
   claim if result is some(outlet) { outlet.is_in(state, region) and wanted.may_use(outlet, now) }
 
+  // None is chosen only if each that could be used has been charged too much.
+  claim if result is none {
+    every outlet in outlets.find(state, region) {
+      if wanted.may_use(outlet, now) {
+        any Charges.charged(budget) returned charged {
+          budget == outlet.budget and charged + wanted.file.bytes > budget.bytes
+        }
+      }
+    }
+  }
+
   download_size = wanted.release.download_size()
   serving = outlets.find(state, region).filter(outlet => {
     outlet.serves(wanted.release.version, download_size, now)
       and not wanted.avoided.has(outlet.volunteer)
   })
 
-  weights =
-    serving.map(outlet => weight(outlet.budget, Charges.charged(outlet.budget), wanted.file))
+  var weights = List<Allowance>()
+  for at, outlet in serving {
+    invariant weights.size == at
+    invariant every done in 0..at {
+      weights[done] > 0
+        or any Charges.charged(budget) returned charged {
+          budget == serving[done].budget and charged + wanted.file.bytes > budget.bytes
+        }
+    }
+
+    weights.push(weight(outlet.budget, Charges.charged(outlet.budget), wanted.file))
+  }
+
   serving[try lottery.draw(weights)]
 }
 

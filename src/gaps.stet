@@ -4,6 +4,7 @@ import server/http { Request, Response }
 import server/verbs { Verbs }
 import ./access { Maintainer }
 import ./catalog { Release }
+import ./coverage
 import ./outlets
 import ./state { database, State }
 
@@ -20,6 +21,17 @@ data Gaps is Json { gaps: List<Gap> }
 fn list(_: Maintainer, request: Request) -> Response {
   now = Clock.now()
   database.read(request, state => http.json_of(200, Gaps { gaps: find(state, now) }))
+}
+
+// One of the region's mirrors both has an address and counts for the release in readiness.
+spec fn is_offered(state: State, region: Str, release: Release, now: Moment) -> Bool {
+  any name: Text {
+    state.mirrors.row(name) is some(mirror)
+      and mirror.region == region
+      and mirror.url is not none
+      and state.statuses.row(name) is some(status)
+      and coverage.serves(status, release, now)
+  }
 }
 
 // By region name, and then newest release first.
@@ -45,6 +57,12 @@ fn find(state: State, now: Moment) -> List<Gap> {
 
 // The versions of those releases that a mirror in the region serves at an address.
 fn served_in(state: State, region: Str, releases: [Release], now: Moment) -> Set<Text> {
+  claim every version: Text {
+    result.has(version) == any release in releases {
+      release.version == version and is_offered(state, region, release, now)
+    }
+  }
+
   local = outlets.find(state, region)
   var versions = Set<Text>()
   for release in releases {
