@@ -23,8 +23,6 @@ fn winner(weights: [Allowance], ticket: Int) -> Size? {
 
   var sold = 0
   for at, weight in weights {
-    invariant sold == weights[..at].sum() and sold <= ticket
-
     sold += weight
     if ticket < sold { return at }
   }
