@@ -1,7 +1,7 @@
 # Notes
 
 ## Open questions
-- **Should a release be refused if its `source` can't be redirected to?** That form allows a user name or password, a backslash, or a malformed host or port, and Stet's server sends no redirect to those. Such a release is still accepted, as it always was, but a download that no mirror can take gets 503 `bad_source`. A mirror's address like that gets 400.
+- **May an urgent release push a region's most downloaded release off its last mirror?** The ticket puts an urgent release before all others, but doesn't mention rule 9, so that rule still holds. That one mirror takes the urgent release only if it has the room for both, and is left the bandwidth for a download of the old one. So of ten full mirrors, nine change over.
 
 ## Rules that must always hold
 1. No mirror is told to publish an index that names a file it lacks, or has a damaged copy of.
@@ -17,6 +17,9 @@
 11. A downloader is sent only to a mirror that serves the announced release, or to its source.
 12. Between two of a mirror's check-ins, barring a restart, it's never sent more bytes of downloads than it had left, however many people ask at once.
 13. No call to a download route changes readiness or a mirror's orders, or shows a volunteer's name or contact.
+14. Setting or clearing the urgent mark of a release that isn't launching changes no mirror's orders.
+15. An urgent release needs the same coverage as any other before it can be announced.
+16. Only maintainers can set the urgent mark, and no reply to a mirror or a downloader includes it.
 
 ## Other rules
 **Who is believed**
@@ -28,9 +31,17 @@
 - A release is *launching* while it's upcoming, and until a week after it's announced.
 - A mirror is *preparing* a release if it checked in within six hours, was assigned the release then, and can afford a download of it. That includes waiting for room, but not merely keeping part of a release that it can't afford.
 - It stops preparing 48 hours after the first of its unbroken run of check-ins that assigned it the release. Neither a restart nor a silence resets that time. In older data, nobody is preparing until their next check-in.
-- A mirror takes releases in this order, passing over any that doesn't fit its disk: the region's most downloaded announced release if no other mirror there serves it, then launching releases for which the region's other mirrors have too few volunteers and this one would add another, then others with a gap, then the rest. Within each group, higher demand comes first, and then the newer release.
+- A mirror takes releases in this order, passing over any that doesn't fit its disk. Within each of the last three groups, higher demand comes first, and then the newer release.
+  1. The region's most downloaded announced release, if no other mirror there serves it, and this one has it in full and can afford a download.
+  2. Launching releases that are marked urgent, whatever the region already has. The one that was added last comes first, whatever its version or its demand.
+  3. The region's most downloaded announced release, if no other mirror there serves it, and this one can't yet either.
+  4. Launching releases for which the region's other mirrors have too few volunteers, and this one would add another.
+  5. Others with a gap.
+  6. The rest.
+- Full mirrors all make room for an urgent release at their next check-in, so for about a day they advertise neither it nor what they gave up.
+- An urgent mark stays until a maintainer clears it, even after the launch. A retired release keeps the one that it had.
 - A release has a gap if the region's other mirrors have too few volunteers and this one would add another, or if they can't afford its demand. A launch that lacks only bandwidth has an ordinary gap.
-- When a mirror ranks a launching release that it doesn't have in full, it counts the others that are preparing it as if they served it, each once, for volunteers and for bandwidth. Otherwise, and always for the first group, it counts only those that serve the release.
+- When a mirror ranks a launching release that it doesn't have in full, it counts the others that are preparing it as if they served it, each once, for volunteers and for bandwidth. Otherwise, and always for groups 1 and 3, it counts only those that serve the release.
 - Demand is the last 30 days' downloads, as reported by the region's mirrors that are still checking in. While a release is launching, it's at least the region's `launch_downloads`.
 - When a region's disks are full, a less popular release may go unadvertised there, for a day or two while mirrors make room for another, or for good if there's no room for both.
 - A mirror also passes over a release whose missing files it couldn't afford along with those of the releases before it. It keeps what it has of that one if the room that's left would hold all of it.
@@ -57,7 +68,9 @@
 - An announced release stays announced if its coverage drops. Retiring is final.
 
 **Downloads**
-- A mirror's address has the form of a release's `source`. No two mirrors have the same one, byte for byte, so two spellings of one address aren't noticed. It outlasts a change of volunteer, region or key.
+- A mirror's address and a new release's `source` have the same form. Either gets 400 if it has a user name or password, a backslash, or a malformed host or port. For a release, that comes before 409 `release_exists`.
+- A release in older data may have such a source. Mirrors are still sent it, and a download that no mirror can take gets 503 `bad_source`.
+- No two mirrors have the same address, byte for byte, so two spellings of one address aren't noticed. It outlasts a change of volunteer, region or key.
 - A download is refused for the first of these that applies: an unknown or upcoming release (the same 404), a retired one even if it was never announced (410), an unknown file (404), an unknown region (400), and over ten names in `avoid` (400).
 - A *candidate* has an address, counts for the release as in readiness, and can afford the file: that and its charges fit the bandwidth that its last check-in left.
 - `avoid` passes over every mirror of the volunteers who now run the named ones. Unknown and repeated names count toward the ten, and empty ones don't. An empty `region` is as if it were left out.
