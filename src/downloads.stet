@@ -171,7 +171,7 @@ fn weight(budget: Budget, charged: Allowance, file: File) -> Allowance {
 fn to_source(wanted: Download) -> Response {
   claim before http.any_redirect(_, to) { to == "{wanted.release.source}{wanted.file.name}" }
 
-  // A source may have a password, for example, which no redirect can carry.
+  // A source in older data may have a password, for example, which no redirect can carry.
   redirect("{wanted.release.source}{wanted.file.name}") catch _ {
     fail error.new(503, "A release's source can't be redirected to.", code: "bad_source")
   }
@@ -179,4 +179,10 @@ fn to_source(wanted: Download) -> Response {
 
 fn redirect(location: Str) -> Response {
   http.any_redirect(302, location).header("cache-control", "no-store")
+}
+
+// Whether a downloader could be sent to this mirror's address or release's source.
+pub fn can_redirect_to(url: Str) -> Bool {
+  _ = redirect(url) catch _ { return false }
+  true
 }

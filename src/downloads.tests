@@ -123,10 +123,9 @@ test "if no mirror has an address, a downloader is sent to the source" {
 }
 
 test "a source's password isn't shown to a downloader" {
-  with_fleet(fleet => {
-    guarded = Release { ..two_files("2.0"), source: "https://mirrors:secret@src.example/2.0/" }
-    _ = post_release(guarded)
-    for mirror in fleet.all() { serve(mirror, [first, guarded]) }
+  with_server(() => {
+    scenes.restore_older_data()
+    for mirror in set_up().all() { serve(mirror, [first, two_files("2.0")]) }
     announce("2.0")
     clear_urls()
     reply = get("2.0/a.tgz")

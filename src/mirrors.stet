@@ -8,6 +8,7 @@ import server/verbs { Verbs }
 import ./access { Maintainer }
 import ./catalog { Source }
 import ./charges { Charges }
+import ./downloads
 import ./state { database, Mirror, State }
 import ./status { Status }
 import ./values { Name }
@@ -141,7 +142,7 @@ data Address is Json { url: Source }
 
 fn set_url(caller: Maintainer, request: Request, name: Name, address: Address) -> Response {
   // Otherwise every download that drew this mirror would fail.
-  _ = http.any_redirect(302, address.url) catch _ {
+  if not downloads.can_redirect_to(address.url) {
     fail error.bad_request("An address needs a valid host and port, and no user name or backslash.")
   }
 

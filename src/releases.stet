@@ -5,6 +5,7 @@ import server/http { Request, Response }
 import server/verbs { Verbs }
 import ./access { Maintainer }
 import ./catalog { File, Listing, Release, Stage }
+import ./downloads
 import ./readiness { Readiness }
 import ./state { database, State }
 import ./values { Name }
@@ -58,6 +59,13 @@ fn show_readiness(_: Maintainer, request: Request, version: Name) -> Readiness {
 fn retired() -> error.Error { error.conflict("That release is retired.", code: "retired") }
 
 fn add(caller: Maintainer, request: Request, release: Release) -> Response {
+  // This can't be part of the type Source, since older data may have such a source.
+  if not downloads.can_redirect_to(release.source) {
+    fail error.bad_request(
+      "A source needs a valid host and port, and no user name, password or backslash."
+    )
+  }
+
   database.write(request, caller, (state, _) => {
     if state.releases.has(release.version) {
       fail error.conflict("That version has been used.", code: "release_exists")

@@ -43,3 +43,41 @@ test "a release with no files, an unsafe name, a repeated name or a bad hash is 
     expect maintainer().post("/releases", valid).status() == 201
   })
 }
+
+test "a source that would be refused as a mirror's address is refused, and the version stays free" {
+  with_server(() => {
+    _ = scenes.put_region("eu")
+    _ = scenes.add_mirror("m")
+    since = scenarios.checkpoint()
+    for source in [
+      "https://ann:secret@src.example/",
+      "https://:secret@src.example/",
+      "http://secret@src.example/",
+      "https://ann:secret/x@src.example/",
+      "https://src.example:99999/",
+      "https://[::1/",
+      `https://src.example/a\b/`,
+    ] {
+      refused = post_release(Release { ..samples.release("3.0"), source })
+      expect refused.status() == 400 and scenes.put_url("m", source).status() == 400
+      expect refused.text_at("message")
+        == "A source needs a valid host and port, and no user name, password or backslash."
+    }
+
+    expect not since.was_logged("secret") and scenarios.count_files_containing("secret") == 0
+    expect post_release(Release { ..samples.release("3.0"), source: "https://src.example/3.0/" })
+        .status()
+      == 201
+    expect post_release(Release { ..samples.release("3.1"), source: "http://[::1]:8080/@lang/" })
+        .status()
+      == 201
+  })
+}
+
+test "a release in older data keeps a source that would now be refused" {
+  with_server(() => {
+    scenes.restore_older_data()
+    expect maintainer().get("/releases/2.0").text_at("source") == "https://ann:secret@src.example/"
+    expect maintainer().post("/releases/2.0/retire", "").status() == 200
+  })
+}

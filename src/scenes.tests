@@ -103,3 +103,11 @@ pub fn restore(backup: Backup) {
   for name, bytes in backup { scenarios.write_file("data/{name}", bytes) }
   start([])
 }
+
+// The last build that took a source with a password wrote this folder. It has only release 2.0,
+// which is upcoming, and whose source is https://ann:secret@src.example/.
+const older_data = embed "../test/older_data/"
+
+pub fn restore_older_data() {
+  restore(Map.of(older_data, ((name, bytes)) => (copy name, copy bytes)))
+}
