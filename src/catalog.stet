@@ -32,8 +32,9 @@ pub fn Release.download_size(self) -> PositiveFileSize {
 pub type Stage = upcoming | announced(Moment) | retired
 
 // `position` counts the releases that were added before this one. A retired release keeps its row,
-// so that its version can never name other files.
-pub data Listing { release: Release, stage: Stage, position: Int }
+// so that its version can never name other files. The `urgent` mark isn't part of Release, since
+// that's sent to mirrors.
+pub data Listing { release: Release, stage: Stage, position: Int, urgent: Bool = false }
 
 fn has_distinct_names(files: [File]) -> Bool {
   Set.of(files.map(file => file.name.lower_ascii())).size == files.size

@@ -15,6 +15,7 @@ pub fn add_routes(edit router: http.Router<Text>) {
   router.read("GET /releases/:version", show)
   router.read("GET /releases/:version/readiness", show_readiness)
   router.write("POST /releases", add)
+  router.write("PUT /releases/:version/urgent", set_urgent)
   router.write("POST /releases/:version/announce", announce)
   router.write("POST /releases/:version/retire", retire)
 }
@@ -25,12 +26,23 @@ table stage_name(stage: Stage) -> Str {
   :retired      => "retired"
 }
 
-data Summary is Json { version: Text, stage: Text }
+data Summary is Json { version: Text, stage: Text, urgent: Bool }
 data Summaries is Json { releases: List<Summary> }
-data ReleaseView is Json { version: Text, stage: Text, source: Text, files: List<File> }
+
+data ReleaseView is Json {
+  version: Text,
+  stage: Text,
+  urgent: Bool,
+  source: Text,
+  files: List<File>,
+}
 
 fn summary(listing: Listing) -> Summary {
-  Summary { version: listing.release.version, stage: stage_name(listing.stage) }
+  Summary {
+    version: listing.release.version,
+    stage: stage_name(listing.stage),
+    urgent: listing.urgent,
+  }
 }
 
 fn list(_: Maintainer, request: Request) -> Summaries {
@@ -42,6 +54,7 @@ fn show(_: Maintainer, request: Request, version: Name) -> ReleaseView {
   ReleaseView {
     version,
     stage: stage_name(listing.stage),
+    urgent: listing.urgent,
     source: listing.release.source,
     files: listing.release.files,
   }
@@ -74,6 +87,18 @@ fn add(caller: Maintainer, request: Request, release: Release) -> Response {
     listing = Listing { release, stage: :upcoming, position: state.releases.size() }
     state.releases.insert(release.version, listing)
     http.json_of(201, summary(listing))
+  })
+}
+
+data Mark is Json { urgent: Bool }
+
+fn set_urgent(caller: Maintainer, request: Request, version: Name, mark: Mark) -> Response {
+  database.write(request, caller, (state, _) => {
+    var listing = error.found(state.releases.get(version))
+    if listing.stage is :retired { fail retired() }
+    listing.urgent = mark.urgent
+    state.releases.put(version, listing)
+    http.json_of(200, summary(listing))
   })
 }
 

@@ -53,6 +53,10 @@ pub fn post_release(release: Release) -> Reply {
   maintainer().post("/releases", json.encode(release))
 }
 
+pub fn put_urgent(version: Str, urgent: Bool = true) -> Reply {
+  maintainer().put("/releases/{version}/urgent", json.object().put("urgent", urgent).finish())
+}
+
 // The report of a mirror that has intact copies of these releases, and has published the last
 // index.
 pub fn report(

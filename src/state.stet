@@ -148,6 +148,7 @@ pub State is saved_state.Stored {
     announced_when_ready = releases.all_changes(before.releases, (_, old_listing, new_listing) => {
       listing = new_listing else return true
       listing.stage is not :announced(_)
+        or old_listing?.stage == listing.stage
         or (old_listing?.stage is some(:upcoming)
           and readiness.is_ready(before, listing.release, tx.now))
     })
@@ -164,6 +165,17 @@ pub State is saved_state.Stored {
 
     kept_stages_advance = tx.keeps_rule("a release's stage never goes back", stages_advance)
     proved require kept_stages_advance
+
+    // So adding, announcing or retiring a release can't set or clear its mark.
+    marked_apart = releases.all_changes(before.releases, (_, old_listing, new_listing) => {
+      listing = new_listing else return true
+      was = old_listing else return not listing.urgent
+      listing.urgent == was.urgent or (listing.stage == was.stage and was.stage is not :retired)
+    })
+
+    kept_marked_apart =
+      tx.keeps_rule("a mark changes only by itself, and only on an active release", marked_apart)
+    proved require kept_marked_apart
 
     // A misspelled volunteer would count as an independent one.
     known_names = mirrors.all_new_values(

@@ -81,6 +81,19 @@ test "a release's stage never goes back" {
   expect not may_change_stage(:retired, :upcoming)
 }
 
+fn may_mark(user_id: Str, from: Stage, to: Stage) -> Bool {
+  marked = Listing { release: release("1.0"), stage: to, position: 0, urgent: true }
+  is_allowed(user_id, stage: from, state => state.releases.put("1.0", marked))
+}
+
+test "a mark changes only by itself, on an active release, and for a maintainer" {
+  stage = each(Stage.upcoming, :announced(start_time))
+  expect may_mark("mia", stage, stage) and not may_mark("mirror:m", stage, stage)
+  expect not may_mark("mia", stage, :retired) and not may_mark("mia", :retired, :retired)
+  added = Listing { release: release("2.0"), stage: :upcoming, position: 1, urgent: true }
+  expect not is_allowed("mia", state => state.releases.insert("2.0", added))
+}
+
 test "a mirror's volunteer and region are registered" {
   expect not is_allowed("mia", state => _ = state.mirrors.update("m", it => it.volunteer = "anne"))
   expect not is_allowed("mia", state => _ = state.mirrors.update("m", it => it.region = "asia"))
