@@ -15,14 +15,16 @@ pub data Neighborhood {
   own_downloads: DownloadCounts,
 }
 
-// Why a region needs this mirror to carry a release, most pressing first.
-type Need = only_copy | launch | gap | spare_copy
+// Why a region needs this mirror to carry a release, most pressing first. A favorite that no other
+// mirror serves is the `only_copy` if this one can serve it, and otherwise a `missing_favorite`. An
+// urgent release comes between them, since no launch may push out a region's last copy.
+type Need = only_copy | urgent | missing_favorite | launch | gap | spare_copy
 
-// Orders the releases by how much the region needs them here, then by demand, then newest first.
-// `held` is what this mirror has, and `last_copy` is what `Neighborhood.last_copy` found.
+// Orders the releases by how much the region needs them here, then by demand unless they're urgent,
+// then newest first. `last_copy` is what `Neighborhood.last_copy` found.
 pub fn rank(
   place: Neighborhood,
-  held: Inventory,
+  mirror: Resources,
   listings: [Listing],
   last_copy: Release?,
   now: Moment,
@@ -33,7 +35,11 @@ pub fn rank(
     any listing in listings { listing.release == release }
   }
 
-  claim if last_copy is some(favorite) and result.has(favorite) { result.first() == favorite }
+  claim if last_copy is some(favorite)
+      and result.has(favorite)
+      and (mirror.can_serve(favorite) or not listings.any(listing => is_urgent(listing, now))) {
+    result.first() == favorite
+  }
 
   var priorities = List<(Int, Int, Int, Size)>()
   for at, listing in listings {
@@ -45,18 +51,26 @@ pub fn rank(
     }
 
     demand = place.demand(listing, now)
-    need = if listing.release == last_copy {
-      Need.only_copy
+    need: Need = if listing.release == last_copy and can_advertise(mirror, listing.release) {
+      :only_copy
+    } else if is_urgent(listing, now) {
+      :urgent
+    } else if listing.release == last_copy {
+      :missing_favorite
     } else {
-      place.need(listing, held, demand, now)
+      place.need(listing, mirror.held, demand, now)
     }
 
-    priorities.push((Int(need), -demand, -listing.position, at))
+    priorities.push((Int(need), if need is :urgent { 0 } else { -demand }, -listing.position, at))
   }
 
   priorities.sort()
   prove if listings.any(listing => listing.release == last_copy) { priorities[0].0 == 0 }
   priorities.map(((_, _, _, at)) => copy listings[at].release)
+}
+
+fn can_advertise(mirror: Resources, release: Release) -> Bool {
+  inventory.is_complete(mirror.held, release) and release.download_size() <= mirror.bandwidth_left
 }
 
 // The region's favorite release, if no other mirror serves it. A new release mustn't push the one
@@ -109,8 +123,7 @@ pub fn budget(
 
   if last_copy is some(favorite)
       and is_another_launching(favorite, listings, now)
-      and inventory.is_complete(mirror.held, favorite)
-      and favorite.download_size() <= mirror.bandwidth_left {
+      and can_advertise(mirror, favorite) {
     mirror.bandwidth_left -= favorite.download_size()
   }
 
@@ -135,6 +148,11 @@ fn is_launching(listing: Listing, now: Moment) -> Bool {
   }
 }
 
+// The mark has no effect once the launch is over.
+fn is_urgent(listing: Listing, now: Moment) -> Bool {
+  listing.urgent and is_launching(listing, now)
+}
+
 // A release has few downloads to show until its launch is over, so the region's estimate stands in.
 fn Neighborhood.demand(self, listing: Listing, now: Moment) -> Int {
   downloads = @downloads(listing.release.version, now)
@@ -142,7 +160,7 @@ fn Neighborhood.demand(self, listing: Listing, now: Moment) -> Int {
 }
 
 fn Neighborhood.need(self, listing: Listing, held: Inventory, demand: Int, now: Moment) -> Need {
-  claim result is not :only_copy
+  claim result is :launch | :gap | :spare_copy
 
   release = listing.release
 

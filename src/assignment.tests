@@ -37,6 +37,8 @@ fn ranking(
   releases: [(Name, Stage, Downloads)],
   take others: List<Member> = [],
   held: [Release] = [],
+  urgent: [Text] = [],
+  bandwidth_left: Allowance = 1000,
 ) -> List<Text> {
   place = Neighborhood {
     region: Region { min_volunteers: 2, launch_downloads: 100 },
@@ -46,10 +48,12 @@ fn ranking(
   }
 
   listings = List.filled_by(releases.size, at => {
-    Listing { release: release(releases[at].0), stage: releases[at].1, position: at }
+    (version, stage, _) = releases[at]
+    Listing { release: release(version), stage, position: at, urgent: urgent.has(version) }
   })
 
-  rank(place, holding(held), listings, place.last_copy(listings, start_time), start_time)
+  mirror = Resources { held: holding(held), disk_bytes: 1000, bandwidth_left }
+  rank(place, mirror, listings, place.last_copy(listings, start_time), start_time)
     .map(it => copy it.version)
 }
 
@@ -134,6 +138,41 @@ test "a favorite that others are only preparing still comes first" {
     ("new", :upcoming, 0),
   ]
   expect ranking(releases, [preparing("bo", ["hit"]), preparing("cy", ["hit"])])[0] == "hit"
+}
+
+test "an urgent release that's covered outranks a launch that isn't, until its own is over" {
+  others: List<Member> = [other("bo", ["fix"]), other("cy", ["fix"])]
+  for (stage, first) in [
+    (Stage.upcoming, "fix"),
+    (:announced(start_time - 168h + 1ms), "fix"),
+    (:announced(start_time - 168h), "new"),
+  ] {
+    expect ranking([("fix", stage, 0), ("new", :upcoming, 900)], others, urgent: ["fix"])[0]
+      == first
+  }
+}
+
+test "a favorite that no other mirror serves outranks an urgent release only if this one can serve it" {
+  releases: List<(Name, Stage, Downloads)> = [
+    ("hit", long_ago, 1),
+    ("fix", :upcoming, 0),
+    ("new", :upcoming, 0),
+  ]
+  held = [release("hit")]
+  expect ranking(releases, [], held, ["fix"], bandwidth_left: 10) == ["hit", "fix", "new"]
+  expect ranking(releases, [], held, ["fix"], bandwidth_left: 9) == ["fix", "hit", "new"]
+  expect ranking(releases, urgent: ["fix"]) == ["fix", "hit", "new"]
+}
+
+test "a favorite that's urgent too follows a newer urgent release, unless this is its only copy" {
+  releases: List<(Name, Stage, Downloads)> = [
+    ("a", :upcoming, 0),
+    ("hit", :announced(start_time), 900),
+    ("b", :upcoming, 0),
+  ]
+  urgent: List<Text> = ["a", "hit", "b"]
+  expect ranking(releases, [], [], urgent) == ["b", "hit", "a"]
+  expect ranking(releases, [], [release("hit")], urgent) == ["hit", "b", "a"]
 }
 
 fn wanted_versions(

@@ -197,9 +197,11 @@ fn assign(state: State, name: Str, report: Report, now: Moment) -> Assignment {
   place = neighborhood(state, name, report)
   listings = state.active_releases()
   last_copy = place.last_copy(listings, now)
+  mirror = report.resources()
+  ranked = assignment.rank(place, mirror, listings, last_copy, now)
   assignment.fill_disk(
-    assignment.budget(report.resources(), listings, last_copy, now),
-    assignment.rank(place, report.files, listings, last_copy, now),
+    assignment.budget(mirror, listings, last_copy, now),
+    ranked,
     known_versions(state, report),
   )
 }

@@ -115,6 +115,31 @@ test "a launch that lacks only bandwidth doesn't outrank a more popular release"
   })
 }
 
+test "an urgent launch takes every mirror but the last one of the old release" {
+  with_server(() => {
+    var launch = Launch(downloads: 200, launch_downloads: 150)
+    _ = scenes.put_urgent("2.0")
+    launch.expect_old_through(24, "9")
+    expect announce().text_at("error") == "not_ready"
+    launch.expect_old_through(30, "9")
+    expect launch.advertising("2.0") == "012345678" and announce().status() == 200
+  })
+}
+
+test "if the old release's last mirror falls silent, one that's making room goes back to it" {
+  with_server(() => {
+    var launch = Launch(downloads: 200, launch_downloads: 150)
+    _ = scenes.put_urgent("2.0")
+    launch.run_through(0)
+    launch.silent = 9
+    launch.expect_old_through(6, "9")
+
+    // None counts as serving it until its next check-in, so for one round they all go back.
+    launch.expect_old_through(7, "0123456789")
+    launch.expect_old_through(10, "09")
+  })
+}
+
 test "only one of a volunteer's mirrors makes room for a launch" {
   with_server(() => {
     var launch =
@@ -164,7 +189,7 @@ test "a mirror that stands in for a damaged copy goes back once that's repaired"
 }
 
 test "of three mirrors that check in at once, one stays with the old release" {
-  min_volunteers = each(2, 3)
+  (min_volunteers, urgent) = each((2, false), (3, false), (1, true))
   with_server(() => {
     _ = put_region("eu", min_volunteers, launch_downloads: 0)
     _ = post_release(release("1.0"))
@@ -172,6 +197,7 @@ test "of three mirrors that check in at once, one stays with the old release" {
     for mirror in mirrors { scenes.serve(mirror, [release("1.0")]) }
     expect maintainer().post("/releases/1.0/announce", "").status() == 200
     _ = post_release(release("2.0"))
+    if urgent { _ = scenes.put_urgent("2.0") }
 
     report = json.encode(scenes.report(3, [release("1.0")], disk_bytes: 10))
     index_sizes = simulate(only: [], () => tasks.map_index(3, at => {
@@ -185,6 +211,7 @@ test "of three mirrors that check in at once, one stays with the old release" {
 test "a launch isn't fetched with the bandwidth that the favorite's last mirror needs to serve it" {
   bandwidth = each(10, 19, 20)
   is_last = each(true, false)
+  urgent = each(false, true)
   with_server(() => {
     _ = put_region("eu")
     _ = post_release(release("1.0"))
@@ -193,6 +220,7 @@ test "a launch isn't fetched with the bandwidth that the favorite's last mirror 
     if not is_last { scenes.serve(add_mirror("other"), [release("1.0")]) }
     expect maintainer().post("/releases/1.0/announce", "").status() == 200
     _ = post_release(release("2.0"))
+    if urgent { _ = scenes.put_urgent("2.0") }
 
     reply = scenes.check_in(mirror, [release("1.0")], bandwidth: bandwidth)
     expect maintainer().get("/releases/1.0/readiness").json_at("ready") == "true"

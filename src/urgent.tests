@@ -1,0 +1,133 @@
+// The cases that the owner gave for urgent releases, and others like them.
+import server/scenarios { Reply, anonymous, wait }
+import ./orders { Orders }
+import ./pretend { PretendMirror, check_in_safely }
+import ./samples { release }
+import ./scenes { add_mirror, maintainer, post_release, put_region, put_urgent, with_server }
+
+with scenarios
+
+// Ann's big mirror has room for ten releases, and Bo's small one for one. They check in hourly.
+data Pair { big: PretendMirror, small: PretendMirror, next_round: Moment }
+
+fn new_mirror(name: Str, volunteer: Str, disk_bytes: Int) -> PretendMirror {
+  PretendMirror { client: add_mirror(name, volunteer), disk_bytes, monthly_bandwidth: 1_000_000 }
+}
+
+fn announce(version: Str) -> Reply { maintainer().post("/releases/{version}/announce", "") }
+
+// Both have served the announced 1.0 for two days, and the big one has come to serve 2.0 as well.
+fn Pair.new() -> Pair {
+  _ = put_region("eu")
+  _ = post_release(release("1.0"))
+  var pair = Pair {
+    big: new_mirror("big", "ann", 100),
+    small: new_mirror("small", "bo", 10),
+    next_round: Clock.now(),
+  }
+
+  pair.big.downloads["1.0"] = 50
+  pair.small.downloads["1.0"] = 50
+  for _ in 0..3 { _ = pair.round() }
+  expect announce("1.0").status() == 200
+  pair.expect_rounds(48, "publish 1.0", big: "publish 1.0")
+  _ = post_release(release("2.0"))
+  pair.expect_rounds(1, "publish 1.0", big: "publish 1.0, fetch 2.0")
+  pair.expect_rounds(2, "publish 1.0")
+  pair
+}
+
+// Describes orders, as in "publish 1.0, fetch 2.0". An empty index alone is "".
+fn describe(orders: Orders) -> Text {
+  steps = orders.publish.releases.map(it => "publish {it.version}").sorted()
+    + orders.remove.map(it => "remove {it.release}")
+    + orders.fetch.map(it => "fetch {it.release}")
+  steps.join(", ")
+}
+
+// Has both check in, and waits until just before the next round. Returns their orders.
+fn Pair.round(edit self) -> (Text, Text) {
+  given = (describe(check_in_safely(edit @big)), describe(check_in_safely(edit @small)))
+
+  // A second more than an hour keeps the time that calls take from deciding a deadline.
+  @next_round += 1h + 1s
+  wait(@next_round - Clock.now(), jumps: 1)
+  given
+}
+
+fn Pair.expect_rounds(edit self, count: Int, small: Str, big: Str = "publish 1.0, publish 2.0") {
+  for _ in 0..count {
+    (to_big, to_small) = @round()
+    expect to_big == big and to_small == small
+  }
+}
+
+test "a full mirror makes no room for an unmarked release that its region has enough of" {
+  with_server(() => {
+    var pair = Pair()
+    pair.expect_rounds(30, "publish 1.0")
+    expect maintainer().get("/releases").json_at("releases.0.urgent") == "false"
+    expect maintainer().get("/releases/2.0").json_at("urgent") == "false"
+  })
+}
+
+test "a full mirror changes over to an urgent release, once its old indexes have expired" {
+  with_server(() => {
+    var pair = Pair()
+    expect put_urgent("2.0").body == `{"version":"2.0","stage":"upcoming","urgent":true}`
+    pair.expect_rounds(24, "")
+    pair.expect_rounds(1, "remove 1.0")
+    pair.expect_rounds(1, "fetch 2.0")
+    pair.expect_rounds(2, "publish 2.0")
+  })
+}
+
+test "a mirror that's making room goes back when the mark is cleared" {
+  with_server(() => {
+    var pair = Pair()
+    _ = put_urgent("2.0")
+    pair.expect_rounds(1, "")
+    _ = put_urgent("2.0", false)
+    pair.expect_rounds(30, "publish 1.0")
+  })
+}
+
+test "the newer of two urgent releases comes first, if it fits the disk and the bandwidth" {
+  (bytes, disk_bytes, bandwidth, expected) =
+    each((10, 10, 1_000, "fetch 2.1"), (20, 10, 1_000, "fetch 2.0"), (20, 20, 19, "fetch 2.0"))
+  with_server(() => {
+    var pair = Pair()
+    _ = post_release(release("2.1", [bytes]))
+    pair.big.downloads["2.0"] = 500
+    for _ in 0..3 { _ = pair.round() }
+    for version in ["2.1", "2.0"] { _ = put_urgent(version) }
+    var added = new_mirror("added", "bo", disk_bytes)
+    added.monthly_bandwidth = bandwidth
+    expect describe(check_in_safely(edit added)) == expected
+  })
+}
+
+test "a mark works until a week after the announcement, and is then only shown" {
+  hours_left = each(1, 0)
+  with_server(() => {
+    var pair = Pair()
+    expect announce("2.0").status() == 200
+    pair.expect_rounds(7 * 24 - hours_left, "publish 1.0")
+    expect put_urgent("2.0").status() == 200
+    pair.expect_rounds(hours_left, "")
+    pair.expect_rounds(30, "publish 1.0")
+    expect maintainer().get("/releases/2.0").json_at("urgent") == "true"
+  })
+}
+
+test "an announcement shows the mark, and a download or a mirror's orders don't" {
+  with_server(() => {
+    pair = Pair()
+    _ = put_urgent("2.0")
+    expect announce("2.0").body == `{"version":"2.0","stage":"announced","urgent":true}`
+    orders = scenes.check_in(pair.big.client, [release("1.0"), release("2.0")], disk_bytes: 100)
+    for reply in [anonymous().get("/download/2.0"), orders] {
+      expect reply.status() == 200 and reply.contains("2.0") and not reply.contains("urgent")
+    }
+  })
+}
