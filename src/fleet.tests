@@ -37,6 +37,7 @@ type Event =
   | move(Which, Region)
   | toggle_url(Which)
   | add_release
+  | mark(Which, Bool)
   | announce(Which)
   | retire(Which)
   | pass(Hours)
@@ -202,6 +203,13 @@ fn World.apply(edit self, event: Event) {
     :add_release => {
       expect numbered_release(@model.stages.size).status() == 201
       @model.stages.push(:upcoming)
+    }
+    :mark(number, urgent) => {
+      expect scenes.put_urgent("v{number}", urgent).status() == match @model.stages.get(number) {
+        none => 404
+        some(:retired) => 409
+        some(:upcoming | :announced) => 200
+      }
     }
     :announce(number) => if number < @model.stages.size { @announce(number) }
     :retire(number) => {

@@ -1,5 +1,6 @@
 // The cases that the owner gave for urgent releases, and others like them.
-import server/scenarios { Reply, anonymous, wait }
+import server/scenarios { Reply, TestClient, anonymous, wait }
+import server/two_worlds
 import ./orders { Orders }
 import ./pretend { PretendMirror, check_in_safely }
 import ./samples { release }
@@ -128,6 +129,60 @@ test "an announcement shows the mark, and a download or a mirror's orders don't"
     orders = scenes.check_in(pair.big.client, [release("1.0"), release("2.0")], disk_bytes: 100)
     for reply in [anonymous().get("/download/2.0"), orders] {
       expect reply.status() == 200 and reply.contains("2.0") and not reply.contains("urgent")
+    }
+  })
+}
+
+const both = [release("1.0"), release("2.0")]
+
+// Returns a mirror that serves the announced 1.0 and the upcoming 2.0.
+fn serve_both() -> TestClient {
+  _ = put_region("eu")
+  for added in both { _ = post_release(added) }
+  mirror = add_mirror("m")
+  _ = scenes.put_url("m", "https://m.example/")
+  scenes.serve(mirror, both)
+  expect announce("1.0").status() == 200
+  mirror
+}
+
+// Sets the mark in one world, and clears it in the other.
+fn mark_secretly(edit worlds: two_worlds.Worlds, version: Str, outsiders: [TestClient]) {
+  reply = worlds.secretly_either(
+    owner: maintainer(),
+    outsiders: outsiders,
+    () => put_urgent(version, true),
+    () => put_urgent(version, false),
+  )
+
+  expect reply.status() == 200
+
+  // two_worlds can't make up this request, since the region has mirrors.
+  for client in outsiders { _ = client.delete("/regions/eu") }
+}
+
+test "a downloader can't tell whether a launching release is marked" {
+  version = each("1.0", "2.0")
+  two_worlds.run(with_server, worlds => {
+    _ = serve_both()
+    mark_secretly(edit worlds, version, [anonymous()])
+    worlds.also_get(["/download/{version}", "/download/{version}/f0"])
+  })
+}
+
+test "a mirror can't tell whether a release is marked once its launch is over" {
+  two_worlds.run(with_server, worlds => {
+    mirror = serve_both()
+    expect announce("2.0").status() == 200
+    _ = put_urgent("1.0")
+    _ = post_release(release("3.0"))
+    wait(24h * 7, jumps: 1)
+
+    mark_secretly(edit worlds, "1.0", [mirror, anonymous()])
+    for disk_bytes in [10, 20, 30] {
+      for count in 0..=2 {
+        expect scenes.check_in(mirror, both[..count], disk_bytes).status() == 200
+      }
     }
   })
 }
