@@ -41,32 +41,81 @@ pub fn rank(
     result.first() == favorite
   }
 
-  var priorities = List<(Int, Int, Int, Size)>()
-  for at, listing in listings {
-    invariant priorities.size == at
-    invariant every done, priority in priorities {
-      priority.3 == done
-        and priority.0 >= 0
-        and (priority.0 == 0) == (listings[done].release == last_copy)
+  claim every listing in listings {
+    if is_urgent(listing, now) {
+      follows_only(result, listing.release, may_precede(listing, mirror, listings, last_copy, now))
     }
-
-    demand = place.demand(listing, now)
-    need: Need = if listing.release == last_copy and can_advertise(mirror, listing.release) {
-      :only_copy
-    } else if is_urgent(listing, now) {
-      :urgent
-    } else if listing.release == last_copy {
-      :missing_favorite
-    } else {
-      place.need(listing, mirror.held, demand, now)
-    }
-
-    priorities.push((Int(need), if need is :urgent { 0 } else { -demand }, -listing.position, at))
   }
 
-  priorities.sort()
-  prove if listings.any(listing => listing.release == last_copy) { priorities[0].0 == 0 }
-  priorities.map(((_, _, _, at)) => copy listings[at].release)
+  order = place.priorities(mirror, listings, last_copy, now).sorted()
+  prove every later, entry in order {
+    if is_urgent(listings[entry.1], now) {
+      every earlier in order[..later] {
+        may_precede(listings[entry.1], mirror, listings, last_copy, now)
+          .has(listings[earlier.1].release)
+      }
+    }
+  }
+
+  order.map(((_, at)) => copy listings[at].release)
+}
+
+// The release is ranked, and nothing but `rivals` comes before it.
+pub spec fn follows_only(ranked: [Release], release: Release, rivals: [Release]) -> Bool {
+  any at, found in ranked {
+    found == release and every earlier in ranked[..at] { rivals.has(earlier) }
+  }
+}
+
+// Only the favorite's last copy and newer urgent releases may come before an urgent release.
+pub spec fn may_precede(
+  urgent: Listing,
+  mirror: Resources,
+  listings: [Listing],
+  last_copy: Release?,
+  now: Moment,
+) -> [Release] {
+  listings
+    .filter(listing => {
+      (listing.release == last_copy and mirror.can_serve(listing.release))
+        or (is_urgent(listing, now) and listing.position >= urgent.position)
+    })
+    .map(listing => listing.release)
+}
+
+// The release with the lowest comes first.
+type Priority = (Int, Int, Int)
+
+// Each listing's priority, with its place in the list.
+fn Neighborhood.priorities(
+  self,
+  mirror: Resources,
+  listings: [Listing],
+  last_copy: Release?,
+  now: Moment,
+) -> List<(Priority, Int)> {
+  List.filled_by(listings.size, at => (@priority(listings[at], mirror, last_copy, now), at))
+}
+
+fn Neighborhood.priority(
+  self,
+  listing: Listing,
+  mirror: Resources,
+  last_copy: Release?,
+  now: Moment,
+) -> Priority {
+  demand = @demand(listing, now)
+  need: Need = if listing.release == last_copy and can_advertise(mirror, listing.release) {
+    :only_copy
+  } else if is_urgent(listing, now) {
+    :urgent
+  } else if listing.release == last_copy {
+    :missing_favorite
+  } else {
+    @need(listing, mirror.held, demand, now)
+  }
+
+  (Int(need), if need is :urgent { 0 } else { -demand }, -listing.position)
 }
 
 fn can_advertise(mirror: Resources, release: Release) -> Bool {
@@ -80,6 +129,13 @@ pub fn Neighborhood.last_copy(self, listings: [Listing], now: Moment) -> Release
     any listing in listings { listing.release == favorite }
   }
 
+  claim if result is some(favorite) and listings.all_distinct(listing => listing.position) {
+    (every other in @others { not coverage.serves(other.status, favorite, now) })
+      and any listing in listings {
+        listing.release == favorite and @is_favorite(listing, listings, now)
+      }
+  }
+
   claim every listing in listings {
     if @is_favorite(listing, listings, now)
         and every other in @others { not coverage.serves(other.status, listing.release, now) } {
@@ -89,8 +145,12 @@ pub fn Neighborhood.last_copy(self, listings: [Listing], now: Moment) -> Release
 
   announced = listings.filter(listing => listing.stage is :announced(_))
   favorite = try announced.max_by(it => (@downloads(it.release.version, now), it.position))
-  is_served = not coverage.measure(@others, favorite.release, now).volunteers.is_empty()
-  if is_served { none } else { favorite.release }
+  serving = coverage.measure(@others, favorite.release, now).volunteers
+  prove every other in @others {
+    if coverage.serves(other.status, favorite.release, now) { serving.has(other.volunteer) }
+  }
+
+  if serving.is_empty() { favorite.release } else { none }
 }
 
 // The favorite is the most downloaded announced release, and the newest of any that tie.
@@ -149,8 +209,44 @@ fn is_launching(listing: Listing, now: Moment) -> Bool {
 }
 
 // The mark has no effect once the launch is over.
-fn is_urgent(listing: Listing, now: Moment) -> Bool {
+pub fn is_urgent(listing: Listing, now: Moment) -> Bool {
+  claim result
+    == (listing.urgent
+      and (listing.stage is :upcoming or (listing.stage is :announced(at) and now < at + 168h)))
+
   listing.urgent and is_launching(listing, now)
+}
+
+// The two differ at most in the marks of releases that aren't launching.
+spec fn differ_in_idle_marks(first: [Listing], second: [Listing], now: Moment) -> Bool {
+  first.size == second.size and every at, listing in first {
+    second[at] == Listing { ..listing, urgent: second[at].urgent }
+      and (second[at].urgent == listing.urgent or not is_launching(listing, now))
+  }
+}
+
+// Such marks change nothing that `fill_disk` is given.
+pub proof fn idle_marks_are_ignored(
+  place: Neighborhood,
+  mirror: Resources,
+  first: List<Listing>,
+  second: List<Listing>,
+  last_copy: Release?,
+  now: Moment,
+) {
+  require differ_in_idle_marks(first, second, now), first.all_distinct(listing => listing.position)
+
+  claim place.last_copy(first, now) == place.last_copy(second, now)
+  claim identical(budget(mirror, first, last_copy, now), budget(mirror, second, last_copy, now))
+  claim rank(place, mirror, first, last_copy, now) == rank(place, mirror, second, last_copy, now)
+
+  prove second.all_distinct(listing => listing.position)
+  prove every at, listing in first {
+    place.is_favorite(listing, first, now) == place.is_favorite(second[at], second, now)
+  }
+
+  prove place.priorities(mirror, first, last_copy, now)
+    == place.priorities(mirror, second, last_copy, now)
 }
 
 // A release has few downloads to show until its launch is over, so the region's estimate stands in.
@@ -201,6 +297,45 @@ pub spec fn can_add(mirror: Resources, known: [Text], wanted: [Release], release
     and traffic(mirror, wanted) + traffic_for(mirror.held, release) <= mirror.bandwidth_left
 }
 
+// The release doesn't fit beside the first few that are wanted, each of which is among the
+// `rivals`.
+pub spec fn is_crowded_out(
+  mirror: Resources,
+  known: [Text],
+  wanted: [Release],
+  release: Release,
+  rivals: [Release],
+) -> Bool {
+  any count in 0..=wanted.size {
+    not can_add(mirror, known, wanted[..count], release)
+      and every taken in wanted[..count] { rivals.has(taken) }
+  }
+}
+
+pub spec fn takes_in_turn(
+  mirror: Resources,
+  known: [Text],
+  wanted: [Release],
+  ranked: [Release],
+) -> Bool {
+  every at, release in ranked {
+    wanted.has(release) or is_crowded_out(mirror, known, wanted, release, ranked[..at])
+  }
+}
+
+pub proof fn only_rivals_crowd_out(
+  mirror: Resources,
+  known: [Text],
+  wanted: [Release],
+  ranked: [Release],
+  release: Release,
+  rivals: [Release],
+) {
+  claim if takes_in_turn(mirror, known, wanted, ranked) and follows_only(ranked, release, rivals) {
+    wanted.has(release) or is_crowded_out(mirror, known, wanted, release, rivals)
+  }
+}
+
 // Takes each release in turn if there's still room and bandwidth for it. `known` is the versions
 // among the mirror's folders, including retired ones. Any other folder isn't this service's to
 // remove.
@@ -215,6 +350,9 @@ pub fn fill_disk(mirror: Resources, take ranked: List<Release>, known: [Text]) -
   claim if (old ranked).first() is some(first) and can_add(mirror, known, [], first) {
     result.wanted.has(first)
   }
+
+  // A release is passed over only if it doesn't fit beside those that are ranked before it.
+  claim takes_in_turn(mirror, known, result.wanted, old ranked)
 
   // The mirror can afford all that's wanted, so it gives up nothing for a release that can't come.
   claim traffic(mirror, result.wanted) <= mirror.bandwidth_left
@@ -258,6 +396,12 @@ pub fn fill_disk(mirror: Resources, take ranked: List<Release>, known: [Text]) -
       }
     }
 
+    invariant every taken in wanted { (old ranked)[..at].has(taken) }
+    invariant every done in 0..at {
+      wanted.has((old ranked)[done])
+        or is_crowded_out(mirror, known, wanted, (old ranked)[done], (old ranked)[..done])
+    }
+
     invariant every begun in unfinished {
       (old ranked).has(begun.0) and begun.1 == full_size(mirror, begun.0)
     }
@@ -265,6 +409,8 @@ pub fn fill_disk(mirror: Resources, take ranked: List<Release>, known: [Text]) -
     used = folder_size(mirror, release.version)
     space = used + release.files.sum(file => inventory.growth(mirror.held, release.version, file))
     missing = inventory.missing_files(mirror.held, release).sum(file => file.bytes)
+    prove (space <= room and missing <= bandwidth)
+      or not can_add(mirror, known, wanted[..wanted.size], release)
     if space <= room and missing <= bandwidth {
       room -= space
       bandwidth -= missing

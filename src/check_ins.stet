@@ -194,16 +194,46 @@ fn assign(state: State, name: Str, report: Report, now: Moment) -> Assignment {
         or not assignment.is_another_launching(favorite, state.active_releases(), now))
   }
 
+  // An urgent release is passed over only if it doesn't fit beside those that may come before it.
+  claim every listing in state.active_releases() {
+    favorite = neighborhood(state, name, report).last_copy(state.active_releases(), now)
+    if assignment.is_urgent(listing, now) and not result.wanted.has(listing.release) {
+      assignment.is_crowded_out(
+        assignment.budget(report.resources(), state.active_releases(), favorite, now),
+        known_versions(state, report),
+        result.wanted,
+        listing.release,
+        assignment.may_precede(listing, report.resources(), state.active_releases(), favorite, now),
+      )
+    }
+  }
+
   place = neighborhood(state, name, report)
   listings = state.active_releases()
   last_copy = place.last_copy(listings, now)
   mirror = report.resources()
   ranked = assignment.rank(place, mirror, listings, last_copy, now)
-  assignment.fill_disk(
-    assignment.budget(mirror, listings, last_copy, now),
-    ranked,
-    known_versions(state, report),
-  )
+  budget = assignment.budget(mirror, listings, last_copy, now)
+  known = known_versions(state, report)
+  spec order = ranked
+  chosen = assignment.fill_disk(budget, ranked, known)
+  prove every listing in listings {
+    rivals = assignment.may_precede(listing, report.resources(), listings, last_copy, now)
+    if assignment.is_urgent(listing, now) and not chosen.wanted.has(listing.release) {
+      assignment.is_crowded_out(budget, known, chosen.wanted, listing.release, rivals)
+    }
+  } by {
+    assignment.only_rivals_crowd_out(
+      budget,
+      known,
+      chosen.wanted,
+      order,
+      listing.release,
+      assignment.may_precede(listing, report.resources(), listings, last_copy, now),
+    )
+  }
+
+  chosen
 }
 
 fn neighborhood(state: State, name: Str, report: Report) -> Neighborhood {
