@@ -15,7 +15,7 @@ data Registered is Json { key: Text }
 data Ignored is Json {}
 data Index is Json { releases: List<Ignored> }
 data Orders is Json { publish: Index, fetch: List<Ignored>, remove: List<Ignored> }
-data Stage is Json { stage: Text }
+data Stage is Json { stage: Text, urgent: Bool }
 
 fn start() -> exec.Child {
   program = settings.program("PROGRAM") else panic("PROGRAM isn't set")
@@ -174,12 +174,19 @@ fn main() {
   if check_in(mirror, 1, 0).fetch.size != 50_000 { panic("it wasn't told to fetch everything") }
   if check_in(mirror, 2, 1_000).publish.releases.size != 500 { panic("the index isn't complete") }
 
+  for number in 0..500 {
+    put(maintainer, "/releases/{version(number)}/urgent", `{"urgent":true}`)
+  }
+
   _ = exec.stop(server, :kill, 0s)
   server = start()
-  _ = check_in(mirror, 3, 1_000)
-  if maintainer.post_json<Stage>("/releases/{version(499)}/announce", "\{}").stage != "announced" {
-    panic("the release wasn't announced")
+  if check_in(mirror, 3, 1_000).publish.releases.size != 500 {
+    panic("an urgent release is missing")
   }
+
+  newest = maintainer.post_json<Stage>("/releases/{version(499)}/announce", "\{}")
+  if newest.stage != "announced" { panic("the release wasn't announced") }
+  if not newest.urgent { panic("the release lost its mark") }
 
   stalled_key = register(maintainer, "stalled")
   var unread = List<net.Conn>()
