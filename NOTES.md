@@ -2,6 +2,7 @@
 
 ## Open questions
 - **May an urgent release push a region's most downloaded release off its last mirror?** The ticket puts an urgent release before all others, but doesn't mention rule 9, so that rule still holds. That one mirror takes the urgent release only if it has the room for both, and is left the bandwidth for a download of the old one. So of ten full mirrors, nine change over.
+- **Should a region get that release back during an urgent launch, once no mirror there can serve it?** For now the urgent release comes first, as the ticket says, since rule 9 covers only a mirror that serves it. So if the last copy is damaged, or its mirror falls silent after the others have removed theirs, a full region goes without it until the launch is over or the mark is cleared.
 
 ## Rules that must always hold
 1. No mirror is told to publish an index that names a file it lacks, or has a damaged copy of.
