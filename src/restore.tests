@@ -147,3 +147,18 @@ test "an index with the right number and another expiry doesn't count" {
     expect can_announce() == (difference == 0ms)
   })
 }
+
+test "nothing is removed for 25 hours after a mirror stops naming an index that wasn't on record" {
+  with_server(() => {
+    mirror = set_up()
+    _ = check_in_serving(mirror, 7)
+    wait(26h)
+    _ = maintainer().post("/releases/1.0/retire", "")
+    for _ in 0..=24 {
+      expect check_in_serving(mirror, none).int_at("remove.size") == 0
+      wait(1h)
+    }
+
+    expect check_in_serving(mirror, none).json_at("remove") == `[{"release":"1.0","name":"f0"}]`
+  })
+}
