@@ -246,6 +246,26 @@ pub fn answer(
   (status, given)
 }
 
+// Whichever index a mirror names, it keeps everything for 25 hours once it stops. This goes by the
+// two reports alone, so it doesn't depend on what a status remembers.
+pub proof fn holds_after_last_index(
+  before: Status?,
+  reports: (Report, Report),
+  assignments: (Assignment, Assignment),
+  times: (Moment, Moment),
+  uptimes: (Uptime, Uptime),
+) {
+  require reports.0.published is not none, reports.1.published is none
+
+  claim every version: Text {
+    (naming, _) = answer(before, reports.0, assignments.0, times.0, uptimes.0)
+    (stopped, _) = answer(naming, reports.1, assignments.1, times.1, uptimes.1)
+    every at: Moment {
+      if times.1 <= at < times.1 + 25h { stopped.retention.keeps(version, at) }
+    }
+  }
+}
+
 // If the latest index never reached the mirror, it's still serving the one that it had before.
 fn Status.index_named_by(self, report: Report) -> IndexSummary? {
   if report.published == @unknown_number {
