@@ -56,7 +56,7 @@
 - A release is fetched and advertised whole. Fetches count against the mirror's bandwidth, and don't count on space that the same reply frees.
 - A mirror that can't afford one download of a release's largest file keeps it, but doesn't advertise it.
 - A release's folder is removed whole, with any stray files in it. A folder that isn't named for a release counts as used space, and is never removed.
-- Nothing is removed for 25 hours after a mirror's first check-in, after it reports serving an index that isn't on record, or after it stops naming any. A restored backup may have forgotten the indexes that it published.
+- Nothing is removed for 25 hours after a mirror's first check-in, after it reports serving an index that isn't on record, or after it stops naming any, whether or not its last was on record. A restored backup may have forgotten the indexes that it published.
 - Nor is anything removed for 25 hours after the server starts, once a mirror has checked in without giving the number and the expiry of an index that's on record. `published_expires` is optional, so a mirror that leaves it out frees no space if the server restarts daily.
 - A check-in ignores `idempotency-key`, so old orders are never sent again.
 

@@ -54,7 +54,7 @@ fn Report.may_name(self, index: IndexSummary) -> Bool {
 //
 // If it was serving an index that isn't on record, `unknown_number` is that index's. Numbers go
 // back when a backup is restored or a mirror is registered again, so a new index may get the same
-// one.
+// one. It's remembered after the mirror stops naming any index, which `names_no_index` shows.
 //
 // `assigned_since` has each version that the mirror was last assigned, with the time of the first
 // of its unbroken run of check-ins that assigned it that one.
@@ -63,6 +63,7 @@ pub data Status {
   latest: IndexSummary,
   published: IndexSummary?,
   unknown_number: Int? = none,
+  names_no_index: Bool = false,
   retention: Retention,
   disk_bytes: Allowance,
   disk_used: Int,
@@ -79,6 +80,11 @@ const max_preparation = 48h
 // A check-in that's far in the future was timed by a wrong clock, so it doesn't count either.
 pub fn Status.is_live(self, now: Moment) -> Bool {
   now - max_silence < @checked_in < now + max_silence
+}
+
+// The last report named an index. Older data lacks `names_no_index`, so that alone can't tell.
+fn Status.named_index(self) -> Bool {
+  @published is not none or (@unknown_number is not none and not @names_no_index)
 }
 
 // Clients can find this release on the mirror now, and still will once it has followed its orders.
@@ -147,7 +153,7 @@ pub spec fn Status.identifies(self, report: Report, before: Status?) -> Bool {
 // The mirror is new here, names an index that isn't known, or has stopped naming any.
 spec fn Status.may_have_missed_index(self, named: Int?, before: Status?) -> Bool {
   was = before else return true
-  if named is none { was.published is not none } else { @published is none }
+  if named is none { was.named_index() } else { @published is none }
 }
 
 // The mirror gives both the number and the expiry of an index that's on record.
@@ -215,7 +221,7 @@ pub fn answer(
 
   // A mirror that was registered again, or whose record came from a backup, may have published
   // indexes that aren't known here.
-  has_published = report.published is not none or before?.published is not none
+  has_published = report.published is not none or (before is some(was) and was.named_index())
   var retention = before?.retention else Retention()
   if before is none or (has_published and published is none) { retention.keep_everything(now) }
 
@@ -233,6 +239,7 @@ pub fn answer(
     latest: summarize(given.publish),
     published,
     unknown_number,
+    names_no_index: report.published is none,
     retention,
     disk_bytes: report.disk_bytes,
     disk_used: inventory.bytes_used(report.files),
