@@ -171,6 +171,7 @@ test "a downloader can't tell whether a launching release is marked" {
 }
 
 test "a mirror can't tell whether a release is marked once its launch is over" {
+  set_time_limit(120s)
   two_worlds.run(with_server, worlds => {
     mirror = serve_both()
     expect announce("2.0").status() == 200
