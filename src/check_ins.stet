@@ -41,7 +41,7 @@ fn post(caller: SignedIn<Text>, request: Request, report: Report) -> Response {
   })
 }
 
-fn check_in(edit state: State, name: Str, report: Report, now: Moment, uptime: Uptime) -> Orders {
+pub fn check_in(edit state: State, name: Str, report: Report, now: Moment, uptime: Uptime) -> Orders {
   // A report is answered exactly when it's the next one.
   claim succeeds == (report.number == ((old state).statuses.row(name)?.latest.number else 0) + 1)
 

@@ -25,9 +25,9 @@ fn PretendMirror.disk_used(self) -> Int {
   @files.values().sum(folder => folder.values().sum(file => file.bytes))
 }
 
-fn PretendMirror.ask(edit self) -> Orders {
-  report = Report {
-    number: next_number(@client),
+pub fn PretendMirror.report(self, number: Int) -> Report {
+  Report {
+    number,
     published: @published?.number,
     published_expires: if @sends_expiry { @published?.expires } else { none },
     disk_bytes: @disk_bytes,
@@ -36,23 +36,25 @@ fn PretendMirror.ask(edit self) -> Orders {
     files: @files,
     downloads: @downloads,
   }
+}
 
-  reply = @client.post("/check-in", json.encode(report))
+fn PretendMirror.ask(self) -> Orders {
+  reply = @client.post("/check-in", json.encode(@report(next_number(@client))))
   expect reply.status() == 200
-  orders = json.decode<Orders>(reply.body)
-  @indexes.push(orders.publish)
-  orders
+  json.decode<Orders>(reply.body)
 }
 
 pub fn PretendMirror.lose_reply(edit self) -> Orders {
   orders = @ask()
+  @indexes.push(orders.publish)
   @lost_since_backup.push(orders.publish)
   orders
 }
 
 // Follows the orders, but gets through at most `max_fetches` of the fetches.
-fn PretendMirror.check_in(edit self, max_fetches: Int = 99) -> Orders {
-  orders = @ask()
+pub fn PretendMirror.follow(edit self, orders: Orders, max_fetches: Int) {
+  expect_backed(orders.publish, @files)
+  @indexes.push(orders.publish)
   for fetch in orders.fetch.first_items(max_fetches) {
     used_before = @disk_used()
     file = HeldFile { bytes: fetch.file.bytes, sha256: fetch.file.sha256 }
@@ -72,7 +74,6 @@ fn PretendMirror.check_in(edit self, max_fetches: Int = 99) -> Orders {
 
   @files.retain((_, folder) => not folder.is_empty())
   @published = orders.publish
-  orders
 }
 
 // The server only knows what a mirror had when it reported, so this is given that.
@@ -86,8 +87,7 @@ fn expect_backed(index: Index, files: Map<Text, Folder>) {
 }
 
 pub fn check_in_safely(edit mirror: PretendMirror, max_fetches: Int = 99) -> Orders {
-  reported = copy mirror.files
-  orders = mirror.check_in(max_fetches)
-  expect_backed(orders.publish, reported)
+  orders = mirror.ask()
+  mirror.follow(orders, max_fetches)
   orders
 }

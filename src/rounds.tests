@@ -1,0 +1,127 @@
+// A region of pretend mirrors that check in hourly, a minute apart, and follow their orders.
+import ./catalog { Release }
+import ./inventory { HeldFile }
+import ./pretend { PretendMirror }
+import ./retention { Index }
+import ./samples { bad_hash, holding }
+import ./scenes
+import ./service { Service }
+import ./values { Downloads, Name }
+
+// How a mirror begins. The releases that it has fill its disk.
+pub data Start {
+  volunteer: Text,
+  releases: List<Release>,
+  downloads: List<(Name, Downloads)>,
+  bandwidth: Int = 1_000_000,
+}
+
+// `fetched` and `removed` have a version for each file, and `ordered` has every version that the
+// mirror has been told to fetch. `confirmed` is the index that it named in its last report.
+pub data Mirror {
+  name: Text,
+  machine: PretendMirror,
+  fetches_per_hour: Int = 99,
+  is_silent: Bool = false,
+  checked_in: Moment = Moment.epoch(),
+  confirmed: Index? = none,
+  ordered: Set<Text> = Set(),
+  fetched: List<Text> = [],
+  removed: List<Text> = [],
+}
+
+fn Mirror.check_in(edit self, edit service: Service) {
+  @confirmed = @machine.published
+  orders = service.check_in(@name, @machine.client, @machine.report((@confirmed?.number else 0) + 1))
+  @machine.follow(orders, @fetches_per_hour)
+  @checked_in = Clock.now()
+  for fetch in orders.fetch { @ordered.add(fetch.release) }
+  for fetch in orders.fetch.first_items(@fetches_per_hour) { @fetched.push(fetch.release) }
+  for removal in orders.remove { @removed.push(removal.release) }
+}
+
+fn offers(index: Index?, version: Str) -> Bool {
+  index is some(it) and Clock.now() < it.expires and it.releases.any(named => named.version == version)
+}
+
+pub fn Mirror.advertises(self, version: Str) -> Bool { offers(@machine.published, version) }
+
+pub fn Mirror.serves(self, version: Str) -> Bool {
+  Clock.now() < @checked_in + 6h and offers(@confirmed, version) and @advertises(version)
+}
+
+pub fn Mirror.damage(edit self, version: Str, file: Str = "f0") {
+  @machine.files.get_or_insert(version, Map()).put(file, HeldFile { bytes: 10, sha256: bad_hash })
+}
+
+// The mirrors are in the order of their check-ins.
+pub data Rounds { service: Service, mirrors: List<Mirror> }
+
+// The releases were announced over a week ago, and the mirrors have served theirs for over a day.
+pub fn Rounds.new(
+  take service: Service,
+  releases: [Release],
+  starts: [Start],
+  min_volunteers: Int = 1,
+  launch_downloads: Int = 0,
+) -> Rounds {
+  service.set_needs(1, 0)
+  for release in releases { service.add(release) }
+  first = service.add_mirror("first", "first")
+  for number in 1..=2 { _ = service.check_in("first", first, scenes.report(number, releases)) }
+  for release in releases { service.announce(release.version) }
+  service.remove_mirror("first")
+  service.wait(24h * 8)
+
+  var mirrors = List<Mirror>()
+  for at, start in starts {
+    var mirror = Mirror {
+      name: "m{at}",
+      machine: PretendMirror {
+        client: service.add_mirror("m{at}", start.volunteer),
+        disk_bytes: start.releases.sum(release => release.files.sum(file => file.bytes)),
+        monthly_bandwidth: start.bandwidth,
+        sends_expiry: true,
+        files: holding(start.releases),
+        downloads: Map.of_pairs(start.downloads),
+      },
+    }
+
+    for _ in 0..2 { mirror.check_in(edit service) }
+    mirrors.push(mirror)
+  }
+
+  service.set_needs(min_volunteers, launch_downloads)
+  var rounds = Rounds { service, mirrors }
+  rounds.run(26)
+  rounds
+}
+
+// Runs that many rounds, and calls `check` after every check-in.
+pub fn Rounds.watch(edit self, hours: Int, check: fn(Rounds)) {
+  for _ in 0..hours {
+    // A second more than an hour keeps the time that calls take from deciding a deadline.
+    next_round = Clock.now() + 1h + 1s
+    for at in 0..@mirrors.size {
+      if not @mirrors[at].is_silent {
+        @mirrors[at].check_in(edit @service)
+        check(self)
+      }
+
+      @service.wait(1m)
+    }
+
+    @service.wait(next_round - Clock.now())
+  }
+}
+
+pub fn Rounds.run(edit self, hours: Int) { @watch(hours, _ => {}) }
+
+// The places of the mirrors that serve this release.
+pub fn Rounds.serving(self, version: Str) -> List<Int> {
+  List.filled_by(@mirrors.size, at => Int(at)).filter(at => @mirrors[at].serves(version))
+}
+
+pub fn Rounds.fetched(self) -> List<Text> { @mirrors.flat_map(mirror => copy mirror.fetched) }
+pub fn Rounds.removed(self) -> List<Text> { @mirrors.flat_map(mirror => copy mirror.removed) }
+

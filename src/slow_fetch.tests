@@ -1,0 +1,51 @@
+// Launches on full mirrors that finish only one fetch an hour.
+import server/scenarios
+import ./rounds { Rounds, Start }
+import ./samples { release }
+import ./scenes { with_server }
+import ./service { Service }
+
+with scenarios
+
+// The mirrors all serve 1.0, and 2.0 has just been added.
+fn slow_launch(
+  take service: Service,
+  mirror_count: Size,
+  file_count: Size,
+  min_volunteers: Int,
+) -> Rounds {
+  first = release("1.0", List.filled(file_count, 10))
+  starts = List.filled_by(mirror_count, at => {
+    Start { volunteer: "v{at}", releases: [first], downloads: [("1.0", 50)] }
+  })
+
+  var region = Rounds(service, [first], starts, min_volunteers)
+  for edit mirror in region.mirrors { mirror.fetches_per_hour = 1 }
+  region.service.add(release("2.0", List.filled(file_count, 10)))
+  region
+}
+
+test "a fetch that runs past 48 hours is finished" {
+  set_time_limit(120s)
+  (mirror_count, file_count, min_volunteers, hours) = each((3, 25, 1, 55), (10, 30, 2, 60))
+  with_server(() => {
+    var region = slow_launch(:server, mirror_count, file_count, min_volunteers)
+    region.run(hours)
+    expect region.service.is_ready("2.0")
+    expect region.fetched().size == file_count * min_volunteers and not region.removed().has("2.0")
+  })
+}
+
+test "a mirror that never finishes a fetch is replaced by a slow one after its 48 hours" {
+  set_time_limit(120s)
+  with_server(() => {
+    var region = slow_launch(:server, 10, 30, min_volunteers: 2)
+    region.mirrors[0].fetches_per_hour = 0
+    region.run(48)
+    expect region.serving("1.0").size == 8
+    region.run(1)
+    expect region.serving("1.0").size == 7
+    region.run(110 - 49)
+    expect region.service.is_ready("2.0")
+  })
+}
