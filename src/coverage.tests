@@ -49,3 +49,32 @@ test "preparing ends after 48 hours, and only a check-in without the release res
   expect not is_preparing(stuck([(0h, :wanted), (1h, task)]), 1h)
   expect is_preparing(stuck([(0h, :wanted), (1h, task), (47h, :wanted)]), 48h)
 }
+
+type Pause = Int where 1 <= it <= 50
+type FileCount = Int where 0 <= it <= 4
+
+test "a mirror is stuck just when it has gone 48 hours without more files than it ever had" (
+  check_ins: List<(Pause, FileCount)>,
+) {
+  whole = release("new", [10; 5])
+  var saved: Status? = none, now = start_time, counts = List<Int>(), last_gain = start_time
+  for (hours, count) in check_ins {
+    now += 1h * hours
+    if counts.all(earlier => earlier < count) { last_gain = now }
+    counts.push(count)
+
+    report = Report {
+      number: status.next_number(saved),
+      published: saved?.latest.number,
+      disk_bytes: 50,
+      monthly_bandwidth: 100,
+      bandwidth_used: 0,
+      files: Map.of_pairs([("new", samples.folder_of(whole.files[..count]))]),
+    }
+
+    (after, _) = status.answer(saved, report, Assignment { wanted: [whole], unwanted: [] }, now, 0s)
+    saved = after
+    member = Member { name: "m", volunteer: "ann", status: Frozen.of(after) }
+    expect forecast([member], whole, now).volunteers.has("ann") == (now < last_gain + 48h)
+  }
+}

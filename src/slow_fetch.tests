@@ -3,7 +3,7 @@ import server/scenarios
 import ./rounds { Rounds, Start }
 import ./samples { release }
 import ./scenes { with_server }
-import ./service { Service }
+import ./service { Service, bare }
 
 with scenarios
 
@@ -48,4 +48,29 @@ test "a mirror that never finishes a fetch is replaced by a slow one after its 4
     region.run(110 - 49)
     expect region.service.is_ready("2.0")
   })
+}
+
+type Few = Int where 1 <= it <= 3
+type FileCount = Int where 1 <= it <= 12
+
+// The first file has to come within 48 hours, of which a full mirror waits 26 for room.
+type HoursPerFile = Int where 1 <= it <= 20
+
+test "at any steady pace, a launch fetches each file once for each volunteer that it needs" (
+  min_volunteers: Few,
+  spare_mirrors: Few,
+  file_count: FileCount,
+  pace: HoursPerFile,
+) {
+  var region = slow_launch(bare(), min_volunteers + spare_mirrors, file_count, min_volunteers)
+  for hour in 0..30 + file_count * pace {
+    for edit mirror in region.mirrors {
+      mirror.fetches_per_hour = if hour % pace == 0 { 1 } else { 0 }
+    }
+
+    region.run(1)
+  }
+
+  expect region.service.is_ready("2.0")
+  expect region.fetched().size == file_count * min_volunteers and not region.removed().has("2.0")
 }
