@@ -18,7 +18,7 @@ fn other(volunteer: Str, versions: [Text], bandwidth_left: Allowance = 1_000_000
     disk_used: 0,
     bandwidth_left,
     downloads: Map(),
-    assigned_since: Map.of(versions, version => (copy version, start_time)),
+    preparing_since: Map.of(versions, version => (copy version, start_time)),
   }
 
   Member { name: "other", volunteer, status: Frozen.of(status) }

@@ -41,7 +41,13 @@ fn post(caller: SignedIn<Text>, request: Request, report: Report) -> Response {
   })
 }
 
-pub fn check_in(edit state: State, name: Str, report: Report, now: Moment, uptime: Uptime) -> Orders {
+pub fn check_in(
+  edit state: State,
+  name: Str,
+  report: Report,
+  now: Moment,
+  uptime: Uptime,
+) -> Orders {
   // A report is answered exactly when it's the next one.
   claim succeeds == (report.number == ((old state).statuses.row(name)?.latest.number else 0) + 1)
 
@@ -129,7 +135,7 @@ pub fn check_in(edit state: State, name: Str, report: Report, now: Moment, uptim
   // So is its assignment, which tells the region's other mirrors what it's preparing.
   claim if succeeds and state.statuses.row(name) is some(saved) {
     was = (old state).statuses.row(name)?.value
-    saved.tracks(assign(old state, name, report, now).wanted, was, now)
+    saved.tracks(assign(old state, name, report, now).wanted, report, was, now)
   }
 
   // What `answer` claims about how long files are kept is true of the saved row.

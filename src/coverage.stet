@@ -44,11 +44,11 @@ pub fn measure(members: [Member], release: Release, now: Moment) -> Coverage {
   add_up(members, release, status => status.advertises(release.version, now))
 }
 
-// A mirror is preparing a release if it has been heard from in the last six hours, has been
-// assigned the release for less than 48 hours, and can afford a download.
+// A mirror is preparing a release if it has been heard from in the last six hours, was assigned
+// the release or made progress on it less than 48 hours ago, and can afford a download.
 pub spec fn prepares(status: Status, release: Release, now: Moment) -> Bool {
   now - 6h < status.checked_in < now + 6h
-    and status.assigned_since.get(release.version) is some(since)
+    and status.preparing_since.get(release.version) is some(since)
     and now < since + 48h
     and status.bandwidth_left >= release.download_size()
 }
@@ -72,7 +72,7 @@ pub fn forecast(members: [Member], release: Release, now: Moment) -> Coverage {
   })
 
   add_up(members, release, status => {
-    status.advertises(release.version, now) or status.is_newly_assigned(release.version, now)
+    status.advertises(release.version, now) or status.is_working_on(release.version, now)
   })
 }
 

@@ -49,6 +49,12 @@ pub fn is_complete(held: Inventory, release: Release) -> Bool {
   missing_files(held, release).is_empty()
 }
 
+pub fn intact_count(held: Inventory, release: Release) -> Int {
+  claim result == release.files.size - lacked(held, release).size
+
+  release.files.size - missing_files(held, release).size
+}
+
 pub fn bytes_in(folder: Folder) -> Int { folder.values().sum(file => file.bytes) }
 
 // Every file counts, whether or not it belongs to a release.

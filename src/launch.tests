@@ -171,7 +171,7 @@ test "a silent mirror is replaced after six hours" {
   })
 }
 
-test "a mirror that stands in for a damaged copy goes back once that's repaired" {
+test "no mirror stands in for a damaged copy that's being repaired" {
   with_server(() => {
     var launch = Launch(downloads: 200, launch_downloads: 150)
     launch.run_through(30)
@@ -179,9 +179,9 @@ test "a mirror that stands in for a damaged copy goes back once that's repaired"
     launch.run_through(59)
     launch.mirrors[0].files["2.0"] =
       Map.of_pairs([("f0", HeldFile { bytes: 10, sha256: bad_hash })])
-    launch.expect_old_through(60, "3456789")
+    launch.expect_old_through(60, "23456789")
     expect launch.advertising("2.0") == "1"
-    launch.expect_old_through(61, "3456789")
+    launch.expect_old_through(61, "23456789")
     expect launch.advertising("2.0") == "01"
     launch.expect_old_through(62, "23456789")
     expect launch.mirrors[2].files == holding([release("1.0")])

@@ -32,7 +32,8 @@ pub data Mirror {
 
 fn Mirror.check_in(edit self, edit service: Service) {
   @confirmed = @machine.published
-  orders = service.check_in(@name, @machine.client, @machine.report((@confirmed?.number else 0) + 1))
+  orders =
+    service.check_in(@name, @machine.client, @machine.report((@confirmed?.number else 0) + 1))
   @machine.follow(orders, @fetches_per_hour)
   @checked_in = Clock.now()
   for fetch in orders.fetch { @ordered.add(fetch.release) }
@@ -41,7 +42,9 @@ fn Mirror.check_in(edit self, edit service: Service) {
 }
 
 fn offers(index: Index?, version: Str) -> Bool {
-  index is some(it) and Clock.now() < it.expires and it.releases.any(named => named.version == version)
+  index is some(it)
+    and Clock.now() < it.expires
+    and it.releases.any(named => named.version == version)
 }
 
 pub fn Mirror.advertises(self, version: Str) -> Bool { offers(@machine.published, version) }
@@ -68,7 +71,10 @@ pub fn Rounds.new(
   service.set_needs(1, 0)
   for release in releases { service.add(release) }
   first = service.add_mirror("first", "first")
-  for number in 1..=2 { _ = service.check_in("first", first, scenes.report(number, releases)) }
+  for number in 1..=2 {
+    _ = service.check_in("first", first, scenes.report(number, releases))
+  }
+
   for release in releases { service.announce(release.version) }
   service.remove_mirror("first")
   service.wait(24h * 8)
@@ -115,7 +121,9 @@ pub fn Rounds.watch(edit self, hours: Int, check: fn(Rounds)) {
   }
 }
 
-pub fn Rounds.run(edit self, hours: Int) { @watch(hours, _ => {}) }
+pub fn Rounds.run(edit self, hours: Int) {
+  @watch(hours, _ => {})
+}
 
 // The places of the mirrors that serve this release.
 pub fn Rounds.serving(self, version: Str) -> List<Int> {
@@ -124,4 +132,3 @@ pub fn Rounds.serving(self, version: Str) -> List<Int> {
 
 pub fn Rounds.fetched(self) -> List<Text> { @mirrors.flat_map(mirror => copy mirror.fetched) }
 pub fn Rounds.removed(self) -> List<Text> { @mirrors.flat_map(mirror => copy mirror.removed) }
-

@@ -1,5 +1,6 @@
 // What a mirror reports when it checks in, and what's remembered of it until the next time.
 import json { Json }
+import server/store
 import ./catalog { Release }
 import ./inventory { Inventory, is_intact }
 import ./orders { Assignment, Orders, Resources }
@@ -56,8 +57,9 @@ fn Report.may_name(self, index: IndexSummary) -> Bool {
 // back when a backup is restored or a mirror is registered again, so a new index may get the same
 // one. It's remembered after the mirror stops naming any index, which `names_no_index` shows.
 //
-// `assigned_since` has each version that the mirror was last assigned, with the time of the first
-// of its unbroken run of check-ins that assigned it that one.
+// `preparing_since` has each version that the mirror was last assigned, with the time at which its
+// 48 hours last began. `most_files` has the most intact files of each that it has reported, in its
+// unbroken run of check-ins that assigned it that one.
 pub data Status {
   checked_in: Moment,
   latest: IndexSummary,
@@ -69,12 +71,15 @@ pub data Status {
   disk_used: Int,
   bandwidth_left: Allowance,
   downloads: DownloadCounts,
-  assigned_since: Map<Text, Moment> = Map(),
+  preparing_since: Map<Text, Moment> = Map(),
+  most_files: Map<Text, Int> = Map(),
 }
+
+pub Status is store.Row { preparing_since as "assigned_since" }
 
 const max_silence = 6h
 
-// After this long, a mirror that's stuck no longer holds up a launch.
+// After this long without progress a mirror is stuck, and its region stops waiting for it.
 const max_preparation = 48h
 
 // A check-in that's far in the future was timed by a wrong clock, so it doesn't count either.
@@ -96,9 +101,27 @@ pub fn Status.advertises(self, version: Str, now: Moment) -> Bool {
     and index.versions.has(version)
 }
 
-// The mirror has been assigned this release, and recently enough that it may yet serve it.
-pub fn Status.is_newly_assigned(self, version: Str, now: Moment) -> Bool {
-  @is_live(now) and @assigned_since.get(version) is some(since) and now < since + max_preparation
+// The mirror has been assigned this release, and isn't stuck.
+pub fn Status.is_working_on(self, version: Str, now: Moment) -> Bool {
+  @is_live(now) and @preparing_since.get(version) is some(since) and now < since + max_preparation
+}
+
+// Older data has no counts, so any file that a mirror then reports is progress.
+fn Status.best_count(self, version: Str) -> Int { @most_files.get(version) else 0 }
+
+data Progress { version: Text, since: Moment, most_files: Int }
+
+// How far the mirror has got, if this report's check-in assigns it the release.
+fn progress_on(release: Release, before: Status?, report: Report, now: Moment) -> Progress {
+  version = release.version
+  count = inventory.intact_count(report.files, release)
+  if before is some(was)
+      and was.preparing_since.get(version) is some(since)
+      and count <= was.best_count(version) {
+    Progress { version, since, most_files: was.best_count(version) }
+  } else {
+    Progress { version, since: now, most_files: count }
+  }
 }
 
 pub fn next_number(status: Status?) -> Int { (status?.latest.number else 0) + 1 }
@@ -119,14 +142,33 @@ pub spec fn Status.records(self, report: Report, given: Orders, now: Moment) -> 
     and identical(@downloads, report.downloads)
 }
 
-// Just the wanted releases have a time, and one that was assigned at the last check-in keeps its
-// own.
-pub spec fn Status.tracks(self, wanted: [Release], before: Status?, now: Moment) -> Bool {
+// The mirror is new to this release, or has more of its files than at any check-in of this run.
+spec fn begins_again(before: Status?, report: Report, release: Release) -> Bool {
+  was = before else return true
+  not was.preparing_since.has(release.version)
+    or inventory.intact_count(report.files, release) > was.best_count(release.version)
+}
+
+// Just the wanted releases have a time, which moves only when the mirror makes progress.
+pub spec fn Status.tracks(
+  self,
+  wanted: [Release],
+  report: Report,
+  before: Status?,
+  now: Moment,
+) -> Bool {
   every version: Text {
-    if any release in wanted { release.version == version } {
-      @assigned_since.get(version) == (before?.assigned_since.get(version) else now)
+    if @preparing_since.get(version) is some(since) {
+      any release in wanted {
+        release.version == version
+          and if begins_again(before, report, release) {
+            since == now
+          } else {
+            before?.preparing_since.get(version) == since
+          }
+      }
     } else {
-      not @assigned_since.has(version)
+      every release in wanted { release.version != version }
     }
   }
 }
@@ -174,7 +216,7 @@ pub fn answer(
   claim if before is some(was) { result.0.retention.honors(was.retention, now) }
   claim result.0.records(report, result.1, now)
   claim result.0.identifies(report, before)
-  claim result.0.tracks(assignment.wanted, before, now)
+  claim result.0.tracks(assignment.wanted, report, before, now)
 
   // If the mirror may have published an index that isn't known, it keeps everything for 25 hours.
   claim if result.0.may_have_missed_index(report.published, before) {
@@ -234,6 +276,7 @@ pub fn answer(
 
   mirror = report.resources()
   given = orders.decide(edit retention, report.number, mirror, assignment, now)
+  progress = assignment.wanted.map(release => progress_on(release, before, report, now))
   status = Status {
     checked_in: now,
     latest: summarize(given.publish),
@@ -245,9 +288,8 @@ pub fn answer(
     disk_used: inventory.bytes_used(report.files),
     bandwidth_left: mirror.bandwidth_left - given.fetch.sum(fetch => fetch.file.bytes),
     downloads: report.downloads,
-    assigned_since: Map.of(assignment.wanted, release => {
-      (copy release.version, before?.assigned_since.get(release.version) else now)
-    }),
+    preparing_since: Map.of(progress, it => (copy it.version, it.since)),
+    most_files: Map.of(progress, it => (copy it.version, it.most_files)),
   }
 
   (status, given)
