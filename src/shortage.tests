@@ -1,0 +1,44 @@
+// Regions of full mirrors that find themselves short of a release.
+import server/scenarios
+import ./rounds { Rounds, Start }
+import ./samples { release }
+import ./scenes { with_server }
+import ./service { Service }
+import ./values { Downloads }
+
+with scenarios
+
+// All the mirrors served 1.0. The urgent 2.0 was announced as soon as it was ready, and its launch
+// ends within two rounds.
+fn end_of_urgent_launch(
+  take service: Service,
+  volunteers: [Int],
+  min_volunteers: Int,
+  new_downloads: Downloads,
+) -> Rounds {
+  starts = volunteers.map(number => {
+    Start { volunteer: "v{number}", releases: [release("1.0")], downloads: [("1.0", 50)] }
+  })
+
+  var region = Rounds(service, [release("1.0")], starts, min_volunteers)
+  region.service.add(release("2.0"))
+  region.service.mark("2.0")
+  region.watch(28, it => expect not it.serving("1.0").is_empty())
+  region.service.announce("2.0")
+  for edit mirror in region.mirrors { mirror.machine.downloads["2.0"] = new_downloads }
+  region.watch(167, it => {
+    expect it.serving("2.0").size == volunteers.size - 1 and it.serving("1.0").size == 1
+  })
+
+  region
+}
+
+test "a region keeps two copies of an urgent release when its launch ends" {
+  set_time_limit(180s)
+  with_server(() => {
+    var region = end_of_urgent_launch(:server, [0, 1, 2, 3, 4, 5, 6, 7, 8, 9], 2, 30)
+    region.watch(48, it => expect it.serving("2.0").size >= 2 and it.serving("1.0").size >= 1)
+    expect region.serving("1.0").size == 8 and region.serving("2.0").size == 2
+    expect region.fetched().count(version => version == "2.0") == 9
+  })
+}
