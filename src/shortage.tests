@@ -3,7 +3,7 @@ import server/scenarios
 import ./rounds { Rounds, Start }
 import ./samples { release }
 import ./scenes { with_server }
-import ./service { Service }
+import ./service { Service, bare }
 import ./values { Downloads }
 
 with scenarios
@@ -41,4 +41,23 @@ test "a region keeps two copies of an urgent release when its launch ends" {
     expect region.serving("1.0").size == 8 and region.serving("2.0").size == 2
     expect region.fetched().count(version => version == "2.0") == 9
   })
+}
+
+type Few = Int where 1 <= it <= 3
+type LessPopular = Int where 0 <= it <= 49
+
+test "the end of any urgent launch leaves the copies that the region needs and has room for" (
+  min_volunteers: Few,
+  extra_mirrors: Few,
+  new_downloads: LessPopular,
+) {
+  volunteers = List.filled_by(min_volunteers * 2 + extra_mirrors - 1, at => Int(at))
+  var region = end_of_urgent_launch(bare(), volunteers, min_volunteers, new_downloads)
+  region.watch(60, it => {
+    expect it.serving("2.0").size >= min_volunteers and it.serving("1.0").size >= 1
+  })
+
+  expect region.serving("2.0").size == min_volunteers
+  expect region.serving("1.0").size == volunteers.size - min_volunteers
+  expect region.mirrors.all(mirror => mirror.fetched.count(version => version == "2.0") <= 1)
 }
