@@ -35,14 +35,14 @@
 - A mirror takes releases in this order, passing over any that doesn't fit its disk. Within each of the last three groups, higher demand comes first, and then the newer release.
   1. The region's most downloaded announced release, if no other mirror there serves it, and this one has it in full and can afford a download.
   2. Launching releases that are marked urgent, whatever the region already has. The one that was added last comes first, whatever its version or its demand.
-  3. The region's most downloaded announced release, if no other mirror there serves it, and this one can't yet either.
+  3. The region's most downloaded announced release, if no other mirror there counts for it, and this one can't serve it yet.
   4. Launching releases for which the region's other mirrors have too few volunteers, and this one would add another.
   5. Others with a gap.
   6. The rest.
 - Full mirrors all make room for an urgent release at their next check-in, so for about a day they advertise neither it nor what they gave up.
 - An urgent mark stays until a maintainer clears it, even after the launch. A retired release keeps the one that it had.
 - A release has a gap if the region's other mirrors have too few volunteers and this one would add another, or if they can't afford its demand. A launch that lacks only bandwidth has an ordinary gap.
-- When a mirror ranks a launching release that it doesn't have in full, it counts the others that are preparing it as if they served it, each once, for volunteers and for bandwidth. Otherwise, and always for groups 1 and 3, it counts only those that serve the release.
+- When a mirror ranks a release that it doesn't have in full, it counts the others that are preparing it as if they served it, each once, for volunteers and for bandwidth. Otherwise it counts only those that serve the release.
 - Demand is the last 30 days' downloads, as reported by the region's mirrors that are still checking in. While a release is launching, it's at least the region's `launch_downloads`.
 - When a region's disks are full, a less popular release may go unadvertised there, for a day or two while mirrors make room for another, or for good if there's no room for both.
 - A mirror also passes over a release whose missing files it couldn't afford along with those of the releases before it. It keeps what it has of that one if the room that's left would hold all of it.

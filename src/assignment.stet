@@ -1,6 +1,6 @@
 // Which releases a mirror should carry. This is policy, and orders.stet keeps any choice safe.
 import ./catalog { Listing, Release }
-import ./coverage { Member, Region }
+import ./coverage { Coverage, Member, Region }
 import ./inventory { Inventory }
 import ./orders { Assignment, Resources, traffic_for }
 import ./status { DownloadCounts }
@@ -105,14 +105,15 @@ fn Neighborhood.priority(
   now: Moment,
 ) -> Priority {
   demand = @demand(listing, now)
+  found = @cover(listing.release, mirror.held, now)
   need: Need = if listing.release == last_copy and can_advertise(mirror, listing.release) {
     :only_copy
   } else if is_urgent(listing, now) {
     :urgent
-  } else if listing.release == last_copy {
+  } else if listing.release == last_copy and found.volunteers.is_empty() {
     :missing_favorite
   } else {
-    @need(listing, mirror.held, demand, now)
+    @need(listing, found, demand, now)
   }
 
   (Int(need), if need is :urgent { 0 } else { -demand }, -listing.position)
@@ -255,18 +256,19 @@ fn Neighborhood.demand(self, listing: Listing, now: Moment) -> Int {
   if is_launching(listing, now) { max(downloads, @region.launch_downloads) } else { downloads }
 }
 
-fn Neighborhood.need(self, listing: Listing, held: Inventory, demand: Int, now: Moment) -> Need {
-  claim result is :launch | :gap | :spare_copy
-
-  release = listing.release
-
-  // Counting those who are preparing a launch keeps every mirror from making room for it at once.
-  // But a mirror that has the release mustn't give it up for copies that may never come.
-  found = if is_launching(listing, now) and not inventory.is_complete(held, release) {
-    coverage.forecast(@others, release, now)
-  } else {
+// What the mirror can count on the others for. Counting those that are preparing a release keeps
+// every mirror from making room for it at once. But one that has the release mustn't give it up for
+// copies that may never come.
+fn Neighborhood.cover(self, release: Release, held: Inventory, now: Moment) -> Coverage {
+  if inventory.is_complete(held, release) {
     coverage.measure(@others, release, now)
+  } else {
+    coverage.forecast(@others, release, now)
   }
+}
+
+fn Neighborhood.need(self, listing: Listing, found: Coverage, demand: Int, now: Moment) -> Need {
+  claim result is :launch | :gap | :spare_copy
 
   adds_independence =
     found.volunteers.size < @region.min_volunteers and not found.volunteers.has(@volunteer)

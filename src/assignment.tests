@@ -123,21 +123,23 @@ test "a preparing mirror's bandwidth counts for a launch, and only once if it's 
   expect ranking(releases, [both, preparing("cy", ["new"], 499)])[0] == "new"
 }
 
-test "preparing mirrors don't count for one that has the release, or once the launch is over" {
+test "preparing mirrors count at any stage, but not for one that has the release" {
   others: List<Member> = [other("bo", ["old"]), preparing("bo", ["new"]), preparing("cy", ["new"])]
   releases: List<(Name, Stage, Downloads)> = [("old", long_ago, 9), ("new", :upcoming, 0)]
   expect ranking(releases, others, held: [release("new")])[0] == "new"
   expect ranking(releases, others, held: [release("new", [9])])[0] == "old"
   expect ranking([("old", long_ago, 9), ("rare", long_ago, 1), ("new", long_ago, 2)], others)
-    == ["old", "new", "rare"]
+    == ["old", "rare", "new"]
 }
 
-test "a favorite that others are only preparing still comes first" {
+test "a favorite that others are only preparing comes first just for a mirror that has it" {
   releases: List<(Name, Stage, Downloads)> = [
     ("hit", :announced(start_time), 1),
     ("new", :upcoming, 0),
   ]
-  expect ranking(releases, [preparing("bo", ["hit"]), preparing("cy", ["hit"])])[0] == "hit"
+  others: List<Member> = [preparing("bo", ["hit"]), preparing("cy", ["hit"])]
+  expect ranking(releases, others, held: [release("hit")])[0] == "hit"
+  expect ranking(releases, others)[0] == "new"
 }
 
 test "an urgent release that's covered outranks a launch that isn't, until its own is over" {
