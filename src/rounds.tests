@@ -132,3 +132,11 @@ pub fn Rounds.serving(self, version: Str) -> List<Int> {
 
 pub fn Rounds.fetched(self) -> List<Text> { @mirrors.flat_map(mirror => copy mirror.fetched) }
 pub fn Rounds.removed(self) -> List<Text> { @mirrors.flat_map(mirror => copy mirror.removed) }
+
+// The versions in each mirror's index.
+pub fn Rounds.indexes(self) -> List<Set<Text>> {
+  @mirrors.map(mirror => {
+    index = mirror.machine.published else panic("every mirror has checked in")
+    Set.of(index.releases.map(release => "{release.version}"))
+  })
+}
