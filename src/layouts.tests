@@ -16,3 +16,42 @@ pub fn one_release_each(take service: Service, reports_all: Bool) -> Rounds {
 
   Rounds(service, releases, starts)
 }
+
+type Few = Int where 1 <= it <= 3
+type Level = Int where 0 <= it <= 4
+
+// A mirror that's `short` has the bandwidth for about 60 downloads.
+pub data Plan { volunteer: Level, files_of_room: Few, is_short: Bool, popularity: [Level; 4] }
+type Plans = List<Plan> where 2 <= it.size <= 6
+
+pub data Layout { file_counts: [Few; 4], plans: Plans, min_volunteers: Few }
+
+// A region with four releases, which the service has placed as it saw fit.
+pub fn Layout.settled(self) -> Rounds {
+  releases = List.filled_by(4, at => release("r{at}", List.filled(@file_counts[at], 10)))
+  starts = @plans.map(plan => Start {
+    volunteer: "v{plan.volunteer}",
+    releases: [],
+    downloads: List.filled_by(4, at => (copy releases[at].version, Downloads(plan.popularity[at] * 10))),
+    bandwidth: if plan.is_short { 600 } else { 1_000_000 },
+  })
+
+  var region = Rounds(service.bare(), releases, starts, @min_volunteers)
+  for at, plan in @plans { region.mirrors[at].machine.disk_bytes = plan.files_of_room * 10 }
+  settle(edit region)
+  region
+}
+
+// Runs until nothing has changed for longer than a mirror can wait for room.
+pub fn settle(edit region: Rounds) {
+  var quiet_hours = 0
+  for _ in 0..300 {
+    before = (region.indexes(), region.fetched(), region.removed())
+    region.run(1)
+    is_quiet = before == (region.indexes(), region.fetched(), region.removed())
+    quiet_hours = if is_quiet { quiet_hours + 1 } else { 0 }
+    if quiet_hours > 26 { return }
+  }
+
+  panic("the region hasn't settled in 300 hours")
+}

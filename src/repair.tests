@@ -1,7 +1,8 @@
 // Regions of full mirrors in which a file is damaged.
 import server/scenarios
-import ./layouts { one_release_each }
+import ./layouts { Layout, one_release_each }
 import ./scenes { maintainer, with_server }
+import ./service { bare }
 
 with scenarios
 
@@ -25,4 +26,44 @@ test "one damaged file changes no other mirror's index" {
 
     expect region.fetched() == ["r0"] and region.serving("r0") == [0]
   })
+}
+
+type Which = Int where 0 <= it <= 5
+type Delay = Int where 0 <= it <= 46
+
+test "in any settled region, a repair that takes under 48 hours changes nothing else" (
+  layout: Layout,
+  which: Which,
+  delay: Delay,
+) {
+  var region = layout.settled()
+  region.run(24)
+  (indexes, fetched, removed) = (region.indexes(), region.fetched(), region.removed())
+  damaged = which % indexes.size
+  for version in indexes[damaged] { region.mirrors[damaged].damage(version) }
+
+  // Spending its own bandwidth on the repair could leave the region with a real shortage.
+  region.mirrors[damaged].machine.monthly_bandwidth += indexes[damaged].size * 10
+  for (hours, pace) in [(Int(delay), 0), (30, 1)] {
+    region.mirrors[damaged].fetches_per_hour = pace
+    region.watch(
+      hours,
+      it => for at, index in it.indexes() { expect at == damaged or index == indexes[at] },
+    )
+  }
+
+  expect region.indexes() == indexes and region.removed() == removed
+  expect region.fetched().size == fetched.size + indexes[damaged].size
+}
+
+test "a mirror that never stays repaired is replaced after 48 hours" {
+  pace = each(0, 1)
+  var region = one_release_each(bare(), reports_all: true)
+  region.mirrors[0].fetches_per_hour = pace
+  for _ in 0..39 {
+    region.mirrors[0].damage("r0")
+    region.run(2)
+  }
+
+  expect region.serving("r0") is [stand_in] and stand_in != 0
 }
