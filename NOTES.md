@@ -32,6 +32,7 @@
 - A release is *launching* while it's upcoming, and until a week after it's announced.
 - A mirror is *preparing* a release if it checked in within six hours, was assigned the release then, and can afford a download of it. That includes waiting for room, but not merely keeping part of a release that it can't afford.
 - It's *stuck*, and stops preparing, after 48 hours without progress. They begin at the first of its unbroken run of check-ins that assigned it the release, and again whenever it reports more intact files than at any earlier one of that run. Neither a restart nor a silence resets that time. In older data, any file counts as progress once.
+- A check-in at which a mirror serves the release ends that run, as does one at which it would have but for its newest index's expiry. So a mirror that's repairing a copy is preparing it, with 48 hours and a count of files of its own.
 - A mirror takes releases in this order, passing over any that doesn't fit its disk. Within each of the last three groups, higher demand comes first, and then the newer release.
   1. The region's most downloaded announced release, if no other mirror there serves it, and this one has it in full and can afford a download.
   2. Launching releases that are marked urgent, whatever the region already has. The one that was added last comes first, whatever its version or its demand.

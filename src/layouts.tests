@@ -7,7 +7,8 @@ import ./values { Downloads, Name }
 // Each mN of m0 to m9 serves release rN. It reports 100 - N downloads of that one, or of every rN.
 pub fn one_release_each(take service: Service, reports_all: Bool) -> Rounds {
   releases = List.filled_by(10, at => release("r{at}"))
-  downloads: List<(Name, Downloads)> = List.filled_by(10, at => (copy releases[at].version, Downloads(100 - at)))
+  downloads: List<(Name, Downloads)> =
+    List.filled_by(10, at => (copy releases[at].version, Downloads(100 - at)))
   starts = List.filled_by(10, at => Start {
     volunteer: "v{at}",
     releases: [releases[at]],
@@ -32,12 +33,18 @@ pub fn Layout.settled(self) -> Rounds {
   starts = @plans.map(plan => Start {
     volunteer: "v{plan.volunteer}",
     releases: [],
-    downloads: List.filled_by(4, at => (copy releases[at].version, Downloads(plan.popularity[at] * 10))),
+    downloads: List.filled_by(
+      4,
+      at => (copy releases[at].version, Downloads(plan.popularity[at] * 10)),
+    ),
     bandwidth: if plan.is_short { 600 } else { 1_000_000 },
   })
 
   var region = Rounds(service.bare(), releases, starts, @min_volunteers)
-  for at, plan in @plans { region.mirrors[at].machine.disk_bytes = plan.files_of_room * 10 }
+  for at, plan in @plans {
+    region.mirrors[at].machine.disk_bytes = plan.files_of_room * 10
+  }
+
   settle(edit region)
   region
 }

@@ -109,14 +109,25 @@ pub fn Status.is_working_on(self, version: Str, now: Moment) -> Bool {
 // Older data has no counts, so any file that a mirror then reports is progress.
 fn Status.best_count(self, version: Str) -> Int { @most_files.get(version) else 0 }
 
+// The mirror was serving the release at its last check-in, or would have been if the newest index
+// that it could have hadn't expired, as it does in an outage.
+fn Status.was_serving(self, version: Str) -> Bool {
+  @latest.versions.has(version)
+    and @published is some(index)
+    and index.versions.has(version)
+    and (@checked_in < index.expires or index.number == @latest.number - 1)
+}
+
 data Progress { version: Text, since: Moment, most_files: Int }
 
-// How far the mirror has got, if this report's check-in assigns it the release.
+// How far the mirror has got, if this report's check-in assigns it the release. Serving it ends a
+// run, so that a repair gets 48 hours and a count of its own.
 fn progress_on(release: Release, before: Status?, report: Report, now: Moment) -> Progress {
   version = release.version
   count = inventory.intact_count(report.files, release)
   if before is some(was)
       and was.preparing_since.get(version) is some(since)
+      and not was.was_serving(version)
       and count <= was.best_count(version) {
     Progress { version, since, most_files: was.best_count(version) }
   } else {
@@ -142,10 +153,12 @@ pub spec fn Status.records(self, report: Report, given: Orders, now: Moment) -> 
     and identical(@downloads, report.downloads)
 }
 
-// The mirror is new to this release, or has more of its files than at any check-in of this run.
+// The mirror is new to this release, was serving it, or has more of its files than at any check-in
+// of this run.
 spec fn begins_again(before: Status?, report: Report, release: Release) -> Bool {
   was = before else return true
   not was.preparing_since.has(release.version)
+    or was.was_serving(release.version)
     or inventory.intact_count(report.files, release) > was.best_count(release.version)
 }
 
