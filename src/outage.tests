@@ -1,6 +1,7 @@
 // Regions whose mirrors all lose touch with the service.
 import server/scenarios { kill, start }
-import ./layouts { one_release_each }
+import ./layouts { Layout, one_release_each }
+import ./rounds { Rounds }
 import ./scenes { maintainer, with_server }
 import ./service { bare }
 
@@ -38,4 +39,63 @@ test "nothing is removed or fetched in the ten days after an outage" {
   before = region.indexes()
   region.watch(24 * 10, it => expect it.indexes() == before)
   expect region.fetched().is_empty() and region.removed().is_empty()
+}
+
+// Each length is near a limit on silence, on an index's life or on preparing, or far beyond them.
+const lengths = [0h, 1h, 2h, 3h, 4h, 5h, 6h, 22h, 23h, 24h, 25h, 46h, 47h, 48h, 1000h]
+
+type Length = Int where 0 <= it <= 14
+type Which = Int where 0 <= it <= 5
+type Minute = Int where 0 <= it <= 60
+
+// The mirrors come back this many minutes after the outage has ended.
+data Break { length: Length, minutes: [Minute; 6] }
+
+// The first `count` of the mirrors come back.
+fn come_back(edit region: Rounds, pause: Break, count: Size) {
+  region.service.wait(lengths[pause.length])
+  ended = Clock.now()
+  for (minute, at) in List
+      .filled_by(region.mirrors.size, at => (pause.minutes[at], at))
+      .sorted()
+      .first_items(count) {
+    region.service.wait(ended + 1m * minute - Clock.now())
+    region.check_in(at)
+  }
+}
+
+test "no outage changes a settled region, even if it interrupts the return from another" (
+  layout: Layout,
+  earlier: (Break, Which)?,
+  last: Break,
+) {
+  var region = layout.settled()
+  before = (region.indexes(), region.fetched(), region.removed())
+
+  if earlier is some((pause, count)) { come_back(edit region, pause, count + 1) }
+
+  come_back(edit region, last, region.mirrors.size)
+  region.watch(30, it => expect (it.indexes(), it.fetched(), it.removed()) == before)
+}
+
+test "an outage doesn't bring back a mirror that was already silent" {
+  var region = one_release_each(bare(), reports_all: true)
+  region.mirrors[0].is_silent = true
+  layouts.settle(edit region)
+  before = (region.indexes(), region.fetched(), region.removed())
+  region.service.wait(each(lengths))
+  region.watch(30, it => expect (it.indexes(), it.fetched(), it.removed()) == before)
+}
+
+test "a mirror that doesn't come back is replaced, even if the others check in only now and then" {
+  (pause, rounds) = each((0h, 32), (4h, 12))
+  var region = one_release_each(bare(), reports_all: true)
+  region.service.wait(24h)
+  region.mirrors[0].is_silent = true
+  for _ in 0..rounds {
+    region.service.wait(pause)
+    region.run(1)
+  }
+
+  expect region.serving("r0").size == 1
 }

@@ -103,6 +103,8 @@ pub fn Rounds.new(
   rounds
 }
 
+pub fn Rounds.check_in(edit self, at: Int) { @mirrors[at].check_in(edit @service) }
+
 // Runs that many rounds, and calls `check` after every check-in.
 pub fn Rounds.watch(edit self, hours: Int, check: fn(Rounds)) {
   for _ in 0..hours {
@@ -110,7 +112,7 @@ pub fn Rounds.watch(edit self, hours: Int, check: fn(Rounds)) {
     next_round = Clock.now() + 1h + 1s
     for at in 0..@mirrors.size {
       if not @mirrors[at].is_silent {
-        @mirrors[at].check_in(edit @service)
+        @check_in(at)
         check(self)
       }
 
