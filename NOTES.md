@@ -21,6 +21,8 @@
 14. Setting or clearing the urgent mark of a release that isn't launching changes no mirror's orders.
 15. An urgent release needs the same coverage as any other before it can be announced.
 16. Only maintainers can set the urgent mark, and no reply to a mirror or a downloader includes it.
+17. An outage alone never makes a settled region remove or fetch a file, if its mirrors all come back within an hour of each other.
+18. A mirror that keeps gaining a release's files is never treated as stuck.
 
 ## Other rules
 **Who is believed**
@@ -50,6 +52,12 @@
 - While another release is launching, the last mirror that can serve the region's most downloaded announced release keeps the bandwidth for one download of it. It passes over any release that it could fetch only by spending that. At other times it holds nothing back, so a fetch can leave it unable to advertise that release.
 - A mirror that's waiting for room has its fetch subtracted from its bandwidth only once the fetch is ordered. So a launch that's only just covered can fall short a day later, and another mirror then changes over.
 - Stray files and oversized copies in a release's folder count toward its size. If it then doesn't fit, it's removed and fetched afresh.
+
+**Outages**
+- A region has had an *outage* when none of its mirrors has checked in for two hours, whether or not the service was running.
+- For four hours after the check-in that ends one, releases are assigned as if each mirror that hasn't come back were as it was at its last check-in, downloads included. It counts as preparing what it served. That leaves out one that had already been silent for six hours.
+- If another outage begins in those four hours, those mirrors are waited for once more, but not a third time.
+- A mirror's first check-in ignores an outage. So do readiness, downloads and `GET /gaps`.
 
 **Orders**
 - An index is valid for 24 hours. Its files stay one hour longer, for slow clocks and downloads that have begun.

@@ -197,7 +197,11 @@ pub fn is_another_launching(release: Release, listings: [Listing], now: Moment) 
 
 fn Neighborhood.downloads(self, version: Str, now: Moment) -> Int {
   (@own_downloads.get(version) else 0) + @others.sum(other => {
-    if other.status.is_live(now) { other.status.downloads.get(version) else 0 } else { 0 }
+    if other.status.is_live(other.as_of(now)) {
+      other.status.downloads.get(version) else 0
+    } else {
+      0
+    }
   })
 }
 

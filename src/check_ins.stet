@@ -6,13 +6,15 @@ import server/rules
 import server/verbs { Verbs }
 import ./access
 import ./assignment { Neighborhood }
+import ./coverage { Member }
 import ./inventory { is_intact }
 import ./orders { Assignment, Orders }
+import ./outage { Outage }
 import ./readiness
 import ./retention { Index }
 import ./startup { Uptime }
-import ./state { database, State }
-import ./status { Report }
+import ./state { database, Mirror, State }
+import ./status { Report, Status }
 
 pub fn add_routes(edit router: http.Router<Text>) {
   router.read("GET /check-in", show_next)
@@ -107,7 +109,7 @@ pub fn check_in(
   // a launch it's left the bandwidth for a download.
   claim if succeeds and state.statuses.row(name) is some(saved) {
     listings = (old state).active_releases()
-    if neighborhood(old state, name, report).last_copy(listings, now) is some(favorite)
+    if neighborhood(old state, name, report, now).last_copy(listings, now) is some(favorite)
         and report.resources().can_serve(favorite)
         and assignment.can_add(
           report.resources(),
@@ -158,7 +160,8 @@ pub fn check_in(
   }
 
   (after, given) = status.answer(before, report, assign(state, name, report, now), now, uptime)
-  state.statuses.put(name, Frozen.of(after))
+  members = readiness.members(state, registration(state, name).region)
+  state.statuses.put(name, Frozen.of(Status { ..after, outage: recent_outage(members, now) }))
   given
 }
 
@@ -173,7 +176,7 @@ fn assign(state: State, name: Str, report: Report, now: Moment) -> Assignment {
   claim every release in result.wanted + result.postponed { state.is_active(release) }
   claim every version: Text {
     if state.releases.row(version) is some(listing) and listing.stage is not :retired {
-      favorite = neighborhood(state, name, report).last_copy(state.active_releases(), now)
+      favorite = neighborhood(state, name, report, now).last_copy(state.active_releases(), now)
       result.wanted.has(listing.release)
         or not assignment.can_add(
           assignment.budget(report.resources(), state.active_releases(), favorite, now),
@@ -190,7 +193,7 @@ fn assign(state: State, name: Str, report: Report, now: Moment) -> Assignment {
   }
 
   // The favorite's last mirror keeps it, and during a launch the bandwidth for a download too.
-  claim if neighborhood(state, name, report).last_copy(state.active_releases(), now)
+  claim if neighborhood(state, name, report, now).last_copy(state.active_releases(), now)
         is some(favorite)
       and report.resources().can_serve(favorite)
       and assignment.can_add(report.resources(), known_versions(state, report), [], favorite) {
@@ -202,7 +205,7 @@ fn assign(state: State, name: Str, report: Report, now: Moment) -> Assignment {
 
   // An urgent release is passed over only if it doesn't fit beside those that may come before it.
   claim every listing in state.active_releases() {
-    favorite = neighborhood(state, name, report).last_copy(state.active_releases(), now)
+    favorite = neighborhood(state, name, report, now).last_copy(state.active_releases(), now)
     if assignment.is_urgent(listing, now) and not result.wanted.has(listing.release) {
       assignment.is_crowded_out(
         assignment.budget(report.resources(), state.active_releases(), favorite, now),
@@ -214,7 +217,7 @@ fn assign(state: State, name: Str, report: Report, now: Moment) -> Assignment {
     }
   }
 
-  place = neighborhood(state, name, report)
+  place = neighborhood(state, name, report, now)
   listings = state.active_releases()
   last_copy = place.last_copy(listings, now)
   mirror = report.resources()
@@ -242,14 +245,32 @@ fn assign(state: State, name: Str, report: Report, now: Moment) -> Assignment {
   chosen
 }
 
-fn neighborhood(state: State, name: Str, report: Report) -> Neighborhood {
-  mirror = state.mirrors.get(name) else panic("check_caller has found this mirror's key")
+fn registration(state: State, name: Str) -> Mirror {
+  state.mirrors.get(name) else panic("check_caller has found this mirror's key")
+}
+
+fn neighborhood(state: State, name: Str, report: Report, now: Moment) -> Neighborhood {
+  mirror = registration(state, name)
+  var members = readiness.members(state, mirror.region)
+
+  // A new mirror has nothing to carry on with, and may be here because the others have gone.
+  if state.statuses.has(name) and recent_outage(members, now) is some(recent) {
+    for edit member in members { member.is_cut_off = member.status.is_cut_off_by(recent) }
+  }
+
   Neighborhood {
     region: state.regions.get(mirror.region) else panic("a mirror's region is registered"),
-    others: readiness.members(state, mirror.region).filter(member => member.name != name),
+    others: members.filter(member => member.name != name),
     volunteer: mirror.volunteer,
     own_downloads: report.downloads,
   }
+}
+
+fn recent_outage(members: [Member], now: Moment) -> Outage? {
+  // A check-in that's in the future was timed by a wrong clock.
+  past = members.filter(member => member.status.checked_in <= now)
+  last = try past.max_by(member => member.status.checked_in)
+  outage.find(last.status.checked_in, last.status.outage, now)
 }
 
 // Which of the mirror's folders are named for a release. No other is ever removed.

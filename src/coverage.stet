@@ -8,8 +8,14 @@ pub type VolunteerCount = Int where 1 <= it <= 1_000
 // What a region needs before a release may be announced.
 pub data Region { min_volunteers: VolunteerCount, launch_downloads: Downloads }
 
-// One of a region's mirrors, which has checked in.
-pub data Member { name: Text, volunteer: Text, status: Frozen<Status> }
+// One of a region's mirrors, which has checked in. It's cut off if its silence is put down to an
+// outage.
+pub data Member { name: Text, volunteer: Text, status: Frozen<Status>, is_cut_off: Bool = false }
+
+// In assigning releases, a mirror that's cut off is taken to be as it was at its last check-in.
+pub fn Member.as_of(self, now: Moment) -> Moment {
+  if @is_cut_off { @status.checked_in } else { now }
+}
 
 // The volunteers who serve a release, and how many downloads of it their mirrors can still afford.
 pub data Coverage { volunteers: Set<Text> = Set(), downloads: Int = 0 }
@@ -41,7 +47,7 @@ pub fn measure(members: [Member], release: Release, now: Moment) -> Coverage {
     }
   })
 
-  add_up(members, release, status => status.advertises(release.version, now))
+  add_up(members, release, member => member.status.advertises(release.version, now))
 }
 
 // A mirror is preparing a release if it has been heard from in the last six hours, was assigned
@@ -53,34 +59,40 @@ pub spec fn prepares(status: Status, release: Release, now: Moment) -> Bool {
     and status.bandwidth_left >= release.download_size()
 }
 
+pub spec fn is_expected(member: Member, release: Release, now: Moment) -> Bool {
+  at = member.as_of(now)
+  serves(member.status, release, at) or prepares(member.status, release, at)
+}
+
 // The coverage if those who are preparing the release served it too. Nobody can download it from
 // them yet, so this is only for assigning releases, and never for readiness.
 pub fn forecast(members: [Member], release: Release, now: Moment) -> Coverage {
   claim every volunteer: Text {
     result.volunteers.has(volunteer) == any member in members {
-      member.volunteer == volunteer
-        and (serves(member.status, release, now) or prepares(member.status, release, now))
+      member.volunteer == volunteer and is_expected(member, release, now)
     }
   }
 
   claim result.downloads == members.sum(member => {
-    if serves(member.status, release, now) or prepares(member.status, release, now) {
+    if is_expected(member, release, now) {
       member.status.bandwidth_left / release.download_size()
     } else {
       0
     }
   })
 
-  add_up(members, release, status => {
-    status.advertises(release.version, now) or status.is_working_on(release.version, now)
+  add_up(members, release, member => {
+    at = member.as_of(now)
+    member.status.advertises(release.version, at)
+      or member.status.is_working_on(release.version, at)
   })
 }
 
-fn add_up(members: [Member], release: Release, counts: fn(Status) -> Bool) -> Coverage {
+fn add_up(members: [Member], release: Release, counts: fn(Member) -> Bool) -> Coverage {
   size = release.download_size()
   var coverage = Coverage {}
   for member in members {
-    if counts(member.status) and member.status.bandwidth_left >= size {
+    if counts(member) and member.status.bandwidth_left >= size {
       coverage.volunteers.add(member.volunteer)
       coverage.downloads += member.status.bandwidth_left / size
     }

@@ -88,7 +88,7 @@ test "an outage doesn't bring back a mirror that was already silent" {
 }
 
 test "a mirror that doesn't come back is replaced, even if the others check in only now and then" {
-  (pause, rounds) = each((0h, 32), (4h, 12))
+  (pause, rounds) = each((0h, 36), (4h, 12))
   var region = one_release_each(bare(), reports_all: true)
   region.service.wait(24h)
   region.mirrors[0].is_silent = true

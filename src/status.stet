@@ -4,6 +4,7 @@ import server/store
 import ./catalog { Release }
 import ./inventory { Inventory, is_intact }
 import ./orders { Assignment, Orders, Resources }
+import ./outage { Outage }
 import ./retention { Index, Retention, grace, index_lifetime }
 import ./startup { Uptime }
 import ./values { Allowance, Downloads, Name }
@@ -60,6 +61,8 @@ fn Report.may_name(self, index: IndexSummary) -> Bool {
 // `preparing_since` has each version that the mirror was last assigned, with the time at which its
 // 48 hours last began. `most_files` has the most intact files of each that it has reported, in its
 // unbroken run of check-ins that assigned it that one.
+//
+// `outage` is the one that its region was coming back from when it checked in.
 pub data Status {
   checked_in: Moment,
   latest: IndexSummary,
@@ -73,6 +76,7 @@ pub data Status {
   downloads: DownloadCounts,
   preparing_since: Map<Text, Moment> = Map(),
   most_files: Map<Text, Int> = Map(),
+  outage: Outage? = none,
 }
 
 pub Status is store.Row { preparing_since as "assigned_since" }
@@ -85,6 +89,12 @@ const max_preparation = 48h
 // A check-in that's far in the future was timed by a wrong clock, so it doesn't count either.
 pub fn Status.is_live(self, now: Moment) -> Bool {
   now - max_silence < @checked_in < now + max_silence
+}
+
+// The mirror was live when the outage began, and hasn't come back yet.
+pub fn Status.is_cut_off_by(self, outage: Outage) -> Bool {
+  @checked_in <= outage.began
+    and (@is_live(outage.began) or (outage.previous is some(began) and @is_live(began)))
 }
 
 // The last report named an index. Older data lacks `names_no_index`, so that alone can't tell.
