@@ -133,9 +133,6 @@ test "if the old release's last mirror falls silent, one that's making room goes
     launch.run_through(0)
     launch.silent = 9
     launch.expect_old_through(6, "9")
-
-    // None counts as serving it until its next check-in, so for one round they all go back.
-    launch.expect_old_through(7, "0123456789")
     launch.expect_old_through(10, "09")
   })
 }

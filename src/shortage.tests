@@ -61,3 +61,19 @@ test "the end of any urgent launch leaves the copies that the region needs and h
   expect region.serving("1.0").size == volunteers.size - min_volunteers
   expect region.mirrors.all(mirror => mirror.fetched.count(version => version == "2.0") <= 1)
 }
+
+test "of the mirrors that have given a release up, only as many as are needed go back to it" (
+  min_volunteers: Few,
+  extra_mirrors: Few,
+) {
+  volunteers = List.filled_by(min_volunteers * 2 + extra_mirrors, at => Int(at))
+  var region = end_of_urgent_launch(bare(), volunteers, min_volunteers, 0)
+  region.run(3)
+  region.mirrors[region.serving("2.0")[0]].is_silent = true
+  region.watch(12, it => {
+    expect it.mirrors.count(mirror => mirror.advertises("2.0") and not mirror.is_silent)
+      <= min_volunteers
+  })
+
+  expect region.serving("2.0").size == min_volunteers
+}

@@ -74,3 +74,19 @@ test "at any steady pace, a launch fetches each file once for each volunteer tha
   expect region.service.is_ready("2.0")
   expect region.fetched().size == file_count * min_volunteers and not region.removed().has("2.0")
 }
+
+type Which = Int where 1 <= it <= 24
+type Silence = Int where 1 <= it <= 24
+
+test "a mirror that was silent finishes its fetch, if the one that replaced it has yet to begin" (
+  files_before: Which,
+  silence: Silence,
+) {
+  var region = slow_launch(bare(), 3, 25, min_volunteers: 1)
+  region.run(25 + files_before)
+  region.mirrors[0].is_silent = true
+  region.run(silence)
+  region.mirrors[0].is_silent = false
+  region.run(27 - files_before)
+  expect region.service.is_ready("2.0") and not region.removed().has("2.0")
+}
