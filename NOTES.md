@@ -36,7 +36,7 @@
 - It's *stuck*, and stops preparing, after 48 hours without progress. They begin at the first of its unbroken run of check-ins that assigned it the release, and again whenever it reports more intact files than at any earlier one of that run. Neither a restart nor a silence resets that time. In older data, any file counts as progress once.
 - A check-in at which a mirror serves the release ends that run, as does one at which it would have but for its newest index's expiry. So a mirror that's repairing a copy is preparing it, with 48 hours and a count of files of its own.
 - A mirror takes releases in this order, passing over any that doesn't fit its disk. Within each of the last three groups, higher demand comes first, and then the newer release.
-  1. The region's most downloaded announced release, if no other mirror there serves it, and this one has it in full and can afford a download.
+  1. The region's most downloaded announced release, if no other mirror there counts for it, and this one has it in full and can afford a download.
   2. Launching releases that are marked urgent, whatever the region already has. The one that was added last comes first, whatever its version or its demand.
   3. The region's most downloaded announced release, if no other mirror there counts for it, and this one can't serve it yet.
   4. Launching releases for which the region's other mirrors have too few volunteers, and this one would add another.
@@ -45,7 +45,9 @@
 - Full mirrors all make room for an urgent release at their next check-in, so for about a day they advertise neither it nor what they gave up.
 - An urgent mark stays until a maintainer clears it, even after the launch. A retired release keeps the one that it had.
 - A release has a gap if the region's other mirrors have too few volunteers and this one would add another, or if they can't afford its demand. A launch that lacks only bandwidth has an ordinary gap.
-- When a mirror ranks a release that it doesn't have in full, it counts the others that are preparing it as if they served it, each once, for volunteers and for bandwidth. Otherwise it counts only those that serve the release.
+- When a mirror ranks a release, it counts each other mirror that serves it once, for volunteers and for bandwidth. Which of those that are preparing it count as well depends on what it has.
+  - If it lacks files, they all do. But if it's preparing the release too, it leaves out those that have never had as many files.
+  - If it has them all, none does. But if it has already given the release up, it counts those that have been sent an index of it.
 - Demand is the last 30 days' downloads, as reported by the region's mirrors that are still checking in. While a release is launching, it's at least the region's `launch_downloads`.
 - When a region's disks are full, a less popular release may go unadvertised there, for a day or two while mirrors make room for another, or for good if there's no room for both.
 - A mirror also passes over a release whose missing files it couldn't afford along with those of the releases before it. It keeps what it has of that one if the room that's left would hold all of it.
@@ -55,7 +57,7 @@
 
 **Outages**
 - A region has had an *outage* when none of its mirrors has checked in for two hours, whether or not the service was running.
-- For four hours after the check-in that ends one, releases are assigned as if each mirror that hasn't come back were as it was at its last check-in, downloads included. It counts as preparing what it served. That leaves out one that had already been silent for six hours.
+- For four hours after the check-in that ends one, releases are assigned as if each mirror that hasn't come back were as it was at its last check-in, downloads included. Mirrors that lack a release count on it for that. That leaves out one that had already been silent for six hours.
 - If another outage begins in those four hours, those mirrors are waited for once more, but not a third time.
 - A mirror's first check-in ignores an outage. So do readiness, downloads and `GET /gaps`.
 

@@ -7,9 +7,11 @@ import ./status { DownloadCounts }
 
 const launch_period = 24h * 7
 
-// A region as one of its mirrors finds it. `others` leaves that mirror out.
+// A region as one of its mirrors finds it. `own` is that mirror as it was at its last check-in, and
+// `others` leaves it out.
 pub data Neighborhood {
   region: Region,
+  own: Member? = none,
   others: List<Member>,
   volunteer: Text,
   own_downloads: DownloadCounts,
@@ -105,15 +107,14 @@ fn Neighborhood.priority(
   now: Moment,
 ) -> Priority {
   demand = @demand(listing, now)
-  found = @cover(listing.release, mirror.held, now)
   need: Need = if listing.release == last_copy and can_advertise(mirror, listing.release) {
     :only_copy
   } else if is_urgent(listing, now) {
     :urgent
-  } else if listing.release == last_copy and found.volunteers.is_empty() {
+  } else if listing.release == last_copy {
     :missing_favorite
   } else {
-    @need(listing, found, demand, now)
+    @need(listing, @cover(listing.release, mirror.held, now), demand, now)
   }
 
   (Int(need), if need is :urgent { 0 } else { -demand }, -listing.position)
@@ -123,9 +124,9 @@ fn can_advertise(mirror: Resources, release: Release) -> Bool {
   inventory.is_complete(mirror.held, release) and release.download_size() <= mirror.bandwidth_left
 }
 
-// The region's favorite release, if no other mirror serves it. A new release mustn't push the one
-// that people are using out of the region.
-pub fn Neighborhood.last_copy(self, listings: [Listing], now: Moment) -> Release? {
+// The region's favorite release, if the mirror can count on no other for it. A new release mustn't
+// push the one that people are using out of the region.
+pub fn Neighborhood.last_copy(self, listings: [Listing], held: Inventory, now: Moment) -> Release? {
   claim if result is some(favorite) {
     any listing in listings { listing.release == favorite }
   }
@@ -137,21 +138,33 @@ pub fn Neighborhood.last_copy(self, listings: [Listing], now: Moment) -> Release
       }
   }
 
+  // A mirror that has it leaves it to one that doesn't serve it yet only if it had already given it
+  // up, and that one has been sent an index of it.
   claim every listing in listings {
+    release = listing.release
     if @is_favorite(listing, listings, now)
-        and every other in @others { not coverage.serves(other.status, listing.release, now) } {
+        and inventory.is_complete(held, release)
+        and every other in @others {
+          not coverage.serves(other.status, release, now)
+            and not (@has_given_up(release)
+              and coverage.is_about_to_serve(other.status, release, now))
+        } {
+      result == release
+    }
+  }
+
+  claim every listing in listings {
+    if @is_favorite(listing, listings, now) and every other in @others {
+      not coverage.serves(other.status, listing.release, now)
+        and not coverage.is_expected(other, listing.release, now, 0)
+    } {
       result == listing.release
     }
   }
 
   announced = listings.filter(listing => listing.stage is :announced(_))
   favorite = try announced.max_by(it => (@downloads(it.release.version, now), it.position))
-  serving = coverage.measure(@others, favorite.release, now).volunteers
-  prove every other in @others {
-    if coverage.serves(other.status, favorite.release, now) { serving.has(other.volunteer) }
-  }
-
-  if serving.is_empty() { favorite.release } else { none }
+  if @cover(favorite.release, held, now).volunteers.is_empty() { favorite.release } else { none }
 }
 
 // The favorite is the most downloaded announced release, and the newest of any that tie.
@@ -241,7 +254,7 @@ pub proof fn idle_marks_are_ignored(
 ) {
   require differ_in_idle_marks(first, second, now), first.all_distinct(listing => listing.position)
 
-  claim place.last_copy(first, now) == place.last_copy(second, now)
+  claim place.last_copy(first, mirror.held, now) == place.last_copy(second, mirror.held, now)
   claim identical(budget(mirror, first, last_copy, now), budget(mirror, second, last_copy, now))
   claim rank(place, mirror, first, last_copy, now) == rank(place, mirror, second, last_copy, now)
 
@@ -261,14 +274,26 @@ fn Neighborhood.demand(self, listing: Listing, now: Moment) -> Int {
 }
 
 // What the mirror can count on the others for. Counting those that are preparing a release keeps
-// every mirror from making room for it at once. But one that has the release mustn't give it up for
-// copies that may never come.
+// every mirror from making room for it at once. But one that's carrying the release mustn't give it
+// up for copies that may never come, nor throw away its files for a mirror that's further behind.
 fn Neighborhood.cover(self, release: Release, held: Inventory, now: Moment) -> Coverage {
-  if inventory.is_complete(held, release) {
-    coverage.measure(@others, release, now)
+  count = inventory.intact_count(held, release)
+  if count < release.files.size {
+    has_head_start =
+      count > 0 and @own is some(own) and own.status.is_progressing(release, held, now)
+    coverage.forecast(@others, release, now, min_files: if has_head_start { count } else { 0 })
+  } else if @has_given_up(release) {
+    coverage.imminent(@others, release, now)
   } else {
-    coverage.forecast(@others, release, now)
+    coverage.measure(@others, release, now)
   }
+}
+
+// Older data has indexes but no assignments.
+fn Neighborhood.has_given_up(self, release: Release) -> Bool {
+  @own is some(own)
+    and not own.status.is_assigned(release.version)
+    and not own.status.latest.versions.has(release.version)
 }
 
 fn Neighborhood.need(self, listing: Listing, found: Coverage, demand: Int, now: Moment) -> Need {

@@ -53,7 +53,7 @@ fn ranking(
   })
 
   mirror = Resources { held: holding(held), disk_bytes: 1000, bandwidth_left }
-  rank(place, mirror, listings, place.last_copy(listings, start_time), start_time)
+  rank(place, mirror, listings, place.last_copy(listings, mirror.held, start_time), start_time)
     .map(it => copy it.version)
 }
 

@@ -109,7 +109,8 @@ pub fn check_in(
   // a launch it's left the bandwidth for a download.
   claim if succeeds and state.statuses.row(name) is some(saved) {
     listings = (old state).active_releases()
-    if neighborhood(old state, name, report, now).last_copy(listings, now) is some(favorite)
+    if neighborhood(old state, name, report, now).last_copy(listings, report.files, now)
+          is some(favorite)
         and report.resources().can_serve(favorite)
         and assignment.can_add(
           report.resources(),
@@ -176,7 +177,8 @@ fn assign(state: State, name: Str, report: Report, now: Moment) -> Assignment {
   claim every release in result.wanted + result.postponed { state.is_active(release) }
   claim every version: Text {
     if state.releases.row(version) is some(listing) and listing.stage is not :retired {
-      favorite = neighborhood(state, name, report, now).last_copy(state.active_releases(), now)
+      favorite =
+        neighborhood(state, name, report, now).last_copy(state.active_releases(), report.files, now)
       result.wanted.has(listing.release)
         or not assignment.can_add(
           assignment.budget(report.resources(), state.active_releases(), favorite, now),
@@ -193,7 +195,8 @@ fn assign(state: State, name: Str, report: Report, now: Moment) -> Assignment {
   }
 
   // The favorite's last mirror keeps it, and during a launch the bandwidth for a download too.
-  claim if neighborhood(state, name, report, now).last_copy(state.active_releases(), now)
+  claim if neighborhood(state, name, report, now)
+          .last_copy(state.active_releases(), report.files, now)
         is some(favorite)
       and report.resources().can_serve(favorite)
       and assignment.can_add(report.resources(), known_versions(state, report), [], favorite) {
@@ -205,7 +208,8 @@ fn assign(state: State, name: Str, report: Report, now: Moment) -> Assignment {
 
   // An urgent release is passed over only if it doesn't fit beside those that may come before it.
   claim every listing in state.active_releases() {
-    favorite = neighborhood(state, name, report, now).last_copy(state.active_releases(), now)
+    favorite =
+      neighborhood(state, name, report, now).last_copy(state.active_releases(), report.files, now)
     if assignment.is_urgent(listing, now) and not result.wanted.has(listing.release) {
       assignment.is_crowded_out(
         assignment.budget(report.resources(), state.active_releases(), favorite, now),
@@ -219,7 +223,7 @@ fn assign(state: State, name: Str, report: Report, now: Moment) -> Assignment {
 
   place = neighborhood(state, name, report, now)
   listings = state.active_releases()
-  last_copy = place.last_copy(listings, now)
+  last_copy = place.last_copy(listings, report.files, now)
   mirror = report.resources()
   ranked = assignment.rank(place, mirror, listings, last_copy, now)
   budget = assignment.budget(mirror, listings, last_copy, now)
@@ -260,6 +264,7 @@ fn neighborhood(state: State, name: Str, report: Report, now: Moment) -> Neighbo
 
   Neighborhood {
     region: state.regions.get(mirror.region) else panic("a mirror's region is registered"),
+    own: members.first_where(member => member.name == name),
     others: members.filter(member => member.name != name),
     volunteer: mirror.volunteer,
     own_downloads: report.downloads,

@@ -59,22 +59,25 @@ pub spec fn prepares(status: Status, release: Release, now: Moment) -> Bool {
     and status.bandwidth_left >= release.download_size()
 }
 
-pub spec fn is_expected(member: Member, release: Release, now: Moment) -> Bool {
+pub spec fn is_expected(member: Member, release: Release, now: Moment, min_files: Int) -> Bool {
   at = member.as_of(now)
-  serves(member.status, release, at) or prepares(member.status, release, at)
+  serves(member.status, release, at)
+    or (prepares(member.status, release, at)
+      and (min_files == 0 or member.status.best_count(release.version) >= min_files))
 }
 
 // The coverage if those who are preparing the release served it too. Nobody can download it from
-// them yet, so this is only for assigning releases, and never for readiness.
-pub fn forecast(members: [Member], release: Release, now: Moment) -> Coverage {
+// them yet, so this is only for assigning releases, and never for readiness. One that has fewer
+// than `min_files` of its files is left out.
+pub fn forecast(members: [Member], release: Release, now: Moment, min_files: Int = 0) -> Coverage {
   claim every volunteer: Text {
     result.volunteers.has(volunteer) == any member in members {
-      member.volunteer == volunteer and is_expected(member, release, now)
+      member.volunteer == volunteer and is_expected(member, release, now, min_files)
     }
   }
 
   claim result.downloads == members.sum(member => {
-    if is_expected(member, release, now) {
+    if is_expected(member, release, now, min_files) {
       member.status.bandwidth_left / release.download_size()
     } else {
       0
@@ -84,7 +87,29 @@ pub fn forecast(members: [Member], release: Release, now: Moment) -> Coverage {
   add_up(members, release, member => {
     at = member.as_of(now)
     member.status.advertises(release.version, at)
-      or member.status.is_working_on(release.version, at)
+      or (member.status.is_working_on(release.version, at)
+        and (min_files == 0 or member.status.best_count(release.version) >= min_files))
+  })
+}
+
+// The mirror has been sent an index of the release, and isn't yet overdue in publishing it.
+pub spec fn is_about_to_serve(status: Status, release: Release, now: Moment) -> Bool {
+  prepares(status, release, now) and status.latest.versions.has(release.version)
+}
+
+// The coverage once the mirrors have published the indexes that they were sent.
+pub fn imminent(members: [Member], release: Release, now: Moment) -> Coverage {
+  claim every volunteer: Text {
+    result.volunteers.has(volunteer) == any member in members {
+      member.volunteer == volunteer
+        and (serves(member.status, release, now) or is_about_to_serve(member.status, release, now))
+    }
+  }
+
+  add_up(members, release, member => {
+    member.status.advertises(release.version, now)
+      or (member.status.is_working_on(release.version, now)
+        and member.status.latest.versions.has(release.version))
   })
 }
 

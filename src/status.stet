@@ -111,13 +111,15 @@ pub fn Status.advertises(self, version: Str, now: Moment) -> Bool {
     and index.versions.has(version)
 }
 
+pub fn Status.is_assigned(self, version: Str) -> Bool { @preparing_since.has(version) }
+
 // The mirror has been assigned this release, and isn't stuck.
 pub fn Status.is_working_on(self, version: Str, now: Moment) -> Bool {
   @is_live(now) and @preparing_since.get(version) is some(since) and now < since + max_preparation
 }
 
 // Older data has no counts, so any file that a mirror then reports is progress.
-fn Status.best_count(self, version: Str) -> Int { @most_files.get(version) else 0 }
+pub fn Status.best_count(self, version: Str) -> Int { @most_files.get(version) else 0 }
 
 // The mirror was serving the release at its last check-in, or would have been if the newest index
 // that it could have hadn't expired, as it does in an outage.
@@ -130,11 +132,11 @@ fn Status.was_serving(self, version: Str) -> Bool {
 
 data Progress { version: Text, since: Moment, most_files: Int }
 
-// How far the mirror has got, if this report's check-in assigns it the release. Serving it ends a
+// How far the mirror has got, if this check-in assigns it the release. Serving it ends a
 // run, so that a repair gets 48 hours and a count of its own.
-fn progress_on(release: Release, before: Status?, report: Report, now: Moment) -> Progress {
+fn progress_on(release: Release, before: Status?, held: Inventory, now: Moment) -> Progress {
   version = release.version
-  count = inventory.intact_count(report.files, release)
+  count = inventory.intact_count(held, release)
   if before is some(was)
       and was.preparing_since.get(version) is some(since)
       and not was.was_serving(version)
@@ -143,6 +145,12 @@ fn progress_on(release: Release, before: Status?, report: Report, now: Moment) -
   } else {
     Progress { version, since: now, most_files: count }
   }
+}
+
+// The mirror was assigned the release, and isn't stuck now that it has these files.
+pub fn Status.is_progressing(self, release: Release, held: Inventory, now: Moment) -> Bool {
+  @is_assigned(release.version)
+    and now < progress_on(release, self, held, now).since + max_preparation
 }
 
 pub fn next_number(status: Status?) -> Int { (status?.latest.number else 0) + 1 }
@@ -167,7 +175,7 @@ pub spec fn Status.records(self, report: Report, given: Orders, now: Moment) -> 
 // of this run.
 spec fn begins_again(before: Status?, report: Report, release: Release) -> Bool {
   was = before else return true
-  not was.preparing_since.has(release.version)
+  not was.is_assigned(release.version)
     or was.was_serving(release.version)
     or inventory.intact_count(report.files, release) > was.best_count(release.version)
 }
@@ -299,7 +307,7 @@ pub fn answer(
 
   mirror = report.resources()
   given = orders.decide(edit retention, report.number, mirror, assignment, now)
-  progress = assignment.wanted.map(release => progress_on(release, before, report, now))
+  progress = assignment.wanted.map(release => progress_on(release, before, report.files, now))
   status = Status {
     checked_in: now,
     latest: summarize(given.publish),
