@@ -5,6 +5,7 @@ import ./samples { release }
 import ./scenes { with_server }
 import ./service { Service, bare }
 import ./values { Downloads }
+import ./layouts
 
 with scenarios
 
@@ -76,4 +77,18 @@ test "of the mirrors that have given a release up, only as many as are needed go
   })
 
   expect region.serving("2.0").size == min_volunteers
+}
+
+test "just one mirror takes over the most downloaded release from one that has fallen silent" {
+  set_time_limit(120s)
+  with_server(() => {
+    var region = layouts.one_release_each(:server, reports_all: true)
+    before = region.indexes()
+    region.mirrors[0].is_silent = true
+    region.watch(34, it => expect it.indexes()[..9] == before[..9])
+    expect region.serving("r0") == [9]
+    region.watch(60, it => expect it.indexes()[..9] == before[..9])
+    expect region.mirrors.count(mirror => mirror.ordered.has("r0")) == 1
+    expect region.fetched() == ["r0"] and region.removed() == ["r9"]
+  })
 }
