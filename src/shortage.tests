@@ -51,8 +51,14 @@ test "the end of any urgent launch leaves the copies that the region needs and h
   min_volunteers: Few,
   extra_mirrors: Few,
   new_downloads: LessPopular,
+  shares_volunteers: Bool,
 ) {
-  volunteers = List.filled_by(min_volunteers * 2 + extra_mirrors - 1, at => Int(at))
+  // The first few may be the only mirrors that their volunteers run, and can't all be spared.
+  var volunteers = List.filled_by(min_volunteers * 2 + extra_mirrors - 1, at => Int(at))
+  if shares_volunteers {
+    for at in 0..volunteers.size - 1 { volunteers[at] = min(at, max(0, min_volunteers * 2 - 3)) }
+  }
+
   var region = end_of_urgent_launch(bare(), volunteers, min_volunteers, new_downloads)
   region.watch(60, it => {
     expect it.serving("2.0").size >= min_volunteers and it.serving("1.0").size >= 1
@@ -91,4 +97,49 @@ test "just one mirror takes over the most downloaded release from one that has f
     expect region.mirrors.count(mirror => mirror.ordered.has("r0")) == 1
     expect region.fetched() == ["r0"] and region.removed() == ["r9"]
   })
+}
+
+type Which = Int where 0 <= it <= 9
+type Turns = List<Which> where 3 <= it.size <= 8
+
+test "whichever mirror falls silent, no more copies are replaced than it had" (
+  turns: Turns,
+  room: Few,
+  min_volunteers: Few,
+  silent: Which,
+) {
+  releases = List.filled_by(10, at => release("r{at}"))
+  starts = List.filled_by(turns.size, at => Start {
+    volunteer: "v{at}",
+    releases: List.filled_by(room, slot => copy releases[(turns[at] + slot * 3) % 10]),
+    downloads: List.filled_by(
+      10,
+      number => (copy releases[number].version, Downloads(100 - number)),
+    ),
+  })
+
+  var region = Rounds(bare(), releases, starts, min_volunteers)
+  layouts.settle(edit region)
+  (fetched, removed) = (region.fetched().size, region.removed().size)
+  region.mirrors[silent % turns.size].is_silent = true
+  layouts.settle(edit region)
+  expect region.fetched().size <= fetched + room and region.removed().size <= removed + room
+
+  // The more downloaded releases have their copies, as far as the room goes.
+  copies = min(min_volunteers, turns.size - 1)
+  for number in 0..min(10, (turns.size - 1) * room / copies - 1) {
+    expect region.serving("r{number}").size >= copies
+  }
+}
+
+test "a shortage isn't left for good to mirrors that can't fetch it" {
+  var region = layouts.one_release_each(bare(), reports_all: true)
+  for at in [8, 9] {
+    region.mirrors[at].machine.disk_bytes = 20
+    region.mirrors[at].fetches_per_hour = 0
+  }
+
+  region.mirrors[0].is_silent = true
+  region.run(36 + 48 * 2)
+  expect region.serving("r0").size == 1
 }
