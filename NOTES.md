@@ -48,6 +48,9 @@
 - When a mirror ranks a release, it counts each other mirror that serves it once, for volunteers and for bandwidth. Which of those that are preparing it count as well depends on what it has.
   - If it lacks files, they all do. But if it's preparing the release too, it leaves out those that have never had as many files.
   - If it has them all, none does. But if it has already given the release up, it counts those that have been sent an index of it.
+- A mirror doesn't give up a copy in groups 1 to 5 for a release in groups 3 to 5, if others could fill that shortage by giving up only copies that rank lower. It ranks the release as if they were already preparing it. Of mirrors that tie, the first to check in takes it.
+- Each of those others must have checked in within six hours, rank the release as high, afford its fetch and a download, and not have been found out of time for any release in the last 30 days.
+- Shortages are shared out one at a time, so where several need the same mirrors, a copy can move that a perfect plan would have left in place.
 - Demand is the last 30 days' downloads, as reported by the region's mirrors that are still checking in. While a release is launching, it's at least the region's `launch_downloads`.
 - When a region's disks are full, a less popular release may go unadvertised there, for a day or two while mirrors make room for another, or for good if there's no room for both.
 - A mirror also passes over a release whose missing files it couldn't afford along with those of the releases before it. It keeps what it has of that one if the room that's left would hold all of it.

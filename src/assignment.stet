@@ -1,8 +1,10 @@
 // Which releases a mirror should carry. This is policy, and orders.stet keeps any choice safe.
 import ./catalog { Listing, Release }
 import ./coverage { Coverage, Member, Region }
-import ./inventory { Inventory }
+import ./inventory { Inventory, folder_size }
+import ./need { Need, Priority, Rest, Standing }
 import ./orders { Assignment, Resources, traffic_for }
+import ./shortage
 import ./status { DownloadCounts }
 
 const launch_period = 24h * 7
@@ -17,10 +19,10 @@ pub data Neighborhood {
   own_downloads: DownloadCounts,
 }
 
-// Why a region needs this mirror to carry a release, most pressing first. A favorite that no other
-// mirror serves is the `only_copy` if this one can serve it, and otherwise a `missing_favorite`. An
-// urgent release comes between them, since no launch may push out a region's last copy.
-type Need = only_copy | urgent | missing_favorite | launch | gap | spare_copy
+// The others in their order, and then this mirror.
+pub fn Neighborhood.members(self) -> List<Member> {
+  if @own is some(own) { @others + [own] } else { @others }
+}
 
 // Orders the releases by how much the region needs them here, then by demand unless they're urgent,
 // then newest first. `last_copy` is what `Neighborhood.last_copy` found.
@@ -37,9 +39,7 @@ pub fn rank(
     any listing in listings { listing.release == release }
   }
 
-  claim if last_copy is some(favorite)
-      and result.has(favorite)
-      and (mirror.can_serve(favorite) or not listings.any(listing => is_urgent(listing, now))) {
+  claim if last_copy is some(favorite) and result.has(favorite) and mirror.can_serve(favorite) {
     result.first() == favorite
   }
 
@@ -85,9 +85,6 @@ pub spec fn may_precede(
     .map(listing => listing.release)
 }
 
-// The release with the lowest comes first.
-type Priority = (Int, Int, Int)
-
 // Each listing's priority, with its place in the list.
 fn Neighborhood.priorities(
   self,
@@ -96,28 +93,52 @@ fn Neighborhood.priorities(
   last_copy: Release?,
   now: Moment,
 ) -> List<(Priority, Int)> {
-  List.filled_by(listings.size, at => (@priority(listings[at], mirror, last_copy, now), at))
+  claim result.size == listings.size
+  claim every at, entry in result {
+    listing = listings[at]
+    entry.1 == at
+      and if listing.release == last_copy and mirror.can_serve(listing.release) {
+        entry.0.0 == Int(Need.only_copy)
+      } else if is_urgent(listing, now) {
+        entry.0 == (Int(Need.urgent), 0, -listing.position)
+      } else {
+        entry.0.0 > Int(Need.urgent)
+      }
+  }
+
+  standings = listings.map(listing => @standing(listing, now))
+  needs = standings.map(standing => @need(standing, mirror, last_copy, now))
+  left = shortage.share_out(self, mirror, standings, needs, @favorite(listings, now), now)
+  List.filled_by(listings.size, at => (standings[at].priority(left[at]), at))
 }
 
-fn Neighborhood.priority(
+fn Neighborhood.standing(self, listing: Listing, now: Moment) -> Standing {
+  Standing {
+    release: listing.release,
+    position: listing.position,
+    is_launching: is_launching(listing, now),
+    is_urgent: is_urgent(listing, now),
+    demand: @demand(listing, now),
+  }
+}
+
+fn Neighborhood.need(
   self,
-  listing: Listing,
+  standing: Standing,
   mirror: Resources,
   last_copy: Release?,
   now: Moment,
-) -> Priority {
-  demand = @demand(listing, now)
-  need: Need = if listing.release == last_copy and can_advertise(mirror, listing.release) {
+) -> Need {
+  release = standing.release
+  if release == last_copy and can_advertise(mirror, release) {
     :only_copy
-  } else if is_urgent(listing, now) {
+  } else if standing.is_urgent {
     :urgent
-  } else if listing.release == last_copy {
+  } else if release == last_copy {
     :missing_favorite
   } else {
-    @need(listing, @cover(listing.release, mirror.held, now), demand, now)
+    standing.need(@region, Rest(@cover(release, mirror.held, now), @volunteer))
   }
-
-  (Int(need), if need is :urgent { 0 } else { -demand }, -listing.position)
 }
 
 fn can_advertise(mirror: Resources, release: Release) -> Bool {
@@ -162,9 +183,13 @@ pub fn Neighborhood.last_copy(self, listings: [Listing], held: Inventory, now: M
     }
   }
 
+  favorite = try @favorite(listings, now)
+  if @cover(favorite, held, now).volunteers.is_empty() { favorite } else { none }
+}
+
+fn Neighborhood.favorite(self, listings: [Listing], now: Moment) -> Release? {
   announced = listings.filter(listing => listing.stage is :announced(_))
-  favorite = try announced.max_by(it => (@downloads(it.release.version, now), it.position))
-  if @cover(favorite.release, held, now).volunteers.is_empty() { favorite.release } else { none }
+  announced.max_by(it => (@downloads(it.release.version, now), it.position))?.release
 }
 
 // The favorite is the most downloaded announced release, and the newest of any that tie.
@@ -296,25 +321,16 @@ fn Neighborhood.has_given_up(self, release: Release) -> Bool {
     and not own.status.latest.versions.has(release.version)
 }
 
-fn Neighborhood.need(self, listing: Listing, found: Coverage, demand: Int, now: Moment) -> Need {
-  claim result is :launch | :gap | :spare_copy
-
-  adds_independence =
-    found.volunteers.size < @region.min_volunteers and not found.volunteers.has(@volunteer)
-  if adds_independence and is_launching(listing, now) { return :launch }
-  if adds_independence or found.downloads < demand { :gap } else { :spare_copy }
-}
-
 // The disk that would be free if the mirror had these releases, and no other known ones.
 spec fn room_left(mirror: Resources, known: [Text], wanted: [Release]) -> Int {
   mirror.disk_bytes
     - inventory.bytes_used(mirror.held)
-    + known.sum(version => folder_size(mirror, version))
+    + known.sum(version => folder_size(mirror.held, version))
     - wanted.sum(release => full_size(mirror, release))
 }
 
 spec fn full_size(mirror: Resources, release: Release) -> Int {
-  folder_size(mirror, release.version)
+  folder_size(mirror.held, release.version)
     + release.files.sum(file => inventory.growth(mirror.held, release.version, file))
 }
 
@@ -394,7 +410,7 @@ pub fn fill_disk(mirror: Resources, take ranked: List<Release>, known: [Text]) -
 
   // It gives up a release that it has begun only for lack of room.
   claim every release in old ranked {
-    if folder_size(mirror, release.version) > 0 {
+    if folder_size(mirror.held, release.version) > 0 {
       (result.wanted + result.postponed).has(release)
         or full_size(mirror, release) > room_left(mirror, known, result.wanted + result.postponed)
     }
@@ -404,7 +420,7 @@ pub fn fill_disk(mirror: Resources, take ranked: List<Release>, known: [Text]) -
     result.unwanted.has(version) == (known.has(version) and not result.includes(version))
   }
 
-  reclaimable = known.sum(version => folder_size(mirror, version))
+  reclaimable = known.sum(version => folder_size(mirror.held, version))
   var room = mirror.disk_bytes - (inventory.bytes_used(mirror.held) - reclaimable)
   var bandwidth: Int = mirror.bandwidth_left
   var wanted = List<Release>(), unfinished = List<(Release, Int)>()
@@ -422,7 +438,7 @@ pub fn fill_disk(mirror: Resources, take ranked: List<Release>, known: [Text]) -
     }
 
     invariant every done in (old ranked)[..at] {
-      if folder_size(mirror, done.version) > 0 {
+      if folder_size(mirror.held, done.version) > 0 {
         wanted.has(done) or any begun in unfinished { begun.0 == done }
       }
     }
@@ -437,7 +453,7 @@ pub fn fill_disk(mirror: Resources, take ranked: List<Release>, known: [Text]) -
       (old ranked).has(begun.0) and begun.1 == full_size(mirror, begun.0)
     }
 
-    used = folder_size(mirror, release.version)
+    used = folder_size(mirror.held, release.version)
     space = used + release.files.sum(file => inventory.growth(mirror.held, release.version, file))
     missing = inventory.missing_files(mirror.held, release).sum(file => file.bytes)
     prove (space <= room and missing <= bandwidth)
@@ -465,15 +481,4 @@ pub fn fill_disk(mirror: Resources, take ranked: List<Release>, known: [Text]) -
 
   kept = Set.of(wanted.map(it => copy it.version) + postponed.map(it => copy it.version))
   Assignment { wanted, postponed, unwanted: known.filter(version => not kept.has(version)) }
-}
-
-fn folder_size(mirror: Resources, version: Str) -> Int {
-  claim result
-    == if mirror.held.get(version) is some(folder) {
-      folder.entry_list().sum(file => file.value.bytes)
-    } else {
-      0
-    }
-
-  inventory.bytes_in(mirror.held.get(version) else return 0)
 }

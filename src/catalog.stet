@@ -20,6 +20,8 @@ pub type Source = Text
 pub data Release { version: Name, source: Source, files: Files }
 pub Release is Json
 
+pub fn Release.size(self) -> Int { @files.sum(file => file.bytes) }
+
 // A user downloads the one file for their platform, so this is the most that a download takes.
 pub fn Release.download_size(self) -> PositiveFileSize {
   claim every file in @files { file.bytes <= result }

@@ -57,6 +57,17 @@ pub fn intact_count(held: Inventory, release: Release) -> Int {
 
 pub fn bytes_in(folder: Folder) -> Int { folder.values().sum(file => file.bytes) }
 
+pub fn folder_size(held: Inventory, version: Str) -> Int {
+  claim result
+    == if held.get(version) is some(folder) {
+      folder.entry_list().sum(file => file.value.bytes)
+    } else {
+      0
+    }
+
+  bytes_in(held.get(version) else return 0)
+}
+
 // Every file counts, whether or not it belongs to a release.
 spec fn space_taken(held: Map<Text, Folder>) -> Int {
   held.entry_list().sum(folder => folder.value.entry_list().sum(file => file.value.bytes))

@@ -102,7 +102,7 @@ test "just one mirror takes over the most downloaded release from one that has f
 type Which = Int where 0 <= it <= 9
 type Turns = List<Which> where 3 <= it.size <= 8
 
-test "whichever mirror falls silent, no more copies are replaced than it had" (
+test "whichever mirror falls silent, only the copies that have to move do" (
   turns: Turns,
   room: Few,
   min_volunteers: Few,
@@ -123,7 +123,11 @@ test "whichever mirror falls silent, no more copies are replaced than it had" (
   (fetched, removed) = (region.fetched().size, region.removed().size)
   region.mirrors[silent % turns.size].is_silent = true
   layouts.settle(edit region)
-  expect region.fetched().size <= fetched + room and region.removed().size <= removed + room
+
+  // If the least needed copies that are left are on mirrors that already have a lost release,
+  // another has to make room for it, and what that one gives up then takes their place.
+  moves = if room == 1 or min_volunteers == 1 { room } else { room * 2 }
+  expect region.fetched().size <= fetched + moves and region.removed().size <= removed + moves
 
   // The more downloaded releases have their copies, as far as the room goes.
   copies = min(min_volunteers, turns.size - 1)

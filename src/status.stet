@@ -63,6 +63,10 @@ fn Report.may_name(self, index: IndexSummary) -> Bool {
 // unbroken run of check-ins that assigned it that one.
 //
 // `outage` is the one that its region was coming back from when it checked in.
+//
+// The rest tells the region's other mirrors what they can leave to this one. `fetching` has the
+// versions that it was last told to fetch, `clutter` is the disk that it can't free for another
+// release, and `last_stuck` is the last check-in that found it out of time for one.
 pub data Status {
   checked_in: Moment,
   latest: IndexSummary,
@@ -77,6 +81,9 @@ pub data Status {
   preparing_since: Map<Text, Moment> = Map(),
   most_files: Map<Text, Int> = Map(),
   outage: Outage? = none,
+  fetching: Set<Text> = Set(),
+  clutter: Int = 0,
+  last_stuck: Moment? = none,
 }
 
 pub Status is store.Row { preparing_since as "assigned_since" }
@@ -85,6 +92,10 @@ const max_silence = 6h
 
 // After this long without progress a mirror is stuck, and its region stops waiting for it.
 const max_preparation = 48h
+
+// For this long after it was stuck, no shortage is left to a mirror. Otherwise a few that can't
+// fetch could pass one between them for good.
+const probation = 24h * 30
 
 // A check-in that's far in the future was timed by a wrong clock, so it doesn't count either.
 pub fn Status.is_live(self, now: Moment) -> Bool {
@@ -151,6 +162,24 @@ fn progress_on(release: Release, before: Status?, held: Inventory, now: Moment) 
 pub fn Status.is_progressing(self, release: Release, held: Inventory, now: Moment) -> Bool {
   @is_assigned(release.version)
     and now < progress_on(release, self, held, now).since + max_preparation
+}
+
+pub fn Status.is_dependable(self, now: Moment) -> Bool {
+  @is_live(now) and not (@last_stuck is some(at) and now < at + probation)
+}
+
+fn Status.is_out_of_time(self, now: Moment) -> Bool {
+  @preparing_since.any(
+    (version, since) => now >= since + max_preparation and not @latest.versions.has(version)
+  )
+}
+
+// The disk that releases can have.
+pub fn Status.capacity(self) -> Int { @disk_bytes - @clutter }
+
+// `bandwidth_left` already allows for fetching this release.
+pub fn Status.has_paid_for(self, version: Str) -> Bool {
+  @latest.versions.has(version) or @fetching.has(version)
 }
 
 pub fn next_number(status: Status?) -> Int { (status?.latest.number else 0) + 1 }
@@ -321,6 +350,14 @@ pub fn answer(
     downloads: report.downloads,
     preparing_since: Map.of(progress, it => (copy it.version, it.since)),
     most_files: Map.of(progress, it => (copy it.version, it.most_files)),
+    outage: none,  // The caller knows the region.
+    fetching: Set.of(given.fetch.map(fetch => copy fetch.release)),
+    clutter: clutter(report.files, assignment),
+    last_stuck: if before is some(was) and was.is_out_of_time(now) {
+      now
+    } else {
+      before?.last_stuck
+    },
   }
 
   (status, given)
@@ -357,6 +394,16 @@ fn Status.index_named_by(self, report: Report) -> IndexSummary? {
   } else {
     none
   }
+}
+
+// The folders that aren't named for a release, and the stray files in those of the wanted ones.
+fn clutter(held: Inventory, assignment: Assignment) -> Int {
+  inventory.bytes_used(held)
+    - assignment.wanted.sum(
+      release => min(inventory.folder_size(held, release.version), release.size())
+    )
+    - assignment.postponed.sum(release => inventory.folder_size(held, release.version))
+    - assignment.unwanted.sum(version => inventory.folder_size(held, version))
 }
 
 fn summarize(index: Index) -> IndexSummary {

@@ -1,0 +1,45 @@
+// How much a region needs one of its mirrors to carry a release.
+import ./catalog { Release }
+import ./coverage { Coverage, Region }
+
+// Most pressing first. A favorite for which a mirror can count on no other is the `only_copy` if it
+// can serve it, and otherwise a `missing_favorite`. An urgent release comes between them, since no
+// launch may push out a region's last copy.
+pub type Need = only_copy | urgent | missing_favorite | launch | gap | spare_copy
+
+// The release with the lowest comes first.
+pub type Priority = (Int, Int, Int)
+
+// A release as all of a region's mirrors find it.
+pub data Standing {
+  release: Release,
+  position: Int,
+  is_launching: Bool,
+  is_urgent: Bool,
+  demand: Int,
+}
+
+pub fn Standing.priority(self, need: Need) -> Priority {
+  (Int(need), if need is :urgent { 0 } else { -@demand }, -@position)
+}
+
+// What the rest of a region does for a release. `has_own` is whether the mirror's own volunteer is
+// among those that are counted.
+pub data Rest { volunteers: Int, has_own: Bool, downloads: Int }
+
+pub fn Rest.new(found: Coverage, volunteer: Str) -> Rest {
+  Rest {
+    volunteers: found.volunteers.size,
+    has_own: found.volunteers.has(volunteer),
+    downloads: found.downloads,
+  }
+}
+
+// This leaves aside whether the release is urgent or the favorite.
+pub fn Standing.need(self, region: Region, rest: Rest) -> Need {
+  claim result is :launch | :gap | :spare_copy
+
+  adds_independence = rest.volunteers < region.min_volunteers and not rest.has_own
+  if adds_independence and @is_launching { return :launch }
+  if adds_independence or rest.downloads < @demand { :gap } else { :spare_copy }
+}
