@@ -69,6 +69,25 @@ test "the end of any urgent launch leaves the copies that the region needs and h
   expect region.mirrors.all(mirror => mirror.fetched.count(version => version == "2.0") <= 1)
 }
 
+type Volunteer = Int where 0 <= it <= 4
+type Volunteers = List<Volunteer> where 4 <= it.size <= 8
+
+test "whoever runs the mirrors, the end of an urgent launch leaves the needed copies" (
+  volunteers: Volunteers,
+  new_downloads: LessPopular,
+) {
+  // This is the most that there's room for, as a volunteer can count once for each of two releases.
+  min_volunteers =
+    Set.of(volunteers).keys().sum(one => min(2, volunteers.count(it => it == one))) / 2
+  var region =
+    end_of_urgent_launch(bare(), volunteers.map(it => Int(it)), min_volunteers, new_downloads)
+  region.watch(60, it => {
+    expect Set.of(it.serving("2.0").map(at => volunteers[at])).size >= min_volunteers
+  })
+
+  expect Set.of(region.serving("1.0").map(at => volunteers[at])).size >= min_volunteers
+}
+
 test "of the mirrors that have given a release up, only as many as are needed go back to it" (
   min_volunteers: Few,
   extra_mirrors: Few,
