@@ -51,6 +51,7 @@
 - A mirror doesn't give up a copy in groups 1 to 5 for a release in groups 3 to 5, if others could fill that shortage by giving up only copies that rank lower. It ranks the release as if they were already preparing it. Of mirrors that tie, the first to check in takes it.
 - Each of those others must have checked in within six hours, rank the release as high, afford its fetch and a download, and not have been found out of time for any release in the last 30 days.
 - Shortages are shared out one at a time, so where several need the same mirrors, a copy can move that a perfect plan would have left in place.
+- For two hours after a launch ends, a mirror that advertises that release puts it first in group 6, if any release is short of volunteers other than its own. Those others can then change over without leaving too few copies.
 - Demand is the last 30 days' downloads, as reported by the region's mirrors that are still checking in. While a release is launching, it's at least the region's `launch_downloads`.
 - When a region's disks are full, a less popular release may go unadvertised there, for a day or two while mirrors make room for another, or for good if there's no room for both.
 - A mirror also passes over a release whose missing files it couldn't afford along with those of the releases before it. It keeps what it has of that one if the room that's left would hold all of it.

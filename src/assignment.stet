@@ -9,6 +9,9 @@ import ./status { DownloadCounts }
 
 const launch_period = 24h * 7
 
+// Every mirror has checked in by this long after a launch ends.
+const settling_time = 2h
+
 // A region as one of its mirrors finds it. `own` is that mirror as it was at its last check-in, and
 // `others` leaves it out.
 pub data Neighborhood {
@@ -107,7 +110,21 @@ fn Neighborhood.priorities(
   }
 
   standings = listings.map(listing => @standing(listing, now))
-  needs = standings.map(standing => @need(standing, mirror, last_copy, now))
+  rests = standings.map(it => Rest(@cover(it.release, mirror.held, now), @volunteer))
+
+  // When a launch ends, other volunteers may be about to give the release up for one that needs
+  // them.
+  is_unsettled = rests.any(rest => rest.has_own and rest.volunteers < @region.min_volunteers)
+  needs: List<Need> = List.filled_by(standings.size, at => {
+    standing = standings[at]
+    need = @need(standing, rests[at], mirror, last_copy)
+    is_reserve = need is :spare_copy
+      and is_unsettled
+      and standing.has_just_launched
+      and @advertises(standing.release)
+    if is_reserve { :reserve } else { need }
+  })
+
   left = shortage.share_out(self, mirror, standings, needs, @favorite(listings, now), now)
   List.filled_by(listings.size, at => (standings[at].priority(left[at]), at))
 }
@@ -117,6 +134,8 @@ fn Neighborhood.standing(self, listing: Listing, now: Moment) -> Standing {
     release: listing.release,
     position: listing.position,
     is_launching: is_launching(listing, now),
+    has_just_launched: not is_launching(listing, now)
+      and is_launching(listing, now - settling_time),
     is_urgent: is_urgent(listing, now),
     demand: @demand(listing, now),
   }
@@ -125,9 +144,9 @@ fn Neighborhood.standing(self, listing: Listing, now: Moment) -> Standing {
 fn Neighborhood.need(
   self,
   standing: Standing,
+  rest: Rest,
   mirror: Resources,
   last_copy: Release?,
-  now: Moment,
 ) -> Need {
   release = standing.release
   if release == last_copy and can_advertise(mirror, release) {
@@ -137,7 +156,7 @@ fn Neighborhood.need(
   } else if release == last_copy {
     :missing_favorite
   } else {
-    standing.need(@region, Rest(@cover(release, mirror.held, now), @volunteer))
+    standing.need(@region, rest)
   }
 }
 
@@ -314,11 +333,14 @@ fn Neighborhood.cover(self, release: Release, held: Inventory, now: Moment) -> C
   }
 }
 
+// The release was in the last index that the mirror was sent.
+fn Neighborhood.advertises(self, release: Release) -> Bool {
+  @own is some(own) and own.status.latest.versions.has(release.version)
+}
+
 // Older data has indexes but no assignments.
 fn Neighborhood.has_given_up(self, release: Release) -> Bool {
-  @own is some(own)
-    and not own.status.is_assigned(release.version)
-    and not own.status.latest.versions.has(release.version)
+  @own is some(own) and not own.status.is_assigned(release.version) and not @advertises(release)
 }
 
 // The disk that would be free if the mirror had these releases, and no other known ones.

@@ -4,8 +4,8 @@ import ./coverage { Coverage, Region }
 
 // Most pressing first. A favorite for which a mirror can count on no other is the `only_copy` if it
 // can serve it, and otherwise a `missing_favorite`. An urgent release comes between them, since no
-// launch may push out a region's last copy.
-pub type Need = only_copy | urgent | missing_favorite | launch | gap | spare_copy
+// launch may push out a region's last copy. A `reserve` is a spare copy that may be needed soon.
+pub type Need = only_copy | urgent | missing_favorite | launch | gap | reserve | spare_copy
 
 // The release with the lowest comes first.
 pub type Priority = (Int, Int, Int)
@@ -15,6 +15,7 @@ pub data Standing {
   release: Release,
   position: Int,
   is_launching: Bool,
+  has_just_launched: Bool,
   is_urgent: Bool,
   demand: Int,
 }
