@@ -60,3 +60,76 @@ test "a launch gets the mirror that has the bandwidth for it" {
     expect region.serving("2.0") == [large] and region.serving("1.0") == [1 - large]
   })
 }
+
+type Level = Int where 0 <= it <= 3
+type Needed = Int where 1 <= it <= 3
+data Plan { volunteer: Level, bandwidth: Level }
+type Plans = List<Plan> where 2 <= it.size <= 6
+
+// What a mirror can serve once it has fetched a release.
+const affordable = [5, 50, 100, 100_000]
+
+// Some mirror could stay with 1.0, and leave the others enough for 2.0.
+fn is_possible(plans: [Plan], min_volunteers: Int, launch_downloads: Int) -> Bool {
+  List.filled_by(plans.size, at => plans[..at] + plans[at + 1..]).any(rest => {
+    Set.of(rest.map(it => it.volunteer)).size >= min_volunteers
+      and rest.sum(it => affordable[it.bandwidth]) >= launch_downloads
+  })
+}
+
+fn starts_for(plans: [Plan], popularity: Downloads) -> List<Start> {
+  plans.map(it => with_old("v{it.volunteer}", 10 + affordable[it.bandwidth] * 10, popularity))
+}
+
+test "any launch that can spare a mirror for the old release becomes ready, and stays so" (
+  plans: Plans,
+  min_volunteers: Needed,
+  size: Level,
+  is_marked: Bool,
+) {
+  // An unmarked launch that lacks only bandwidth doesn't outrank a more popular release.
+  popularity: Downloads = if is_marked or size == 0 { 50 } else { 5 }
+  var region = launch(bare(), starts_for(plans, popularity), min_volunteers, size * 50, is_marked)
+  region.watch(36, it => expect not it.serving("1.0").is_empty())
+  region.watch(60, it => {
+    expect not it.serving("1.0").is_empty()
+    expect it.service.is_ready("2.0") == is_possible(plans, min_volunteers, size * 50)
+  })
+}
+
+test "a mirror fetches the old release again, if a launch turns out to need its last one" (
+  plans: Plans,
+  min_volunteers: Needed,
+) {
+  var region = launch(bare(), starts_for(plans, 50), 1, 0, is_marked: true)
+  expect_ready(edit region)
+  region.service.set_needs(min_volunteers, 0)
+  region.watch(60, it => expect not it.serving("1.0").is_empty())
+  expect region.service.is_ready("2.0") == is_possible(plans, min_volunteers, 0)
+  expect region.fetched().count(version => version == "1.0") <= 1
+}
+
+test "the last mirror changes over once it's relieved, however popular the old release is" {
+  starts =
+    [500, 500, 1_000_000].map(bandwidth => with_old("v{bandwidth}", bandwidth, downloads: 900))
+  var region = launch(bare(), starts, 1, 100, is_marked: each(false, true))
+  expect_ready(edit region)
+  region.watch(100, it => expect it.service.is_ready("2.0"))
+}
+
+test "no mirror gives up an urgent release for a last mirror that has room for both" {
+  var region = launch(bare(), [with_old("ann"), with_old("ann"), with_old("bo")], 2, 0, true)
+  region.mirrors[2].machine.disk_bytes = 20
+  region.check_in(2)
+  expect_ready(edit region)
+  expect region.serving("2.0") == [0, 1, 2]
+}
+
+test "a mirror that couldn't serve the old release doesn't take it over" {
+  starts = [with_old("ann", 25), with_old("ann"), with_old("bo")]
+  var region = launch(bare(), starts, 1, 0, is_marked: true)
+  expect_ready(edit region)
+  region.service.set_needs(2, 0)
+  expect_ready(edit region, 60)
+  expect region.serving("1.0") == [1] and region.mirrors[0].fetched == ["2.0"]
+}
