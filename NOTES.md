@@ -1,8 +1,7 @@
 # Notes
 
 ## Open questions
-- **May an urgent release push a region's most downloaded release off its last mirror?** The ticket puts an urgent release before all others, but doesn't mention rule 9, so that rule still holds. That one mirror takes the urgent release only if it has the room for both, and is left the bandwidth for a download of the old one. So of ten full mirrors, nine change over.
-- **Should a region get that release back during an urgent launch, once no mirror there can serve it?** For now the urgent release comes first, as the ticket says, since rule 9 covers only a mirror that serves it. So if the last copy is damaged, or its mirror falls silent after the others have removed theirs, a full region goes without it until the launch is over or the mark is cleared.
+None.
 
 ## Rules that must always hold
 1. No mirror is told to publish an index that names a file it lacks, or has a damaged copy of.
@@ -23,6 +22,7 @@
 16. Only maintainers can set the urgent mark, and no reply to a mirror or a downloader includes it.
 17. An outage alone never makes a settled region remove or fetch a file, if its mirrors all come back within an hour of each other.
 18. A mirror that keeps gaining a release's files is never treated as stuck.
+19. No handover leaves a region's most downloaded release unserved, or removes a file that a valid index names.
 
 ## Other rules
 **Who is believed**
@@ -36,7 +36,7 @@
 - It's *stuck*, and stops preparing, after 48 hours without progress. They begin at the first of its unbroken run of check-ins that assigned it the release, and again whenever it reports more intact files than at any earlier one of that run. Neither a restart nor a silence resets that time. In older data, any file counts as progress once.
 - A check-in at which a mirror serves the release ends that run, as does one at which it would have but for its newest index's expiry. So a mirror that's repairing a copy is preparing it, with 48 hours and a count of files of its own.
 - A mirror takes releases in this order, passing over any that doesn't fit its disk. Within each of the last three groups, higher demand comes first, and then the newer release.
-  1. The region's most downloaded announced release, if no other mirror there counts for it, and this one has it in full and can afford a download.
+  1. The region's most downloaded announced release, if no other mirror there counts for it, and this one has it in full and can afford a download. Or if this one is taking it over (see Handovers).
   2. Launching releases that are marked urgent, whatever the region already has. The one that was added last comes first, whatever its version or its demand.
   3. The region's most downloaded announced release, if no other mirror there counts for it, and this one can't serve it yet.
   4. Launching releases for which the region's other mirrors have too few volunteers, and this one would add another.
@@ -58,6 +58,13 @@
 - While another release is launching, the last mirror that can serve the region's most downloaded announced release keeps the bandwidth for one download of it. It passes over any release that it could fetch only by spending that. At other times it holds nothing back, so a fetch can leave it unable to advertise that release.
 - A mirror that's waiting for room has its fetch subtracted from its bandwidth only once the fetch is ordered. So a launch that's only just covered can fall short a day later, and another mirror then changes over.
 - Stray files and oversized copies in a release's folder count toward its size. If it then doesn't fit, it's removed and fetched afresh.
+
+**Handovers**
+- A mirror *blocks* an upcoming release if its region could be ready for that release with it but not without it, and it lacks the disk or the bandwidth to serve that beside the most downloaded announced release and its other launching ones.
+- What a region could have goes by each mirror's last check-in. It counts those that have the disk for the release and aren't silent or stuck on it, with the bandwidth that fetching it would leave them.
+- If just one other mirror counts for the most downloaded release, and serves it, and blocks a release, then a mirror that doesn't block that release *takes over* the old one. It needs the disk for it, and the bandwidth for its fetch and one download, which it holds back. The first such mirror to check in does.
+- If the two block different releases, the first that tells them apart decides: urgent ones, and then the newest.
+- The blocking mirror keeps the old release until the other serves it. It then puts the upcoming one in group 4, however popular the old one is, for as long as it blocks it.
 
 **Outages**
 - A region has had an *outage* when none of its mirrors has checked in for two hours, whether or not the service was running.

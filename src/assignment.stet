@@ -1,6 +1,7 @@
 // Which releases a mirror should carry. This is policy, and orders.stet keeps any choice safe.
 import ./catalog { Listing, Release }
 import ./coverage { Coverage, Member, Region }
+import ./handover as handovers { Handover, Launch }
 import ./inventory { Inventory, folder_size }
 import ./need { Need, Priority, Rest, Standing }
 import ./orders { Assignment, Resources, traffic_for }
@@ -16,6 +17,7 @@ const settling_time = 2h
 // `others` leaves it out.
 pub data Neighborhood {
   region: Region,
+  name: Text,
   own: Member? = none,
   others: List<Member>,
   volunteer: Text,
@@ -34,6 +36,7 @@ pub fn rank(
   mirror: Resources,
   listings: [Listing],
   last_copy: Release?,
+  handover: Handover,
   now: Moment,
 ) -> List<Release> {
   claim result.size == listings.size
@@ -42,21 +45,28 @@ pub fn rank(
     any listing in listings { listing.release == release }
   }
 
-  claim if last_copy is some(favorite) and result.has(favorite) and mirror.can_serve(favorite) {
+  claim if last_copy is some(favorite)
+      and result.has(favorite)
+      and mirror.can_serve(favorite)
+      and (handover.relief else favorite) == favorite {
     result.first() == favorite
   }
 
   claim every listing in listings {
     if is_urgent(listing, now) {
-      follows_only(result, listing.release, may_precede(listing, mirror, listings, last_copy, now))
+      follows_only(
+        result,
+        listing.release,
+        may_precede(listing, mirror, listings, last_copy, handover, now),
+      )
     }
   }
 
-  order = place.priorities(mirror, listings, last_copy, now).sorted()
+  order = place.priorities(mirror, listings, last_copy, handover, now).sorted()
   prove every later, entry in order {
     if is_urgent(listings[entry.1], now) {
       every earlier in order[..later] {
-        may_precede(listings[entry.1], mirror, listings, last_copy, now)
+        may_precede(listings[entry.1], mirror, listings, last_copy, handover, now)
           .has(listings[earlier.1].release)
       }
     }
@@ -72,17 +82,28 @@ pub spec fn follows_only(ranked: [Release], release: Release, rivals: [Release])
   }
 }
 
+// The mirror has the favorite's last copy, or is taking that over.
+spec fn comes_first(
+  release: Release,
+  mirror: Resources,
+  last_copy: Release?,
+  handover: Handover,
+) -> Bool {
+  (release == last_copy and mirror.can_serve(release)) or release == handover.relief
+}
+
 // Only the favorite's last copy and newer urgent releases may come before an urgent release.
 pub spec fn may_precede(
   urgent: Listing,
   mirror: Resources,
   listings: [Listing],
   last_copy: Release?,
+  handover: Handover,
   now: Moment,
 ) -> [Release] {
   listings
     .filter(listing => {
-      (listing.release == last_copy and mirror.can_serve(listing.release))
+      comes_first(listing.release, mirror, last_copy, handover)
         or (is_urgent(listing, now) and listing.position >= urgent.position)
     })
     .map(listing => listing.release)
@@ -94,13 +115,14 @@ fn Neighborhood.priorities(
   mirror: Resources,
   listings: [Listing],
   last_copy: Release?,
+  handover: Handover,
   now: Moment,
 ) -> List<(Priority, Int)> {
   claim result.size == listings.size
   claim every at, entry in result {
     listing = listings[at]
     entry.1 == at
-      and if listing.release == last_copy and mirror.can_serve(listing.release) {
+      and if comes_first(listing.release, mirror, last_copy, handover) {
         entry.0.0 == Int(Need.only_copy)
       } else if is_urgent(listing, now) {
         entry.0 == (Int(Need.urgent), 0, -listing.position)
@@ -117,7 +139,7 @@ fn Neighborhood.priorities(
   is_unsettled = rests.any(rest => rest.has_own and rest.volunteers < @region.min_volunteers)
   needs: List<Need> = List.filled_by(standings.size, at => {
     standing = standings[at]
-    need = @need(standing, rests[at], mirror, last_copy)
+    need = @need(standing, rests[at], mirror, last_copy, handover)
     is_reserve = need is :spare_copy
       and is_unsettled
       and standing.has_just_launched
@@ -125,7 +147,7 @@ fn Neighborhood.priorities(
     if is_reserve { :reserve } else { need }
   })
 
-  left = shortage.share_out(self, mirror, standings, needs, @favorite(listings, now), now)
+  left = shortage.share_out(self, mirror, standings, needs, @favorite(listings, now), handover, now)
   List.filled_by(listings.size, at => (standings[at].priority(left[at]), at))
 }
 
@@ -147,14 +169,17 @@ fn Neighborhood.need(
   rest: Rest,
   mirror: Resources,
   last_copy: Release?,
+  handover: Handover,
 ) -> Need {
   release = standing.release
-  if release == last_copy and can_advertise(mirror, release) {
+  if (release == last_copy and can_advertise(mirror, release)) or release == handover.relief {
     :only_copy
   } else if standing.is_urgent {
     :urgent
   } else if release == last_copy {
     :missing_favorite
+  } else if handover.owed.has(release.version) {
+    :launch
   } else {
     standing.need(@region, rest)
   }
@@ -206,6 +231,37 @@ pub fn Neighborhood.last_copy(self, listings: [Listing], held: Inventory, now: M
   if @cover(favorite, held, now).volunteers.is_empty() { favorite } else { none }
 }
 
+pub fn Neighborhood.handover(
+  self,
+  mirror: Resources,
+  listings: [Listing],
+  now: Moment,
+) -> Handover {
+  // Nothing is taken over but a favorite that another mirror advertises, and only for an upcoming
+  // release.
+  claim if result.relief is some(release) {
+    release == @favorite(listings, now)
+      and (any listing in listings { listing.stage is :upcoming })
+      and (any other in @others { other.status.advertises(release.version, now) })
+      and traffic_for(mirror.held, release) + release.download_size() <= mirror.bandwidth_left
+  }
+
+  favorite = @favorite(listings, now) else return Handover {}
+  handovers.plan(self, mirror, favorite, launches(listings, now), now)
+}
+
+fn launches(listings: [Listing], now: Moment) -> List<Launch> {
+  listings.filter_map(listing => {
+    if not is_launching(listing, now) { return none }
+    Launch {
+      release: listing.release,
+      position: listing.position,
+      is_upcoming: listing.stage is :upcoming,
+      is_urgent: listing.urgent,
+    }
+  })
+}
+
 fn Neighborhood.favorite(self, listings: [Listing], now: Moment) -> Release? {
   announced = listings.filter(listing => listing.stage is :announced(_))
   announced.max_by(it => (@downloads(it.release.version, now), it.position))?.release
@@ -222,16 +278,22 @@ spec fn Neighborhood.is_favorite(self, listing: Listing, listings: [Listing], no
 }
 
 // What the mirror may spend on fetches. During a launch, the favorite's last mirror holds back the
-// bandwidth for one download of it, without which it would stop advertising it.
+// bandwidth for one download of it, without which it would stop advertising it. So does one that is
+// taking it over.
 pub fn budget(
   take mirror: Resources,
   listings: [Listing],
   last_copy: Release?,
+  handover: Handover,
   now: Moment,
 ) -> Resources {
+  require if handover.relief is some(favorite) { favorite.download_size() <= mirror.bandwidth_left }
+
   claim identical(result.held, (old mirror).held) and result.disk_bytes == (old mirror).disk_bytes
   claim (old mirror).bandwidth_left - result.bandwidth_left
-    == if last_copy is some(favorite)
+    == if handover.relief is some(favorite) {
+      favorite.download_size()
+    } else if last_copy is some(favorite)
         and is_another_launching(favorite, listings, now)
         and (old mirror).can_serve(favorite) {
           favorite.download_size()
@@ -239,7 +301,9 @@ pub fn budget(
           0
         }
 
-  if last_copy is some(favorite)
+  if handover.relief is some(favorite) {
+    mirror.bandwidth_left -= favorite.download_size()
+  } else if last_copy is some(favorite)
       and is_another_launching(favorite, listings, now)
       and can_advertise(mirror, favorite) {
     mirror.bandwidth_left -= favorite.download_size()
@@ -294,21 +358,27 @@ pub proof fn idle_marks_are_ignored(
   first: List<Listing>,
   second: List<Listing>,
   last_copy: Release?,
+  handover: Handover,
   now: Moment,
 ) {
   require differ_in_idle_marks(first, second, now), first.all_distinct(listing => listing.position)
 
   claim place.last_copy(first, mirror.held, now) == place.last_copy(second, mirror.held, now)
-  claim identical(budget(mirror, first, last_copy, now), budget(mirror, second, last_copy, now))
-  claim rank(place, mirror, first, last_copy, now) == rank(place, mirror, second, last_copy, now)
+  claim identical(place.handover(mirror, first, now), place.handover(mirror, second, now))
+  claim identical(
+    budget(mirror, first, last_copy, handover, now),
+    budget(mirror, second, last_copy, handover, now),
+  )
+  claim rank(place, mirror, first, last_copy, handover, now)
+    == rank(place, mirror, second, last_copy, handover, now)
 
   prove second.all_distinct(listing => listing.position)
   prove every at, listing in first {
     place.is_favorite(listing, first, now) == place.is_favorite(second[at], second, now)
   }
 
-  prove place.priorities(mirror, first, last_copy, now)
-    == place.priorities(mirror, second, last_copy, now)
+  prove place.priorities(mirror, first, last_copy, handover, now)
+    == place.priorities(mirror, second, last_copy, handover, now)
 }
 
 // A release has few downloads to show until its launch is over, so the region's estimate stands in.
@@ -320,7 +390,7 @@ fn Neighborhood.demand(self, listing: Listing, now: Moment) -> Int {
 // What the mirror can count on the others for. Counting those that are preparing a release keeps
 // every mirror from making room for it at once. But one that's carrying the release mustn't give it
 // up for copies that may never come, nor throw away its files for a mirror that's further behind.
-fn Neighborhood.cover(self, release: Release, held: Inventory, now: Moment) -> Coverage {
+pub fn Neighborhood.cover(self, release: Release, held: Inventory, now: Moment) -> Coverage {
   count = inventory.intact_count(held, release)
   if count < release.files.size {
     has_head_start =

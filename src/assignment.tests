@@ -42,6 +42,7 @@ fn ranking(
 ) -> List<Text> {
   place = Neighborhood {
     region: Region { min_volunteers: 2, launch_downloads: 100 },
+    name: "own",
     others,
     volunteer: "ann",
     own_downloads: Map.of(releases, it => (copy it.0, it.2)),
@@ -53,8 +54,14 @@ fn ranking(
   })
 
   mirror = Resources { held: holding(held), disk_bytes: 1000, bandwidth_left }
-  rank(place, mirror, listings, place.last_copy(listings, mirror.held, start_time), start_time)
-    .map(it => copy it.version)
+  rank(
+    place,
+    mirror,
+    listings,
+    place.last_copy(listings, mirror.held, start_time),
+    Handover {},
+    start_time,
+  ).map(it => copy it.version)
 }
 
 test "popular releases come first, and the newer of two that tie" {

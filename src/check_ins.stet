@@ -7,6 +7,7 @@ import server/verbs { Verbs }
 import ./access
 import ./assignment { Neighborhood }
 import ./coverage { Member }
+import ./handover as handovers { Handover }
 import ./inventory { is_intact }
 import ./orders { Assignment, Orders }
 import ./outage { Outage }
@@ -181,7 +182,13 @@ fn assign(state: State, name: Str, report: Report, now: Moment) -> Assignment {
         neighborhood(state, name, report, now).last_copy(state.active_releases(), report.files, now)
       result.wanted.has(listing.release)
         or not assignment.can_add(
-          assignment.budget(report.resources(), state.active_releases(), favorite, now),
+          assignment.budget(
+            report.resources(),
+            state.active_releases(),
+            favorite,
+            handover_for(state, name, report, now),
+            now,
+          ),
           known_versions(state, report),
           result.wanted,
           listing.release,
@@ -212,11 +219,24 @@ fn assign(state: State, name: Str, report: Report, now: Moment) -> Assignment {
       neighborhood(state, name, report, now).last_copy(state.active_releases(), report.files, now)
     if assignment.is_urgent(listing, now) and not result.wanted.has(listing.release) {
       assignment.is_crowded_out(
-        assignment.budget(report.resources(), state.active_releases(), favorite, now),
+        assignment.budget(
+          report.resources(),
+          state.active_releases(),
+          favorite,
+          handover_for(state, name, report, now),
+          now,
+        ),
         known_versions(state, report),
         result.wanted,
         listing.release,
-        assignment.may_precede(listing, report.resources(), state.active_releases(), favorite, now),
+        assignment.may_precede(
+          listing,
+          report.resources(),
+          state.active_releases(),
+          favorite,
+          handover_for(state, name, report, now),
+          now,
+        ),
       )
     }
   }
@@ -225,13 +245,14 @@ fn assign(state: State, name: Str, report: Report, now: Moment) -> Assignment {
   listings = state.active_releases()
   last_copy = place.last_copy(listings, report.files, now)
   mirror = report.resources()
-  ranked = assignment.rank(place, mirror, listings, last_copy, now)
-  budget = assignment.budget(mirror, listings, last_copy, now)
+  handover = place.handover(mirror, listings, now)
+  ranked = assignment.rank(place, mirror, listings, last_copy, handover, now)
+  budget = assignment.budget(mirror, listings, last_copy, handover, now)
   known = known_versions(state, report)
   spec order = ranked
   chosen = assignment.fill_disk(budget, ranked, known)
   prove every listing in listings {
-    rivals = assignment.may_precede(listing, report.resources(), listings, last_copy, now)
+    rivals = assignment.may_precede(listing, report.resources(), listings, last_copy, handover, now)
     if assignment.is_urgent(listing, now) and not chosen.wanted.has(listing.release) {
       assignment.is_crowded_out(budget, known, chosen.wanted, listing.release, rivals)
     }
@@ -242,11 +263,16 @@ fn assign(state: State, name: Str, report: Report, now: Moment) -> Assignment {
       chosen.wanted,
       order,
       listing.release,
-      assignment.may_precede(listing, report.resources(), listings, last_copy, now),
+      assignment.may_precede(listing, report.resources(), listings, last_copy, handover, now),
     )
   }
 
   chosen
+}
+
+// Only `assign`'s claims use this.
+fn handover_for(state: State, name: Str, report: Report, now: Moment) -> Handover {
+  neighborhood(state, name, report, now).handover(report.resources(), state.active_releases(), now)
 }
 
 fn registration(state: State, name: Str) -> Mirror {
@@ -264,6 +290,7 @@ fn neighborhood(state: State, name: Str, report: Report, now: Moment) -> Neighbo
 
   Neighborhood {
     region: state.regions.get(mirror.region) else panic("a mirror's region is registered"),
+    name,
     own: members.first_where(member => member.name == name),
     others: members.filter(member => member.name != name),
     volunteer: mirror.volunteer,

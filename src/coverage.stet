@@ -17,8 +17,9 @@ pub fn Member.as_of(self, now: Moment) -> Moment {
   if @is_cut_off { @status.checked_in } else { now }
 }
 
-// The volunteers who serve a release, and how many downloads of it their mirrors can still afford.
-pub data Coverage { volunteers: Set<Text> = Set(), downloads: Int = 0 }
+// The volunteers who serve a release, on how many mirrors, and how many downloads of it those can
+// still afford.
+pub data Coverage { volunteers: Set<Text> = Set(), mirrors: Int = 0, downloads: Int = 0 }
 
 // A mirror serves a release if it has been heard from in the last six hours, the release is in the
 // unexpired index that it published and in the one that it was just sent, and it can afford a
@@ -119,6 +120,7 @@ fn add_up(members: [Member], release: Release, counts: fn(Member) -> Bool) -> Co
   for member in members {
     if counts(member) and member.status.bandwidth_left >= size {
       coverage.volunteers.add(member.volunteer)
+      coverage.mirrors += 1
       coverage.downloads += member.status.bandwidth_left / size
     }
   }

@@ -133,3 +133,18 @@ test "a mirror that couldn't serve the old release doesn't take it over" {
   expect_ready(edit region, 60)
   expect region.serving("1.0") == [1] and region.mirrors[0].fetched == ["2.0"]
 }
+
+test "an outage doesn't pass for a handover" {
+  starts =
+    [500, 500, 1_000_000].map(bandwidth => with_old("v{bandwidth}", bandwidth, downloads: 900))
+  var region = Rounds(bare(), [release("1.0")], starts, 1, 200)
+  for at in 0..2 { region.mirrors[at].machine.disk_bytes = 20 }
+  region.service.add(release("2.0"))
+  region.run(30)
+  before = region.indexes()
+  region.service.wait(24h)
+  region.mirrors.swap(each(0..3), 2)
+  region.run(30)
+  expect region.serving("1.0").size == before.count(index => index.has("1.0"))
+    and region.removed().is_empty()
+}

@@ -21,13 +21,24 @@ pub fn one_release_each(take service: Service, reports_all: Bool) -> Rounds {
 type Few = Int where 1 <= it <= 3
 type Level = Int where 0 <= it <= 4
 
-// A mirror that's `short` has the bandwidth for about 60 downloads.
-pub data Plan { volunteer: Level, files_of_room: Few, is_short: Bool, popularity: [Level; 4] }
+// A mirror that's `short` has the bandwidth for about 60 downloads. Its photos fill another 10
+// bytes of disk.
+pub data Plan {
+  volunteer: Level,
+  files_of_room: Few,
+  is_short: Bool,
+  has_photos: Bool,
+  popularity: [Level; 4],
+}
+
 type Plans = List<Plan> where 2 <= it.size <= 6
 
-pub data Layout { file_counts: [Few; 4], plans: Plans, min_volunteers: Few }
+// An upcoming release, whose region needs `size` times 50 downloads.
+pub data Launch { file_count: Few, size: Level, is_marked: Bool }
 
-// A region with four releases, which the service has placed as it saw fit.
+pub data Layout { file_counts: [Few; 4], plans: Plans, min_volunteers: Few, launch: Launch? }
+
+// A region with four announced releases, which the service has placed as it saw fit.
 pub fn Layout.settled(self) -> Rounds {
   releases = List.filled_by(4, at => release("r{at}", List.filled(@file_counts[at], 10)))
   starts = @plans.map(plan => Start {
@@ -42,10 +53,22 @@ pub fn Layout.settled(self) -> Rounds {
 
   var region = Rounds(service.bare(), releases, starts, @min_volunteers)
   for at, plan in @plans {
-    region.mirrors[at].machine.disk_bytes = plan.files_of_room * 10
+    edit machine = region.mirrors[at].machine
+    machine.disk_bytes = plan.files_of_room * 10
+    if plan.has_photos {
+      machine.files = samples.holding([release("photos")])
+      machine.disk_bytes += 10
+    }
   }
 
   settle(edit region)
+  if @launch is some(launch) {
+    region.service.set_needs(@min_volunteers, launch.size * 50)
+    region.service.add(release("new", List.filled(launch.file_count, 10)))
+    if launch.is_marked { region.service.mark("new") }
+    settle(edit region)
+  }
+
   region
 }
 

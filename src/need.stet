@@ -1,10 +1,11 @@
 // How much a region needs one of its mirrors to carry a release.
 import ./catalog { Release }
-import ./coverage { Coverage, Region }
+import ./coverage { Coverage, Member, Region }
 
 // Most pressing first. A favorite for which a mirror can count on no other is the `only_copy` if it
 // can serve it, and otherwise a `missing_favorite`. An urgent release comes between them, since no
-// launch may push out a region's last copy. A `reserve` is a spare copy that may be needed soon.
+// launch may push out a region's last copy. It's the `only_copy` too for a mirror that's taking it
+// over from the last. A `reserve` is a spare copy that may be needed soon.
 pub type Need = only_copy | urgent | missing_favorite | launch | gap | reserve | spare_copy
 
 // The release with the lowest comes first.
@@ -43,4 +44,32 @@ pub fn Standing.need(self, region: Region, rest: Rest) -> Need {
   adds_independence = rest.volunteers < region.min_volunteers and not rest.has_own
   if adds_independence and @is_launching { return :launch }
   if adds_independence or rest.downloads < @demand { :gap } else { :spare_copy }
+}
+
+// How many downloads of a release each of a region's mirrors counts for, and how many mirrors of
+// each volunteer's count for any. This saves measuring the region again without each mirror in
+// turn.
+pub type Tally { downloads: List<Int>, total: Int, by_volunteer: Map<Text, Int> }
+
+pub fn Tally.new(members: [Member], take downloads: List<Int>) -> Tally {
+  var by_volunteer = Map<Text, Int>()
+  for at, member in members {
+    if downloads[at] > 0 { by_volunteer.increment(member.volunteer) }
+  }
+
+  total = downloads.sum()
+  Tally { downloads, total, by_volunteer }
+}
+
+pub fn Tally.is_enough_for(self, region: Region) -> Bool {
+  @by_volunteer.size >= region.min_volunteers and @total >= region.launch_downloads
+}
+
+pub fn Tally.without(self, member: Int, volunteer: Str) -> Rest {
+  is_only_one = @downloads[member] > 0 and @by_volunteer.get(volunteer) == 1
+  Rest {
+    volunteers: @by_volunteer.size - if is_only_one { 1 } else { 0 },
+    has_own: @by_volunteer.has(volunteer) and not is_only_one,
+    downloads: @total - @downloads[member],
+  }
 }

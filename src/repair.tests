@@ -37,6 +37,10 @@ test "in any settled region, a repair that takes under 48 hours changes nothing 
   delay: Delay,
 ) {
   var region = layout.settled()
+
+  // An urgent release would come before a repair of the favorite's last copy.
+  if layout.launch is not none { region.service.mark("new", false) }
+  layouts.settle(edit region)
   region.run(24)
   (indexes, fetched, removed) = (region.indexes(), region.fetched(), region.removed())
   damaged = which % indexes.size
@@ -44,7 +48,7 @@ test "in any settled region, a repair that takes under 48 hours changes nothing 
 
   // Spending its own bandwidth on the repair could leave the region with a real shortage.
   region.mirrors[damaged].machine.monthly_bandwidth += indexes[damaged].size * 10
-  for (hours, pace) in [(Int(delay), 0), (30, 1)] {
+  for (hours, pace) in [(Int(delay), 0), (30, 3)] {
     region.mirrors[damaged].fetches_per_hour = pace
     region.watch(
       hours,

@@ -61,10 +61,10 @@ pub fn Service.add(edit self, release: Release) {
   }
 }
 
-pub fn Service.mark(edit self, version: Str) {
+pub fn Service.mark(edit self, version: Str, urgent: Bool = true) {
   match edit self {
-    :server => expect scenes.put_urgent(version).status() == 200
-    :bare(state) => _ = state.releases.update(version, it => it.urgent = true)
+    :server => expect scenes.put_urgent(version, urgent).status() == 200
+    :bare(state) => _ = state.releases.update(version, it => it.urgent = urgent)
   }
 }
 

@@ -3,8 +3,9 @@
 import ./assignment { Neighborhood }
 import ./catalog { Release }
 import ./coverage { Member }
+import ./handover { Handover }
 import ./inventory
-import ./need { Need, Priority, Rest, Standing }
+import ./need { Need, Priority, Rest, Standing, Tally }
 import ./orders { Resources }
 
 // The copies that a region needs on one mirror, with their sizes and the most pressing first, and
@@ -54,6 +55,7 @@ pub fn share_out(
   standings: [Standing],
   needs: [Need],
   favorite: Release?,
+  handover: Handover,
   now: Moment,
 ) -> List<Need> {
   claim result.size == needs.size
@@ -84,7 +86,10 @@ pub fn share_out(
     size = standing.release.size()
     if own_shelf.loss(size, priority) is some(loss) and loss != no_loss {
       // These take as long to make as the rest of a check-in, and a settled region needs none.
-      if shelves.is_empty() { shelves = others_shelves(place, standings, favorite, now) }
+      if shelves.is_empty() {
+        shelves = others_shelves(place, standings, favorite, handover, now)
+      }
+
       left[at] = enlist_others(place, edit shelves, standing, needs[at], loss, now)
     }
 
@@ -150,6 +155,7 @@ fn others_shelves(
   place: Neighborhood,
   standings: [Standing],
   favorite: Release?,
+  handover: Handover,
   now: Moment,
 ) -> List<Shelf> {
   members = place.members()
@@ -159,14 +165,25 @@ fn others_shelves(
     release = standing.release
     (size, download_size, is_favorite) =
       (release.size(), release.download_size(), release == favorite)
-    servers = Servers(members, release, now)
+    servers = Tally(members, members.map(member => {
+      if member.status.advertises(release.version, now) {
+        member.status.bandwidth_left / download_size
+      } else {
+        0
+      }
+    }))
+
+    blockers = handover.blockers.get(release.version)
     for at, other in place.others {
       if not other.status.is_assigned(release.version) { continue }
       rest = servers.without(at, other.volunteer)
-      need: Need = if is_favorite and rest.volunteers == 0 {
+      may_relieve = rest.volunteers == 1 and not handover.blockers.is_empty()
+      need: Need = if is_favorite and (rest.volunteers == 0 or may_relieve) {
         :only_copy
       } else if standing.is_urgent {
         :urgent
+      } else if blockers is some(names) and names.has(other.name) {
+        :launch
       } else {
         standing.need(place.region, rest)
       }
@@ -182,35 +199,4 @@ fn others_shelves(
     copies.size,
     at => Shelf(copies[at], place.others[at].status.capacity(), bandwidths[at]),
   )
-}
-
-// How many downloads of a release each member can serve, and how many mirrors each volunteer serves
-// it on. This saves measuring the region again without each mirror in turn.
-data Servers { downloads: List<Int> = [], total: Int = 0, by_volunteer: Map<Text, Int> = Map() }
-
-fn Servers.new(members: [Member], release: Release, now: Moment) -> Servers {
-  size = release.download_size()
-  var servers = Servers {}
-  for member in members {
-    downloads = if member.status.advertises(release.version, now) {
-      member.status.bandwidth_left / size
-    } else {
-      0
-    }
-
-    servers.downloads.push(downloads)
-    servers.total += downloads
-    if downloads > 0 { servers.by_volunteer.increment(member.volunteer) }
-  }
-
-  servers
-}
-
-fn Servers.without(self, member: Int, volunteer: Str) -> Rest {
-  is_only_one = @downloads[member] > 0 and @by_volunteer.get(volunteer) == 1
-  Rest {
-    volunteers: @by_volunteer.size - if is_only_one { 1 } else { 0 },
-    has_own: @by_volunteer.has(volunteer) and not is_only_one,
-    downloads: @total - @downloads[member],
-  }
 }

@@ -166,3 +166,20 @@ test "a shortage isn't left for good to mirrors that can't fetch it" {
   region.run(36 + 48 * 2)
   expect region.serving("r0").size == 1
 }
+
+test "in a settled region, no mirror is still leaving a shortage to another" (
+  layout: layouts.Layout,
+) {
+  var region = layout.settled()
+  before = (region.indexes(), region.fetched())
+
+  // Nothing is left to a mirror that has been stuck, so now each decides alone.
+  now = Clock.now()
+  if edit region.service is :bare(state) {
+    for name in state.statuses.all().keys() {
+      _ = state.statuses.update(name, row => row.edit_value(it => it.last_stuck = now))
+    }
+  }
+
+  region.watch(2, it => expect (it.indexes(), it.fetched()) == before)
+}
