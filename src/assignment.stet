@@ -1,9 +1,9 @@
 // Which releases a mirror should carry. This is policy, and orders.stet keeps any choice safe.
 import ./catalog { Listing, Release }
 import ./coverage { Coverage, Member, Region }
-import ./handover as handovers { Handover, Launch }
+import ./handover { Handover, Launch }
 import ./inventory { Inventory, folder_size }
-import ./need { Need, Priority, Rest, Standing }
+import ./need { Priority, Standing }
 import ./orders { Assignment, Resources, traffic_for }
 import ./shortage
 import ./status { DownloadCounts }
@@ -29,14 +29,33 @@ pub fn Neighborhood.members(self) -> List<Member> {
   if @own is some(own) { @others + [own] } else { @others }
 }
 
+// What a mirror has to do for its region's favorite, so that a new release never pushes out the one
+// that people are using. It `is_alone` if it can count on no other mirror for that.
+pub data Duty {
+  favorite: Release? = none,
+  is_alone: Bool = false,
+  handover: Handover = Handover {},
+}
+
+// This is the favorite, and the mirror can serve its last copy or is taking that over.
+pub fn Duty.puts_first(self, release: Release, mirror: Resources) -> Bool {
+  claim if release == @favorite and @is_alone and mirror.can_serve(release) { result }
+  claim if result {
+    release == @favorite and (@handover.takes_over or (@is_alone and mirror.can_serve(release)))
+  }
+
+  release == @favorite
+    and release.download_size() <= mirror.bandwidth_left
+    and (@handover.takes_over or (@is_alone and inventory.is_complete(mirror.held, release)))
+}
+
 // Orders the releases by how much the region needs them here, then by demand unless they're urgent,
-// then newest first. `last_copy` is what `Neighborhood.last_copy` found.
+// then newest first.
 pub fn rank(
   place: Neighborhood,
   mirror: Resources,
   listings: [Listing],
-  last_copy: Release?,
-  handover: Handover,
+  duty: Duty,
   now: Moment,
 ) -> List<Release> {
   claim result.size == listings.size
@@ -45,29 +64,27 @@ pub fn rank(
     any listing in listings { listing.release == release }
   }
 
-  claim if last_copy is some(favorite)
+  claim if duty.favorite is some(favorite)
       and result.has(favorite)
-      and mirror.can_serve(favorite)
-      and (handover.relief else favorite) == favorite {
+      and duty.puts_first(favorite, mirror) {
     result.first() == favorite
   }
 
   claim every listing in listings {
     if is_urgent(listing, now) {
-      follows_only(
-        result,
-        listing.release,
-        may_precede(listing, mirror, listings, last_copy, handover, now),
-      )
+      follows_only(result, listing.release, may_precede(listing, mirror, listings, duty, now))
     }
   }
 
-  order = place.priorities(mirror, listings, last_copy, handover, now).sorted()
+  order = shortage.priorities(place, mirror, without_idle_marks(listings, now), duty, now).sorted()
+  prove every at in 0..listings.size {
+    any entry in order { entry.1 == at }
+  }
+
   prove every later, entry in order {
     if is_urgent(listings[entry.1], now) {
       every earlier in order[..later] {
-        may_precede(listings[entry.1], mirror, listings, last_copy, handover, now)
-          .has(listings[earlier.1].release)
+        may_precede(listings[entry.1], mirror, listings, duty, now).has(listings[earlier.1].release)
       }
     }
   }
@@ -82,77 +99,29 @@ pub spec fn follows_only(ranked: [Release], release: Release, rivals: [Release])
   }
 }
 
-// The mirror has the favorite's last copy, or is taking that over.
-spec fn comes_first(
-  release: Release,
-  mirror: Resources,
-  last_copy: Release?,
-  handover: Handover,
-) -> Bool {
-  (release == last_copy and mirror.can_serve(release)) or release == handover.relief
-}
-
 // Only the favorite's last copy and newer urgent releases may come before an urgent release.
 pub spec fn may_precede(
   urgent: Listing,
   mirror: Resources,
   listings: [Listing],
-  last_copy: Release?,
-  handover: Handover,
+  duty: Duty,
   now: Moment,
 ) -> [Release] {
   listings
     .filter(listing => {
-      comes_first(listing.release, mirror, last_copy, handover)
+      duty.puts_first(listing.release, mirror)
         or (is_urgent(listing, now) and listing.position >= urgent.position)
     })
     .map(listing => listing.release)
 }
 
-// Each listing's priority, with its place in the list.
-fn Neighborhood.priorities(
-  self,
-  mirror: Resources,
-  listings: [Listing],
-  last_copy: Release?,
-  handover: Handover,
-  now: Moment,
-) -> List<(Priority, Int)> {
-  claim result.size == listings.size
-  claim every at, entry in result {
-    listing = listings[at]
-    entry.1 == at
-      and if comes_first(listing.release, mirror, last_copy, handover) {
-        entry.0.0 == Int(Need.only_copy)
-      } else if is_urgent(listing, now) {
-        entry.0 == (Int(Need.urgent), 0, -listing.position)
-      } else {
-        entry.0.0 > Int(Need.urgent)
-      }
-  }
-
-  standings = listings.map(listing => @standing(listing, now))
-  rests = standings.map(it => Rest(@cover(it.release, mirror.held, now), @volunteer))
-
-  // When a launch ends, other volunteers may be about to give the release up for one that needs
-  // them.
-  is_unsettled = rests.any(rest => rest.has_own and rest.volunteers < @region.min_volunteers)
-  needs: List<Need> = List.filled_by(standings.size, at => {
-    standing = standings[at]
-    need = @need(standing, rests[at], mirror, last_copy, handover)
-    is_reserve = need is :spare_copy
-      and is_unsettled
-      and standing.has_just_launched
-      and @advertises(standing.release)
-    if is_reserve { :reserve } else { need }
-  })
-
-  left = shortage.share_out(self, mirror, standings, needs, @favorite(listings, now), handover, now)
-  List.filled_by(listings.size, at => (standings[at].priority(left[at]), at))
+// Clears the marks of the releases that aren't launching, so that no ranking can depend on them.
+fn without_idle_marks(listings: [Listing], now: Moment) -> List<Listing> {
+  listings.map(listing => Listing { ..listing, urgent: is_urgent(listing, now) })
 }
 
-fn Neighborhood.standing(self, listing: Listing, now: Moment) -> Standing {
-  Standing {
+pub fn Neighborhood.standings(self, listings: [Listing], now: Moment) -> List<Standing> {
+  listings.map(listing => Standing {
     release: listing.release,
     position: listing.position,
     is_launching: is_launching(listing, now),
@@ -160,94 +129,71 @@ fn Neighborhood.standing(self, listing: Listing, now: Moment) -> Standing {
       and is_launching(listing, now - settling_time),
     is_urgent: is_urgent(listing, now),
     demand: @demand(listing, now),
-  }
+  })
 }
 
-fn Neighborhood.need(
-  self,
-  standing: Standing,
-  rest: Rest,
-  mirror: Resources,
-  last_copy: Release?,
-  handover: Handover,
-) -> Need {
-  release = standing.release
-  if (release == last_copy and can_advertise(mirror, release)) or release == handover.relief {
-    :only_copy
-  } else if standing.is_urgent {
-    :urgent
-  } else if release == last_copy {
-    :missing_favorite
-  } else if handover.owed.has(release.version) {
-    :launch
-  } else {
-    standing.need(@region, rest)
-  }
-}
-
-fn can_advertise(mirror: Resources, release: Release) -> Bool {
-  inventory.is_complete(mirror.held, release) and release.download_size() <= mirror.bandwidth_left
-}
-
-// The region's favorite release, if the mirror can count on no other for it. A new release mustn't
-// push the one that people are using out of the region.
-pub fn Neighborhood.last_copy(self, listings: [Listing], held: Inventory, now: Moment) -> Release? {
-  claim if result is some(favorite) {
+pub fn Neighborhood.duty(self, mirror: Resources, listings: [Listing], now: Moment) -> Duty {
+  claim if result.favorite is some(favorite) {
     any listing in listings { listing.release == favorite }
   }
 
-  claim if result is some(favorite) and listings.all_distinct(listing => listing.position) {
-    (every other in @others { not coverage.serves(other.status, favorite, now) })
-      and any listing in listings {
-        listing.release == favorite and @is_favorite(listing, listings, now)
-      }
+  claim if result.favorite is some(favorite)
+      and listings.all_distinct(listing => listing.position) {
+    any listing in listings {
+      listing.release == favorite and @is_favorite(listing, listings, now)
+    }
+  }
+
+  claim every listing in listings {
+    if @is_favorite(listing, listings, now) { result.favorite == listing.release }
+  }
+
+  claim if result.favorite is some(favorite) {
+    result.is_alone == @is_alone_with(favorite, mirror.held, now)
+  }
+
+  // Nothing is taken over but a favorite that another mirror advertises, and only for an upcoming
+  // release.
+  claim if result.handover.takes_over {
+    result.favorite is some(favorite)
+      and (any listing in listings { listing.stage is :upcoming })
+      and (any other in @others { other.status.advertises(favorite.version, now) })
+      and traffic_for(mirror.held, favorite) + favorite.download_size() <= mirror.bandwidth_left
+  }
+
+  favorite = @favorite(listings, now) else return Duty {}
+  Duty {
+    favorite,
+    is_alone: @is_alone_with(favorite, mirror.held, now),
+    handover: handover.plan(self, mirror, favorite, launches(listings, now), now),
+  }
+}
+
+// The mirror can count on no other for this release.
+fn Neighborhood.is_alone_with(self, release: Release, held: Inventory, now: Moment) -> Bool {
+  claim if result {
+    every other in @others { not coverage.serves(other.status, release, now) }
   }
 
   // A mirror that has it leaves it to one that doesn't serve it yet only if it had already given it
   // up, and that one has been sent an index of it.
-  claim every listing in listings {
-    release = listing.release
-    if @is_favorite(listing, listings, now)
-        and inventory.is_complete(held, release)
-        and every other in @others {
-          not coverage.serves(other.status, release, now)
-            and not (@has_given_up(release)
-              and coverage.is_about_to_serve(other.status, release, now))
-        } {
-      result == release
+  claim if inventory.is_complete(held, release) and not result {
+    any other in @others {
+      coverage.serves(other.status, release, now)
+        or (not @advertises(release) and coverage.is_about_to_serve(other.status, release, now))
     }
   }
 
-  claim every listing in listings {
-    if @is_favorite(listing, listings, now) and every other in @others {
-      not coverage.serves(other.status, listing.release, now)
-        and not coverage.is_expected(other, listing.release, now, 0)
-    } {
-      result == listing.release
-    }
+  claim result
+    or inventory.is_complete(held, release)
+    or any other in @others { coverage.is_expected(other, release, now, 0) }
+
+  found = @cover(release, held, now).volunteers
+  prove every other in @others {
+    if coverage.serves(other.status, release, now) { found.has(other.volunteer) }
   }
 
-  favorite = try @favorite(listings, now)
-  if @cover(favorite, held, now).volunteers.is_empty() { favorite } else { none }
-}
-
-pub fn Neighborhood.handover(
-  self,
-  mirror: Resources,
-  listings: [Listing],
-  now: Moment,
-) -> Handover {
-  // Nothing is taken over but a favorite that another mirror advertises, and only for an upcoming
-  // release.
-  claim if result.relief is some(release) {
-    release == @favorite(listings, now)
-      and (any listing in listings { listing.stage is :upcoming })
-      and (any other in @others { other.status.advertises(release.version, now) })
-      and traffic_for(mirror.held, release) + release.download_size() <= mirror.bandwidth_left
-  }
-
-  favorite = @favorite(listings, now) else return Handover {}
-  handovers.plan(self, mirror, favorite, launches(listings, now), now)
+  found.is_empty()
 }
 
 fn launches(listings: [Listing], now: Moment) -> List<Launch> {
@@ -280,32 +226,20 @@ spec fn Neighborhood.is_favorite(self, listing: Listing, listings: [Listing], no
 // What the mirror may spend on fetches. During a launch, the favorite's last mirror holds back the
 // bandwidth for one download of it, without which it would stop advertising it. So does one that is
 // taking it over.
-pub fn budget(
-  take mirror: Resources,
-  listings: [Listing],
-  last_copy: Release?,
-  handover: Handover,
-  now: Moment,
-) -> Resources {
-  require if handover.relief is some(favorite) { favorite.download_size() <= mirror.bandwidth_left }
-
+pub fn budget(take mirror: Resources, listings: [Listing], duty: Duty, now: Moment) -> Resources {
   claim identical(result.held, (old mirror).held) and result.disk_bytes == (old mirror).disk_bytes
   claim (old mirror).bandwidth_left - result.bandwidth_left
-    == if handover.relief is some(favorite) {
-      favorite.download_size()
-    } else if last_copy is some(favorite)
+    == if duty.favorite is some(favorite)
         and is_another_launching(favorite, listings, now)
-        and (old mirror).can_serve(favorite) {
+        and duty.puts_first(favorite, old mirror) {
           favorite.download_size()
         } else {
           0
         }
 
-  if handover.relief is some(favorite) {
-    mirror.bandwidth_left -= favorite.download_size()
-  } else if last_copy is some(favorite)
+  if duty.favorite is some(favorite)
       and is_another_launching(favorite, listings, now)
-      and can_advertise(mirror, favorite) {
+      and duty.puts_first(favorite, mirror) {
     mirror.bandwidth_left -= favorite.download_size()
   }
 
@@ -357,28 +291,27 @@ pub proof fn idle_marks_are_ignored(
   mirror: Resources,
   first: List<Listing>,
   second: List<Listing>,
-  last_copy: Release?,
-  handover: Handover,
+  duty: Duty,
   now: Moment,
 ) {
   require differ_in_idle_marks(first, second, now), first.all_distinct(listing => listing.position)
 
-  claim place.last_copy(first, mirror.held, now) == place.last_copy(second, mirror.held, now)
-  claim identical(place.handover(mirror, first, now), place.handover(mirror, second, now))
-  claim identical(
-    budget(mirror, first, last_copy, handover, now),
-    budget(mirror, second, last_copy, handover, now),
-  )
-  claim rank(place, mirror, first, last_copy, handover, now)
-    == rank(place, mirror, second, last_copy, handover, now)
+  claim identical(place.duty(mirror, first, now), place.duty(mirror, second, now))
+  claim identical(budget(mirror, first, duty, now), budget(mirror, second, duty, now))
+  claim if rank(place, mirror, first, duty, now) returns ours {
+    if rank(place, mirror, second, duty, now) returns theirs { ours == theirs }
+  }
 
   prove second.all_distinct(listing => listing.position)
   prove every at, listing in first {
     place.is_favorite(listing, first, now) == place.is_favorite(second[at], second, now)
   }
 
-  prove place.priorities(mirror, first, last_copy, handover, now)
-    == place.priorities(mirror, second, last_copy, handover, now)
+  prove place.favorite(first, now) == place.favorite(second, now)
+  prove launches(first, now) == launches(second, now)
+  prove without_idle_marks(first, now) == without_idle_marks(second, now)
+  prove shortage.priorities(place, mirror, without_idle_marks(first, now), duty, now)
+    == shortage.priorities(place, mirror, without_idle_marks(second, now), duty, now)
 }
 
 // A release has few downloads to show until its launch is over, so the region's estimate stands in.
@@ -391,6 +324,10 @@ fn Neighborhood.demand(self, listing: Listing, now: Moment) -> Int {
 // every mirror from making room for it at once. But one that's carrying the release mustn't give it
 // up for copies that may never come, nor throw away its files for a mirror that's further behind.
 pub fn Neighborhood.cover(self, release: Release, held: Inventory, now: Moment) -> Coverage {
+  claim every other in @others {
+    if coverage.serves(other.status, release, now) { result.volunteers.has(other.volunteer) }
+  }
+
   count = inventory.intact_count(held, release)
   if count < release.files.size {
     has_head_start =
@@ -403,14 +340,23 @@ pub fn Neighborhood.cover(self, release: Release, held: Inventory, now: Moment) 
   }
 }
 
+// The disk that releases can have on the mirror, going by what else it had at its last check-in.
+pub fn Neighborhood.capacity(self, mirror: Resources) -> Int {
+  mirror.disk_bytes - (@own?.status.clutter else 0)
+}
+
+pub fn Neighborhood.is_assigned(self, version: Str) -> Bool {
+  @own is some(own) and own.status.is_assigned(version)
+}
+
 // The release was in the last index that the mirror was sent.
-fn Neighborhood.advertises(self, release: Release) -> Bool {
+pub fn Neighborhood.advertises(self, release: Release) -> Bool {
   @own is some(own) and own.status.latest.versions.has(release.version)
 }
 
 // Older data has indexes but no assignments.
 fn Neighborhood.has_given_up(self, release: Release) -> Bool {
-  @own is some(own) and not own.status.is_assigned(release.version) and not @advertises(release)
+  @own is not none and not @is_assigned(release.version) and not @advertises(release)
 }
 
 // The disk that would be free if the mirror had these releases, and no other known ones.

@@ -54,14 +54,8 @@ fn ranking(
   })
 
   mirror = Resources { held: holding(held), disk_bytes: 1000, bandwidth_left }
-  rank(
-    place,
-    mirror,
-    listings,
-    place.last_copy(listings, mirror.held, start_time),
-    Handover {},
-    start_time,
-  ).map(it => copy it.version)
+  rank(place, mirror, listings, place.duty(mirror, listings, start_time), start_time)
+    .map(it => copy it.version)
 }
 
 test "popular releases come first, and the newer of two that tie" {

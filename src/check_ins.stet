@@ -5,9 +5,8 @@ import server/http { Request, Response, SignedIn }
 import server/rules
 import server/verbs { Verbs }
 import ./access
-import ./assignment { Neighborhood }
+import ./assignment { Duty, Neighborhood }
 import ./coverage { Member }
-import ./handover as handovers { Handover }
 import ./inventory { is_intact }
 import ./orders { Assignment, Orders }
 import ./outage { Outage }
@@ -110,8 +109,9 @@ pub fn check_in(
   // a launch it's left the bandwidth for a download.
   claim if succeeds and state.statuses.row(name) is some(saved) {
     listings = (old state).active_releases()
-    if neighborhood(old state, name, report, now).last_copy(listings, report.files, now)
-          is some(favorite)
+    duty = duty_of(old state, name, report, now)
+    if duty.favorite is some(favorite)
+        and (duty.is_alone or duty.handover.takes_over)
         and report.resources().can_serve(favorite)
         and assignment.can_add(
           report.resources(),
@@ -178,17 +178,10 @@ fn assign(state: State, name: Str, report: Report, now: Moment) -> Assignment {
   claim every release in result.wanted + result.postponed { state.is_active(release) }
   claim every version: Text {
     if state.releases.row(version) is some(listing) and listing.stage is not :retired {
-      favorite =
-        neighborhood(state, name, report, now).last_copy(state.active_releases(), report.files, now)
+      duty = duty_of(state, name, report, now)
       result.wanted.has(listing.release)
         or not assignment.can_add(
-          assignment.budget(
-            report.resources(),
-            state.active_releases(),
-            favorite,
-            handover_for(state, name, report, now),
-            now,
-          ),
+          assignment.budget(report.resources(), state.active_releases(), duty, now),
           known_versions(state, report),
           result.wanted,
           listing.release,
@@ -201,11 +194,10 @@ fn assign(state: State, name: Str, report: Report, now: Moment) -> Assignment {
       == (known_versions(state, report).has(version) and not result.includes(version))
   }
 
-  // The favorite's last mirror keeps it, and during a launch the bandwidth for a download too.
-  claim if neighborhood(state, name, report, now)
-          .last_copy(state.active_releases(), report.files, now)
-        is some(favorite)
-      and report.resources().can_serve(favorite)
+  // The favorite's last mirror keeps it, and during a launch the bandwidth for a download too. So
+  // does one that's taking it over.
+  claim if duty_of(state, name, report, now).favorite is some(favorite)
+      and duty_of(state, name, report, now).puts_first(favorite, report.resources())
       and assignment.can_add(report.resources(), known_versions(state, report), [], favorite) {
     traffic = result.wanted.sum(release => orders.traffic_for(report.files, release))
     result.wanted.has(favorite)
@@ -215,44 +207,29 @@ fn assign(state: State, name: Str, report: Report, now: Moment) -> Assignment {
 
   // An urgent release is passed over only if it doesn't fit beside those that may come before it.
   claim every listing in state.active_releases() {
-    favorite =
-      neighborhood(state, name, report, now).last_copy(state.active_releases(), report.files, now)
+    duty = duty_of(state, name, report, now)
     if assignment.is_urgent(listing, now) and not result.wanted.has(listing.release) {
       assignment.is_crowded_out(
-        assignment.budget(
-          report.resources(),
-          state.active_releases(),
-          favorite,
-          handover_for(state, name, report, now),
-          now,
-        ),
+        assignment.budget(report.resources(), state.active_releases(), duty, now),
         known_versions(state, report),
         result.wanted,
         listing.release,
-        assignment.may_precede(
-          listing,
-          report.resources(),
-          state.active_releases(),
-          favorite,
-          handover_for(state, name, report, now),
-          now,
-        ),
+        assignment.may_precede(listing, report.resources(), state.active_releases(), duty, now),
       )
     }
   }
 
   place = neighborhood(state, name, report, now)
   listings = state.active_releases()
-  last_copy = place.last_copy(listings, report.files, now)
   mirror = report.resources()
-  handover = place.handover(mirror, listings, now)
-  ranked = assignment.rank(place, mirror, listings, last_copy, handover, now)
-  budget = assignment.budget(mirror, listings, last_copy, handover, now)
+  duty = place.duty(mirror, listings, now)
+  ranked = assignment.rank(place, mirror, listings, duty, now)
+  budget = assignment.budget(mirror, listings, duty, now)
   known = known_versions(state, report)
   spec order = ranked
   chosen = assignment.fill_disk(budget, ranked, known)
   prove every listing in listings {
-    rivals = assignment.may_precede(listing, report.resources(), listings, last_copy, handover, now)
+    rivals = assignment.may_precede(listing, report.resources(), listings, duty, now)
     if assignment.is_urgent(listing, now) and not chosen.wanted.has(listing.release) {
       assignment.is_crowded_out(budget, known, chosen.wanted, listing.release, rivals)
     }
@@ -263,16 +240,16 @@ fn assign(state: State, name: Str, report: Report, now: Moment) -> Assignment {
       chosen.wanted,
       order,
       listing.release,
-      assignment.may_precede(listing, report.resources(), listings, last_copy, handover, now),
+      assignment.may_precede(listing, report.resources(), listings, duty, now),
     )
   }
 
   chosen
 }
 
-// Only `assign`'s claims use this.
-fn handover_for(state: State, name: Str, report: Report, now: Moment) -> Handover {
-  neighborhood(state, name, report, now).handover(report.resources(), state.active_releases(), now)
+// Only claims use this.
+fn duty_of(state: State, name: Str, report: Report, now: Moment) -> Duty {
+  neighborhood(state, name, report, now).duty(report.resources(), state.active_releases(), now)
 }
 
 fn registration(state: State, name: Str) -> Mirror {

@@ -14,7 +14,7 @@ pub data Member { name: Text, volunteer: Text, status: Frozen<Status>, is_cut_of
 
 // In assigning releases, a mirror that's cut off is taken to be as it was at its last check-in.
 pub fn Member.as_of(self, now: Moment) -> Moment {
-  if @is_cut_off { @status.checked_in } else { now }
+  if @is_cut_off { min(@status.checked_in, now) } else { now }
 }
 
 // The volunteers who serve a release, on how many mirrors, and how many downloads of it those can

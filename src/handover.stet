@@ -12,11 +12,11 @@ pub data Launch { release: Release, position: Int, is_upcoming: Bool, is_urgent:
 // `blockers` has upcoming versions, most pressing first. Each has the mirrors that it can't be
 // ready without, and that couldn't carry it beside the favorite.
 //
-// `relief` is the favorite, if this mirror is to carry it in place of such a mirror. `owed` has the
-// versions that this mirror is to carry, as another has done that for it.
+// `takes_over` is whether this mirror is to carry the favorite in place of such a mirror. `owed`
+// has the versions that this mirror is to carry, as another has done that for it.
 pub data Handover {
   blockers: Map<Text, Set<Text>> = Map(),
-  relief: Release? = none,
+  takes_over: Bool = false,
   owed: Set<Text> = Set(),
 }
 
@@ -27,9 +27,8 @@ pub fn plan(
   launches: [Launch],
   now: Moment,
 ) -> Handover {
-  claim if result.relief is some(release) {
-    release == favorite
-      and (any launch in launches { launch.is_upcoming })
+  claim if result.takes_over {
+    (any launch in launches { launch.is_upcoming })
       and (any other in place.others { other.status.advertises(favorite.version, now) })
       and orders.traffic_for(mirror.held, favorite) + favorite.download_size()
         <= mirror.bandwidth_left
@@ -50,12 +49,10 @@ pub fn plan(
   // It stays with a launch that it has taken on, however many others come to carry the favorite.
   var owed = Set<Text>()
   for version, names in blockers {
-    has_begun = place.own is some(own) and own.status.is_assigned(version)
-    if names.has(place.name) and (is_relieved or has_begun) { owed.add(version) }
+    if names.has(place.name) and (is_relieved or place.is_assigned(version)) { owed.add(version) }
   }
 
-  relief = if relieves and can_carry(place, mirror, favorite) { some(copy favorite) } else { none }
-  Handover { blockers, relief, owed }
+  Handover { blockers, takes_over: relieves and can_carry(place, mirror, favorite), owed }
 }
 
 // The other mirror that serves the favorite, if this one can count on no other for it.
@@ -80,7 +77,7 @@ fn deciding(blockers: Map<Text, Set<Text>>, one: Str, another: Str) -> Text? {
 
 fn can_carry(place: Neighborhood, mirror: Resources, release: Release) -> Bool {
   missing = inventory.missing_files(mirror.held, release).sum(file => file.bytes)
-  release.size() <= mirror.disk_bytes - (place.own?.status.clutter else 0)
+  release.size() <= place.capacity(mirror)
     and missing + release.download_size() <= mirror.bandwidth_left
 }
 

@@ -51,6 +51,7 @@ pub fn is_complete(held: Inventory, release: Release) -> Bool {
 
 pub fn intact_count(held: Inventory, release: Release) -> Int {
   claim result == release.files.size - lacked(held, release).size
+  claim (result < release.files.size) == not is_complete(held, release)
 
   release.files.size - missing_files(held, release).size
 }

@@ -1,6 +1,8 @@
 // How much a region needs one of its mirrors to carry a release.
+import ./assignment { Duty, Neighborhood }
 import ./catalog { Release }
 import ./coverage { Coverage, Member, Region }
+import ./orders { Resources }
 
 // Most pressing first. A favorite for which a mirror can count on no other is the `only_copy` if it
 // can serve it, and otherwise a `missing_favorite`. An urgent release comes between them, since no
@@ -44,6 +46,57 @@ pub fn Standing.need(self, region: Region, rest: Rest) -> Need {
   adds_independence = rest.volunteers < region.min_volunteers and not rest.has_own
   if adds_independence and @is_launching { return :launch }
   if adds_independence or rest.downloads < @demand { :gap } else { :spare_copy }
+}
+
+// Only the favorite's last copy and urgent releases have their two needs.
+spec fn keeps_precedence(need: Need, standing: Standing, mirror: Resources, duty: Duty) -> Bool {
+  if duty.puts_first(standing.release, mirror) {
+    need is :only_copy
+  } else if standing.is_urgent {
+    need is :urgent
+  } else {
+    need is not :only_copy | :urgent
+  }
+}
+
+// How much the region would need each release here, if no other mirror changed over.
+pub fn own_needs(
+  place: Neighborhood,
+  standings: [Standing],
+  mirror: Resources,
+  duty: Duty,
+  now: Moment,
+) -> List<Need> {
+  claim result.size == standings.size
+  claim every at, found in result { keeps_precedence(found, standings[at], mirror, duty) }
+
+  rests = standings.map(it => Rest(place.cover(it.release, mirror.held, now), place.volunteer))
+
+  // When a launch ends, those volunteers may have to give up its release for the one that needs
+  // them.
+  needs_other_volunteers =
+    rests.any(rest => rest.has_own and rest.volunteers < place.region.min_volunteers)
+  List.filled_by(standings.size, at => {
+    standing = standings[at]
+    release = standing.release
+    usual = standing.need(place.region, rests[at])
+    if duty.puts_first(release, mirror) {
+      Need.only_copy
+    } else if standing.is_urgent {
+      :urgent
+    } else if duty.is_alone and release == duty.favorite {
+      :missing_favorite
+    } else if duty.handover.owed.has(release.version) {
+      :launch
+    } else if usual is :spare_copy
+        and needs_other_volunteers
+        and standing.has_just_launched
+        and place.advertises(release) {
+      :reserve
+    } else {
+      usual
+    }
+  })
 }
 
 // How many downloads of a release each of a region's mirrors counts for, and how many mirrors of

@@ -1,12 +1,11 @@
 // Which mirror should fill a shortage. If it were whichever checked in first, what that one gave up
 // would be the next shortage, and so on through the region.
-import ./assignment { Neighborhood }
-import ./catalog { Release }
+import ./assignment { Duty, Neighborhood }
 import ./coverage { Member }
-import ./handover { Handover }
 import ./inventory
-import ./need { Need, Priority, Rest, Standing, Tally }
+import ./need { Need, Priority, Rest, Standing, Tally, own_needs }
 import ./orders { Resources }
+import ./catalog
 
 // The copies that a region needs on one mirror, with their sizes and the most pressing first, and
 // the disk and the bandwidth that they leave.
@@ -47,31 +46,44 @@ fn Shelf.add(edit self, size: Int) {
   @bandwidth -= size
 }
 
-// What's left of this mirror's `needs` for the releases, once the mirrors that would give up less
-// have done their part. It shares out the shortages in order, and wins any tie.
-pub fn share_out(
+// Each listing's priority on this mirror, with its place in the list, once the mirrors that would
+// give up less have done their part. The shortages are shared out in order, and this mirror wins
+// any tie.
+pub fn priorities(
   place: Neighborhood,
   mirror: Resources,
-  standings: [Standing],
-  needs: [Need],
-  favorite: Release?,
-  handover: Handover,
+  listings: [catalog.Listing],
+  duty: Duty,
   now: Moment,
-) -> List<Need> {
-  claim result.size == needs.size
-  claim every at, need in needs { Int(result[at]) >= Int(need) }
-  claim every at, need in needs {
-    if need is :only_copy | :urgent { result[at] == need }
+) -> List<(Priority, Int)> {
+  claim result.size == listings.size
+
+  // Neither the favorite's last copy nor an urgent release is left to another mirror.
+  claim every at, entry in result {
+    listing = listings[at]
+    entry.1 == at
+      and if duty.puts_first(listing.release, mirror) {
+        entry.0.0 == Int(Need.only_copy)
+      } else if assignment.is_urgent(listing, now) {
+        entry.0 == (Int(Need.urgent), 0, -listing.position)
+      } else {
+        entry.0.0 > Int(Need.urgent)
+      }
   }
 
+  standings = place.standings(listings, now)
+  needs = own_needs(place, standings, mirror, duty, now)
   var left: List<Need> = copy needs
-  own = place.own else return left
   var copies = List<(Priority, Int)>(), shortages = List<(Priority, Int)>()
   for at, standing in standings {
+    invariant every shortage in shortages {
+      0 <= shortage.1 < needs.size and needs[shortage.1] is not :only_copy | :urgent
+    }
+
     if needs[at] is :spare_copy { continue }
     release = standing.release
     if needs[at] is :only_copy | :urgent
-        or own.status.is_assigned(release.version)
+        or place.is_assigned(release.version)
         or inventory.is_complete(mirror.held, release) {
       copies.push((standing.priority(needs[at]), release.size()))
     } else {
@@ -79,16 +91,19 @@ pub fn share_out(
     }
   }
 
-  var own_shelf = Shelf(copies, mirror.disk_bytes - own.status.clutter, mirror.bandwidth_left)
+  var own_shelf = Shelf(copies, place.capacity(mirror), mirror.bandwidth_left)
   var shelves = List<Shelf>()
   for (priority, at) in shortages.sorted() {
+    invariant left.size == needs.size
+    invariant every done, need in needs {
+      Int(left[done]) >= Int(need) and (need is not :only_copy | :urgent or left[done] == need)
+    }
+
     standing = standings[at]
     size = standing.release.size()
     if own_shelf.loss(size, priority) is some(loss) and loss != no_loss {
-      // These take as long to make as the rest of a check-in, and a settled region needs none.
-      if shelves.is_empty() {
-        shelves = others_shelves(place, standings, favorite, handover, now)
-      }
+      // These take as long to make as the rest of a check-in, and most need none.
+      if shelves.is_empty() { shelves = others_shelves(place, standings, duty, now) }
 
       left[at] = enlist_others(place, edit shelves, standing, needs[at], loss, now)
     }
@@ -99,7 +114,7 @@ pub fn share_out(
     }
   }
 
-  left
+  List.filled_by(standings.size, at => (standings[at].priority(left[at]), at))
 }
 
 // Adds the release to the shelves of the mirrors that would take it at their next check-in for less
@@ -154,8 +169,7 @@ fn enlist_others(
 fn others_shelves(
   place: Neighborhood,
   standings: [Standing],
-  favorite: Release?,
-  handover: Handover,
+  duty: Duty,
   now: Moment,
 ) -> List<Shelf> {
   members = place.members()
@@ -164,7 +178,7 @@ fn others_shelves(
   for standing in standings {
     release = standing.release
     (size, download_size, is_favorite) =
-      (release.size(), release.download_size(), release == favorite)
+      (release.size(), release.download_size(), release == duty.favorite)
     servers = Tally(members, members.map(member => {
       if member.status.advertises(release.version, now) {
         member.status.bandwidth_left / download_size
@@ -173,11 +187,11 @@ fn others_shelves(
       }
     }))
 
-    blockers = handover.blockers.get(release.version)
+    blockers = duty.handover.blockers.get(release.version)
     for at, other in place.others {
       if not other.status.is_assigned(release.version) { continue }
       rest = servers.without(at, other.volunteer)
-      may_relieve = rest.volunteers == 1 and not handover.blockers.is_empty()
+      may_relieve = rest.volunteers == 1 and not duty.handover.blockers.is_empty()
       need: Need = if is_favorite and (rest.volunteers == 0 or may_relieve) {
         :only_copy
       } else if standing.is_urgent {
