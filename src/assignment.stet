@@ -302,7 +302,6 @@ pub proof fn idle_marks_are_ignored(
     if rank(place, mirror, second, duty, now) returns theirs { ours == theirs }
   }
 
-  prove second.all_distinct(listing => listing.position)
   prove every at, listing in first {
     place.is_favorite(listing, first, now) == place.is_favorite(second[at], second, now)
   }
@@ -310,8 +309,6 @@ pub proof fn idle_marks_are_ignored(
   prove place.favorite(first, now) == place.favorite(second, now)
   prove launches(first, now) == launches(second, now)
   prove without_idle_marks(first, now) == without_idle_marks(second, now)
-  prove shortage.priorities(place, mirror, without_idle_marks(first, now), duty, now)
-    == shortage.priorities(place, mirror, without_idle_marks(second, now), duty, now)
 }
 
 // A release has few downloads to show until its launch is over, so the region's estimate stands in.

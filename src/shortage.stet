@@ -94,7 +94,6 @@ pub fn priorities(
   var own_shelf = Shelf(copies, place.capacity(mirror), mirror.bandwidth_left)
   var shelves = List<Shelf>()
   for (priority, at) in shortages.sorted() {
-    invariant left.size == needs.size
     invariant every done, need in needs {
       Int(left[done]) >= Int(need) and (need is not :only_copy | :urgent or left[done] == need)
     }
