@@ -1,4 +1,6 @@
 // Launches that need the mirror which would otherwise be left with the old release.
+import json
+import tasks
 import server/scenarios
 import ./rounds { Rounds, Start }
 import ./samples { release }
@@ -147,4 +149,41 @@ test "an outage doesn't pass for a handover" {
   region.run(30)
   expect region.serving("1.0").size == before.count(index => index.has("1.0"))
     and region.removed().is_empty()
+}
+
+test "two launches that need different mirrors don't hand the old release back and forth" {
+  // Only the second has the bandwidth for 2.0, and only the first has the disk for 3.0.
+  var region = launch(bare(), [with_old("ann", 500), with_old("bo")], 1, 100, each(false, true))
+  region.mirrors[0].machine.disk_bytes = 15
+  region.service.add(release("3.0", [1; 15]))
+  region.watch(90, it => expect not it.serving("1.0").is_empty())
+  expect region.service.is_ready("2.0") != region.service.is_ready("3.0")
+  before = region.indexes()
+  region.watch(90, it => expect it.indexes() == before)
+}
+
+test "an urgent release comes first once no mirror can serve the old one, until it's cleared" {
+  var region = launch(bare(), [with_old("ann"), with_old("bo"), with_old("cy")], 1, 0, true)
+  expect_ready(edit region)
+  region.mirrors[2].damage("1.0")
+  region.run(30)
+  expect region.serving("2.0") == [0, 1, 2]
+  region.service.mark("2.0", false)
+  region.watch(30, it => expect not it.serving("2.0").is_empty())
+  expect not region.serving("1.0").is_empty()
+}
+
+test "of a volunteer's two mirrors that check in at once, just one takes over the old release" {
+  with_server(() => {
+    var region = launch(:server, [with_old("ann"), with_old("ann"), with_old("bo")], 1, 0, true)
+    region.run(1)
+    region.service.set_needs(2, 0)
+    mirrors = region.mirrors[..2].map(it => copy it.machine)
+    reports = mirrors.map(it => json.encode(it.report(scenes.next_number(it.client))))
+    index_sizes = simulate(only: [], () => tasks.map_index(2, at => {
+      mirrors[at].client.post("/check-in", reports[at]).int_at("publish.releases.size")
+    }))
+
+    expect index_sizes.sorted() == [0, 1]
+  })
 }
