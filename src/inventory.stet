@@ -37,8 +37,9 @@ pub fn missing_files(held: Inventory, release: Release) -> List<File> {
 
   claim every file in release.files { is_intact(held, release.version, file) or result.has(file) }
 
+  folder = held.get(release.version)
   release.files.filter(file => {
-    found = held.get(release.version)?.get(file.name) else return true
+    found = folder?.get(file.name) else return true
     found.bytes != file.bytes or found.sha256 != file.sha256
   })
 }

@@ -15,7 +15,7 @@ pub type Priority = (Int, Int, Int)
 
 // A release as all of a region's mirrors find it.
 pub data Standing {
-  release: Release,
+  release: read Release,
   position: Int,
   is_launching: Bool,
   has_just_launched: Bool,

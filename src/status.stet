@@ -337,6 +337,7 @@ pub fn answer(
   mirror = report.resources()
   given = orders.decide(edit retention, report.number, mirror, assignment, now)
   progress = assignment.wanted.map(release => progress_on(release, before, report.files, now))
+  disk_used = inventory.bytes_used(report.files)
   status = Status {
     checked_in: now,
     latest: summarize(given.publish),
@@ -345,14 +346,14 @@ pub fn answer(
     names_no_index: report.published is none,
     retention,
     disk_bytes: report.disk_bytes,
-    disk_used: inventory.bytes_used(report.files),
+    disk_used,
     bandwidth_left: mirror.bandwidth_left - given.fetch.sum(fetch => fetch.file.bytes),
     downloads: report.downloads,
     preparing_since: Map.of(progress, it => (copy it.version, it.since)),
     most_files: Map.of(progress, it => (copy it.version, it.most_files)),
     outage: none,  // The caller knows the region.
     fetching: Set.of(given.fetch.map(fetch => copy fetch.release)),
-    clutter: clutter(report.files, assignment),
+    clutter: disk_used - usable_bytes(report.files, assignment),
     last_stuck: if before is some(was) and was.is_out_of_time(now) {
       now
     } else {
@@ -396,14 +397,13 @@ fn Status.index_named_by(self, report: Report) -> IndexSummary? {
   }
 }
 
-// The folders that aren't named for a release, and the stray files in those of the wanted ones.
-fn clutter(held: Inventory, assignment: Assignment) -> Int {
-  inventory.bytes_used(held)
-    - assignment.wanted.sum(
-      release => min(inventory.folder_size(held, release.version), release.size())
-    )
-    - assignment.postponed.sum(release => inventory.folder_size(held, release.version))
-    - assignment.unwanted.sum(version => inventory.folder_size(held, version))
+// What's in the releases' folders, apart from any stray files in those of the wanted ones.
+fn usable_bytes(held: Inventory, assignment: Assignment) -> Int {
+  assignment.wanted.sum(
+    release => min(inventory.folder_size(held, release.version), release.size())
+  )
+    + assignment.postponed.sum(release => inventory.folder_size(held, release.version))
+    + assignment.unwanted.sum(version => inventory.folder_size(held, version))
 }
 
 fn summarize(index: Index) -> IndexSummary {
