@@ -39,9 +39,10 @@ None.
   1. The region's most downloaded announced release, if no other mirror there counts for it, and this one has it in full and can afford a download. Or if this one is taking it over (see Handovers).
   2. Launching releases that are marked urgent, whatever the region already has. The one that was added last comes first, whatever its version or its demand.
   3. The region's most downloaded announced release, if no other mirror there counts for it, and this one can't serve it yet.
-  4. Launching releases for which the region's other mirrors have too few volunteers, and this one would add another.
+  4. Launching releases for which the region's other mirrors have too few volunteers, and this one would add another. Or for which it has handed over the most downloaded release.
   5. Others with a gap.
   6. The rest.
+- An urgent release never pushes the most downloaded one off its last mirror. But if no mirror there can serve that one, even for a damaged file, the urgent release comes first.
 - Full mirrors all make room for an urgent release at their next check-in, so for about a day they advertise neither it nor what they gave up.
 - An urgent mark stays until a maintainer clears it, even after the launch. A retired release keeps the one that it had.
 - A release has a gap if the region's other mirrors have too few volunteers and this one would add another, or if they can't afford its demand. A launch that lacks only bandwidth has an ordinary gap.
@@ -49,13 +50,13 @@ None.
   - If it lacks files, they all do. But if it's preparing the release too, it leaves out those that have never had as many files.
   - If it has them all, none does. But if it has already given the release up, it counts those that have been sent an index of it.
 - A mirror doesn't give up a copy in groups 1 to 5 for a release in groups 3 to 5, if others could fill that shortage by giving up only copies that rank lower. It ranks the release as if they were already preparing it. Of mirrors that tie, the first to check in takes it.
-- Each of those others must have checked in within six hours, rank the release as high, afford its fetch and a download, and not have been found out of time for any release in the last 30 days.
+- Each of those others must have checked in within six hours, rank the release as high, afford its fetch and a download, and in the last 30 days not have gone past its 48 hours for a release that it couldn't advertise.
 - Shortages are shared out one at a time, so where several need the same mirrors, a copy can move that a perfect plan would have left in place.
 - For two hours after a launch ends, a mirror that advertises that release puts it first in group 6, if any release is short of volunteers other than its own. Those others can then change over without leaving too few copies.
 - Demand is the last 30 days' downloads, as reported by the region's mirrors that are still checking in. While a release is launching, it's at least the region's `launch_downloads`.
 - When a region's disks are full, a less popular release may go unadvertised there, for a day or two while mirrors make room for another, or for good if there's no room for both.
 - A mirror also passes over a release whose missing files it couldn't afford along with those of the releases before it. It keeps what it has of that one if the room that's left would hold all of it.
-- While another release is launching, the last mirror that can serve the region's most downloaded announced release keeps the bandwidth for one download of it. It passes over any release that it could fetch only by spending that. At other times it holds nothing back, so a fetch can leave it unable to advertise that release.
+- While another release is launching, the last mirror that can serve the region's most downloaded announced release, or one that's taking it over, keeps the bandwidth for one download of it. It passes over any release that it could fetch only by spending that. At other times it holds nothing back, so a fetch can leave it unable to advertise that release.
 - A mirror that's waiting for room has its fetch subtracted from its bandwidth only once the fetch is ordered. So a launch that's only just covered can fall short a day later, and another mirror then changes over.
 - Stray files and oversized copies in a release's folder count toward its size. If it then doesn't fit, it's removed and fetched afresh.
 
@@ -68,7 +69,7 @@ None.
 
 **Outages**
 - A region has had an *outage* when none of its mirrors has checked in for two hours, whether or not the service was running.
-- For four hours after the check-in that ends one, releases are assigned as if each mirror that hasn't come back were as it was at its last check-in, downloads included. Mirrors that lack a release count on it for that. That leaves out one that had already been silent for six hours.
+- For four hours after the check-in that ends one, releases are assigned as if each mirror that hasn't come back were as it was at its last check-in, downloads included. That leaves out one that had already been silent for six hours. A mirror that has a release in full doesn't count on them for it, so one that was making room may go back to its old release, and have to wait another day.
 - If another outage begins in those four hours, those mirrors are waited for once more, but not a third time.
 - A mirror's first check-in ignores an outage. So do readiness, downloads and `GET /gaps`.
 
