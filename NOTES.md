@@ -1,28 +1,21 @@
 # Notes
 
-## Open questions
-None.
-
 ## Rules that must always hold
 1. No mirror is told to publish an index that names a file it lacks, or has a damaged copy of.
-2. No mirror is told to remove a file until every index that mentioned it has expired.
+2. No mirror is told to remove a file until every index that mentioned it has expired, even to make room for a launch or a handover.
 3. Mirrors run by the same volunteer count as one toward a region's independent coverage.
-4. A release is announced only when every region has enough volunteers and bandwidth serving it.
+4. A release, urgent or not, is announced only when every region has enough volunteers and bandwidth serving it. A mirror that's only preparing it never counts toward readiness.
 5. No mirror is told to fetch more than its disk, or what's left of its monthly bandwidth, can take.
 6. A release's files never change once it has been added, and its stage never goes back.
-7. Only maintainers manage regions, volunteers, mirrors and releases, and a mirror speaks only for itself.
-8. A mirror that's only preparing a release never counts toward readiness or an announcement.
-9. A launch never pushes a region's most downloaded announced release off the last mirror that serves it.
-10. Making room for a launch removes no file that a valid index names.
-11. A downloader is sent only to a mirror that serves the announced release, or to its source.
-12. Between two of a mirror's check-ins, barring a restart, it's never sent more bytes of downloads than it had left, however many people ask at once.
-13. No call to a download route changes readiness or a mirror's orders, or shows a volunteer's name or contact.
-14. Setting or clearing the urgent mark of a release that isn't launching changes no mirror's orders.
-15. An urgent release needs the same coverage as any other before it can be announced.
-16. Only maintainers can set the urgent mark, and no reply to a mirror or a downloader includes it.
-17. An outage alone never makes a settled region remove or fetch a file, if its mirrors all come back within an hour of each other.
-18. A mirror that keeps gaining a release's files is never treated as stuck.
-19. No handover leaves a region's most downloaded release unserved, or removes a file that a valid index names.
+7. Only maintainers manage regions, volunteers, mirrors, releases and urgent marks, and a mirror speaks only for itself.
+8. A launch never pushes a region's favorite off the last mirror that serves it, and no handover leaves the favorite unserved.
+9. A downloader is sent only to a mirror that serves the announced release, or to its source.
+10. Between two of a mirror's check-ins, barring a restart, it's never sent more bytes of downloads than it had left, however many people ask at once.
+11. No call to a download route changes readiness or a mirror's orders, or shows a volunteer's name or contact.
+12. Setting or clearing the urgent mark of a release that isn't launching changes no mirror's orders.
+13. No reply to a mirror or a downloader includes an urgent mark.
+14. An outage alone never makes a settled region remove or fetch a file, if its mirrors all come back within an hour of each other.
+15. A mirror that keeps gaining a release's files is never treated as stuck.
 
 ## Other rules
 **Who is believed**
