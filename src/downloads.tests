@@ -191,6 +191,24 @@ test "downloads use up the region's mirrors, then the others, and then go to the
   })
 }
 
+test "a HEAD request is charged like any other" {
+  with_server(() => {
+    _ = put_region("eu")
+    _ = post_release(samples.release("1.0"))
+    mirror = add_mirror("m")
+    _ = put_url("m", "https://m.example/")
+    serve(mirror, [samples.release("1.0")], bandwidth: 25)
+    announce("1.0")
+    for _ in 0..2 {
+      reply = anonymous().call("HEAD", "/download/1.0/f0", "")
+      expect reply.status() == 302 and reply.header("location") == "https://m.example/1.0/f0"
+    }
+
+    expect maintainer().get("/mirrors").int_at("mirrors.0.charged") == 20
+    expect get("1.0/f0").header("location") == "https://example.org/1.0/f0"
+  })
+}
+
 test "an accepted check-in clears a mirror's charges, and a refused one or an edit doesn't" {
   with_fleet(fleet => {
     use_up_bandwidth()

@@ -74,6 +74,29 @@ test "mirrors are listed in pages, each with its last check-in" {
   })
 }
 
+test "a page has 1 to 200 mirrors" {
+  with_server(() => {
+    statuses = [0, 1, 200, 201].map(limit => maintainer().get("/mirrors?limit={limit}").status())
+    expect statuses == [400, 200, 200, 400]
+  })
+}
+
+test "a correction is refused for an unknown mirror, then volunteer, then region" {
+  with_server(() => {
+    _ = put_region("eu")
+    _ = add_mirror("m")
+    both_unknown = `{"volunteer":"nobody","region":"mars"}`
+    expect maintainer().put("/mirrors/other", both_unknown).status() == 404
+    for (body, code) in [
+      (both_unknown, "unknown_volunteer"),
+      (`{"volunteer":"ann","region":"mars"}`, "unknown_region"),
+    ] {
+      refused = maintainer().put("/mirrors/m", body)
+      expect refused.status() == 400 and refused.text_at("error") == code
+    }
+  })
+}
+
 const address = "https://e1.example/pub/"
 
 test "an address belongs to one mirror, until it's cleared or the mirror is removed" {

@@ -1,7 +1,8 @@
 // Regions whose mirrors all lose touch with the service.
 import server/scenarios { kill, start }
 import ./layouts { Layout, one_release_each }
-import ./rounds { Rounds }
+import ./rounds { Rounds, Start }
+import ./samples { release }
 import ./scenes { maintainer, with_server }
 import ./service { bare }
 
@@ -98,4 +99,25 @@ test "a mirror that doesn't come back is replaced, even if the others check in o
   }
 
   expect region.serving("r0").size == 1
+}
+
+test "a new mirror's first check-in doesn't count on mirrors that an outage has cut off" {
+  (silence, expected) = each((24h, "r1"), (0h, "r0"))
+  with_server(() => {
+    (first, second) = (release("r0"), release("r1"))
+    var region = Rounds(
+      :server,
+      [first, second],
+      [
+        Start { volunteer: "ann", releases: [first], downloads: [("r0", 100)] },
+        Start { volunteer: "bo", releases: [second], downloads: [("r1", 50)] },
+      ],
+    )
+
+    region.service.wait(silence)
+    var report = scenes.report(1, [], disk_bytes: 10)
+    report.downloads = Map.of_pairs([("r1", 1)])
+    given = region.service.check_in("new", region.service.add_mirror("new", "cy"), report)
+    expect given.fetch.map(fetch => fetch.release) == [expected]
+  })
 }
