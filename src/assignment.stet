@@ -180,7 +180,8 @@ fn Neighborhood.is_alone_with(self, release: Release, held: Inventory, now: Mome
   claim if inventory.is_complete(held, release) and not result {
     any other in @others {
       coverage.serves(other.status, release, now)
-        or (not @advertises(release) and coverage.is_about_to_serve(other.status, release, now))
+        or (not @was_sent(release.version)
+          and coverage.is_about_to_serve(other.status, release, now))
     }
   }
 
@@ -346,14 +347,13 @@ pub fn Neighborhood.is_assigned(self, version: Str) -> Bool {
   @own is some(own) and own.status.is_assigned(version)
 }
 
-// The release was in the last index that the mirror was sent.
-pub fn Neighborhood.advertises(self, release: Release) -> Bool {
-  @own is some(own) and own.status.latest.versions.has(release.version)
+pub fn Neighborhood.was_sent(self, version: Str) -> Bool {
+  @own is some(own) and own.status.was_sent(version)
 }
 
 // Older data has indexes but no assignments.
 fn Neighborhood.has_given_up(self, release: Release) -> Bool {
-  @own is not none and not @is_assigned(release.version) and not @advertises(release)
+  @own is not none and not @is_assigned(release.version) and not @was_sent(release.version)
 }
 
 // The disk that would be free if the mirror had these releases, and no other known ones.

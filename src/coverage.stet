@@ -48,7 +48,7 @@ pub fn measure(members: [Member], release: Release, now: Moment) -> Coverage {
     }
   })
 
-  add_up(members, release, member => member.status.advertises(release.version, now))
+  add_up(members, release, (member, size) => member.status.serves(release.version, size, now))
 }
 
 // A mirror is preparing a release if it has been heard from in the last six hours, was assigned
@@ -85,10 +85,10 @@ pub fn forecast(members: [Member], release: Release, now: Moment, min_files: Int
     }
   })
 
-  add_up(members, release, member => {
+  add_up(members, release, (member, size) => {
     at = member.as_of(now)
-    member.status.advertises(release.version, at)
-      or (member.status.is_working_on(release.version, at)
+    member.status.serves(release.version, size, at)
+      or (member.status.prepares(release.version, size, at)
         and (min_files == 0 or member.status.best_count(release.version) >= min_files))
   })
 }
@@ -107,18 +107,23 @@ pub fn imminent(members: [Member], release: Release, now: Moment) -> Coverage {
     }
   }
 
-  add_up(members, release, member => {
-    member.status.advertises(release.version, now)
-      or (member.status.is_working_on(release.version, now)
-        and member.status.latest.versions.has(release.version))
+  add_up(members, release, (member, size) => {
+    member.status.serves(release.version, size, now)
+      or (member.status.prepares(release.version, size, now)
+        and member.status.was_sent(release.version))
   })
 }
 
-fn add_up(members: [Member], release: Release, counts: fn(Member) -> Bool) -> Coverage {
+// `counts` is given the release's download size.
+fn add_up(
+  members: [Member],
+  release: Release,
+  counts: fn(Member, PositiveFileSize) -> Bool,
+) -> Coverage {
   size = release.download_size()
   var coverage = Coverage {}
   for member in members {
-    if counts(member) and member.status.bandwidth_left >= size {
+    if counts(member, size) {
       coverage.volunteers.add(member.volunteer)
       coverage.mirrors += 1
       coverage.downloads += member.status.bandwidth_left / size
@@ -126,6 +131,10 @@ fn add_up(members: [Member], release: Release, counts: fn(Member) -> Bool) -> Co
   }
 
   coverage
+}
+
+pub fn Region.has_enough(self, volunteers: Int, downloads: Int) -> Bool {
+  volunteers >= @min_volunteers and downloads >= @launch_downloads
 }
 
 pub fn Region.is_covered_by(self, coverage: Coverage) -> Bool {
@@ -136,5 +145,5 @@ pub fn Region.is_covered_by(self, coverage: Coverage) -> Bool {
     }
   }
 
-  coverage.volunteers.size >= @min_volunteers and coverage.downloads >= @launch_downloads
+  @has_enough(coverage.volunteers.size, coverage.downloads)
 }

@@ -142,7 +142,7 @@ fn choose(state: State, region: Str?, wanted: Download, now: Moment) -> Outlet? 
 
   download_size = wanted.release.download_size()
   serving = outlets.find(state, region).filter(outlet => {
-    outlet.serves(wanted.release.version, download_size, now)
+    outlet.status.serves(wanted.release.version, download_size, now)
       and not wanted.avoided.has(outlet.volunteer)
   })
 

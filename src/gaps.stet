@@ -67,7 +67,7 @@ fn served_in(state: State, region: Str, releases: [Release], now: Moment) -> Set
   var versions = Set<Text>()
   for release in releases {
     download_size = release.download_size()
-    if local.any(outlet => outlet.serves(release.version, download_size, now)) {
+    if local.any(outlet => outlet.status.serves(release.version, download_size, now)) {
       versions.add(release.version)
     }
   }

@@ -59,9 +59,7 @@ pub fn plan(
 fn sole_carrier(place: Neighborhood, favorite: Release, mirror: Resources, now: Moment) -> Member? {
   if place.cover(favorite, mirror.held, now).mirrors != 1 { return none }
   size = favorite.download_size()
-  place.others.first_where(
-    other => other.status.advertises(favorite.version, now) and other.status.bandwidth_left >= size
-  )
+  place.others.first_where(other => other.status.serves(favorite.version, size, now))
 }
 
 // Which of two mirrors blocks the first launch that just one of them does.
@@ -118,10 +116,7 @@ fn find_blockers(
     if not tally.is_enough_for(place.region) { continue }
     for at, member in members {
       rest = tally.without(at, member.volunteer)
-      if rest.volunteers >= place.region.min_volunteers
-          and rest.downloads >= place.region.launch_downloads {
-        continue
-      }
+      if place.region.has_enough(rest.volunteers, rest.downloads) { continue }
 
       needed_room = if member.status.is_assigned(version) { 0 } else { size }
       if room[at] < needed_room or bandwidths[at] < reserved {

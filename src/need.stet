@@ -91,7 +91,7 @@ pub fn own_needs(
     } else if usual is :spare_copy
         and needs_other_volunteers
         and standing.has_just_launched
-        and place.advertises(release) {
+        and place.was_sent(release.version) {
       :reserve
     } else {
       usual
@@ -115,7 +115,7 @@ pub fn Tally.new(members: [Member], take downloads: List<Int>) -> Tally {
 }
 
 pub fn Tally.is_enough_for(self, region: Region) -> Bool {
-  @by_volunteer.size >= region.min_volunteers and @total >= region.launch_downloads
+  region.has_enough(@by_volunteer.size, @total)
 }
 
 pub fn Tally.without(self, member: Int, volunteer: Str) -> Rest {

@@ -1,5 +1,5 @@
 // The mirrors that a downloader can be sent to.
-import ./catalog { PositiveFileSize, Source }
+import ./catalog { Source }
 import ./charges { Budget }
 import ./state { State }
 import ./status { Status }
@@ -45,9 +45,4 @@ pub fn find(state: State, region: Str?) -> List<Outlet> {
     status = try state.statuses.get(name)
     Outlet { name, volunteer: mirror.volunteer, url, budget: mirror.budget(name, status), status }
   })
-}
-
-// Whether it counts for a release as in readiness. `download_size` is that release's.
-pub fn Outlet.serves(self, version: Str, download_size: PositiveFileSize, now: Moment) -> Bool {
-  @status.advertises(version, now) and @status.bandwidth_left >= download_size
 }

@@ -179,7 +179,7 @@ fn others_shelves(
     (size, download_size, is_favorite) =
       (release.size(), release.download_size(), release == duty.favorite)
     servers = Tally(members, members.map(member => {
-      if member.status.advertises(release.version, now) {
+      if member.status.serves(release.version, download_size, now) {
         member.status.bandwidth_left / download_size
       } else {
         0

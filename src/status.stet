@@ -1,7 +1,7 @@
 // What a mirror reports when it checks in, and what's remembered of it until the next time.
 import json { Json }
 import server/store
-import ./catalog { Release }
+import ./catalog { PositiveFileSize, Release }
 import ./inventory { Inventory, is_intact }
 import ./orders { Assignment, Orders, Resources }
 import ./outage { Outage }
@@ -113,13 +113,29 @@ fn Status.named_index(self) -> Bool {
   @published is not none or (@unknown_number is not none and not @names_no_index)
 }
 
+// The release is in the last index that the mirror was sent, which it may not have published yet.
+pub fn Status.was_sent(self, version: Str) -> Bool { @latest.versions.has(version) }
+
 // Clients can find this release on the mirror now, and still will once it has followed its orders.
 pub fn Status.advertises(self, version: Str, now: Moment) -> Bool {
   @is_live(now)
-    and @latest.versions.has(version)
+    and @was_sent(version)
     and @published is some(index)
     and now < index.expires
     and index.versions.has(version)
+}
+
+// Here and below, `download_size` is the release's. Callers work it out once for all their mirrors.
+pub fn Status.can_afford(self, download_size: PositiveFileSize) -> Bool {
+  @bandwidth_left >= download_size
+}
+
+pub fn Status.serves(self, version: Str, download_size: PositiveFileSize, now: Moment) -> Bool {
+  @advertises(version, now) and @can_afford(download_size)
+}
+
+pub fn Status.prepares(self, version: Str, download_size: PositiveFileSize, now: Moment) -> Bool {
+  @is_working_on(version, now) and @can_afford(download_size)
 }
 
 pub fn Status.is_assigned(self, version: Str) -> Bool { @preparing_since.has(version) }
@@ -135,7 +151,7 @@ pub fn Status.best_count(self, version: Str) -> Int { @most_files.get(version) e
 // The mirror was serving the release at its last check-in, or would have been if the newest index
 // that it could have hadn't expired, as it does in an outage.
 fn Status.was_serving(self, version: Str) -> Bool {
-  @latest.versions.has(version)
+  @was_sent(version)
     and @published is some(index)
     and index.versions.has(version)
     and (@checked_in < index.expires or index.number == @latest.number - 1)
@@ -170,7 +186,7 @@ pub fn Status.is_dependable(self, now: Moment) -> Bool {
 
 fn Status.is_out_of_time(self, now: Moment) -> Bool {
   @preparing_since.any(
-    (version, since) => now >= since + max_preparation and not @latest.versions.has(version)
+    (version, since) => now >= since + max_preparation and not @was_sent(version)
   )
 }
 
@@ -179,7 +195,7 @@ pub fn Status.capacity(self) -> Int { @disk_bytes - @clutter }
 
 // `bandwidth_left` already allows for fetching this release.
 pub fn Status.has_paid_for(self, version: Str) -> Bool {
-  @latest.versions.has(version) or @fetching.has(version)
+  @was_sent(version) or @fetching.has(version)
 }
 
 pub fn next_number(status: Status?) -> Int { (status?.latest.number else 0) + 1 }
