@@ -38,6 +38,24 @@ pub type Stage = upcoming | announced(Moment) | retired
 // that's sent to mirrors.
 pub data Listing { release: Release, stage: Stage, position: Int, urgent: Bool = false }
 
+const launch_period = 24h * 7
+
+pub fn Listing.is_launching(self, now: Moment) -> Bool {
+  match @stage {
+    :upcoming => true
+    :announced(at) => now < at + launch_period
+    :retired => false
+  }
+}
+
+// The mark has no effect once the launch is over.
+pub fn Listing.is_urgent(self, now: Moment) -> Bool {
+  claim result
+    == (@urgent and (@stage is :upcoming or (@stage is :announced(at) and now < at + 168h)))
+
+  @urgent and @is_launching(now)
+}
+
 fn has_distinct_names(files: [File]) -> Bool {
   Set.of(files.map(file => file.name.lower_ascii())).size == files.size
 }

@@ -5,7 +5,9 @@ import server/http { Request, Response, SignedIn }
 import server/rules
 import server/verbs { Verbs }
 import ./access
-import ./assignment { Duty, Neighborhood }
+import ./assignment { Duty }
+import ./assignment/disk
+import ./assignment/neighborhood { Neighborhood }
 import ./coverage { Member }
 import ./inventory { is_intact }
 import ./orders { Assignment, Orders }
@@ -113,12 +115,7 @@ pub fn check_in(
     if duty.favorite is some(favorite)
         and (duty.is_alone or duty.handover.takes_over)
         and report.resources().can_serve(favorite)
-        and assignment.can_add(
-          report.resources(),
-          known_versions(old state, report),
-          [],
-          favorite,
-        ) {
+        and disk.can_add(report.resources(), known_versions(old state, report), [], favorite) {
       result.publish.releases.has(favorite)
         and (saved.bandwidth_left >= favorite.download_size()
           or not assignment.is_another_launching(favorite, listings, now))
@@ -180,7 +177,7 @@ fn assign(state: State, name: Str, report: Report, now: Moment) -> Assignment {
     if state.releases.row(version) is some(listing) and listing.stage is not :retired {
       duty = duty_of(state, name, report, now)
       result.wanted.has(listing.release)
-        or not assignment.can_add(
+        or not disk.can_add(
           assignment.budget(report.resources(), state.active_releases(), duty, now),
           known_versions(state, report),
           result.wanted,
@@ -198,7 +195,7 @@ fn assign(state: State, name: Str, report: Report, now: Moment) -> Assignment {
   // does one that's taking it over.
   claim if duty_of(state, name, report, now).favorite is some(favorite)
       and duty_of(state, name, report, now).puts_first(favorite, report.resources())
-      and assignment.can_add(report.resources(), known_versions(state, report), [], favorite) {
+      and disk.can_add(report.resources(), known_versions(state, report), [], favorite) {
     traffic = result.wanted.sum(release => orders.traffic_for(report.files, release))
     result.wanted.has(favorite)
       and (traffic + favorite.download_size() <= report.resources().bandwidth_left
@@ -208,8 +205,8 @@ fn assign(state: State, name: Str, report: Report, now: Moment) -> Assignment {
   // An urgent release is passed over only if it doesn't fit beside those that may come before it.
   claim every listing in state.active_releases() {
     duty = duty_of(state, name, report, now)
-    if assignment.is_urgent(listing, now) and not result.wanted.has(listing.release) {
-      assignment.is_crowded_out(
+    if listing.is_urgent(now) and not result.wanted.has(listing.release) {
+      disk.is_crowded_out(
         assignment.budget(report.resources(), state.active_releases(), duty, now),
         known_versions(state, report),
         result.wanted,
@@ -219,22 +216,22 @@ fn assign(state: State, name: Str, report: Report, now: Moment) -> Assignment {
     }
   }
 
-  place = neighborhood(state, name, report, now)
+  place = neighborhood_of(state, name, report, now)
   listings = state.active_releases()
   mirror = report.resources()
-  duty = place.duty(mirror, listings, now)
+  duty = Duty(place, mirror, listings, now)
   ranked = assignment.rank(place, mirror, listings, duty, now)
   budget = assignment.budget(mirror, listings, duty, now)
   known = known_versions(state, report)
   spec order = ranked
-  chosen = assignment.fill_disk(budget, ranked, known)
+  chosen = disk.fill_disk(budget, ranked, known)
   prove every listing in listings {
     rivals = assignment.may_precede(listing, report.resources(), listings, duty, now)
-    if assignment.is_urgent(listing, now) and not chosen.wanted.has(listing.release) {
-      assignment.is_crowded_out(budget, known, chosen.wanted, listing.release, rivals)
+    if listing.is_urgent(now) and not chosen.wanted.has(listing.release) {
+      disk.is_crowded_out(budget, known, chosen.wanted, listing.release, rivals)
     }
   } by {
-    assignment.only_rivals_crowd_out(
+    disk.only_rivals_crowd_out(
       budget,
       known,
       chosen.wanted,
@@ -249,14 +246,14 @@ fn assign(state: State, name: Str, report: Report, now: Moment) -> Assignment {
 
 // Only claims use this.
 fn duty_of(state: State, name: Str, report: Report, now: Moment) -> Duty {
-  neighborhood(state, name, report, now).duty(report.resources(), state.active_releases(), now)
+  Duty(neighborhood_of(state, name, report, now), report.resources(), state.active_releases(), now)
 }
 
 fn registration(state: State, name: Str) -> Mirror {
   state.mirrors.get(name) else panic("check_caller has found this mirror's key")
 }
 
-fn neighborhood(state: State, name: Str, report: Report, now: Moment) -> Neighborhood {
+fn neighborhood_of(state: State, name: Str, report: Report, now: Moment) -> Neighborhood {
   mirror = registration(state, name)
   var members = readiness.members(state, mirror.region)
 

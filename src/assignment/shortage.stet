@@ -1,11 +1,13 @@
 // Which mirror should fill a shortage. If it were whichever checked in first, what that one gave up
 // would be the next shortage, and so on through the region.
-import ./assignment { Duty, Neighborhood }
-import ./coverage { Member }
-import ./inventory
-import ./need { Need, Priority, Rest, Standing, Tally, own_needs }
-import ./orders { Resources }
-import ./catalog
+import ../assignment { Duty }
+import ./neighborhood { Neighborhood }
+import ./standing { Standing }
+import ../coverage { Member }
+import ../inventory
+import ./need { Need, Priority, Rest, Tally, own_needs, priority_of, usual_need }
+import ../orders { Resources }
+import ../catalog
 
 // The copies that a region needs on one mirror, with their sizes and the most pressing first, and
 // the disk and the bandwidth that they leave.
@@ -64,7 +66,7 @@ pub fn priorities(
     entry.1 == at
       and if duty.puts_first(listing.release, mirror) {
         entry.0.0 == Int(Need.only_copy)
-      } else if assignment.is_urgent(listing, now) {
+      } else if listing.is_urgent(now) {
         entry.0 == (Int(Need.urgent), 0, -listing.position)
       } else {
         entry.0.0 > Int(Need.urgent)
@@ -85,9 +87,9 @@ pub fn priorities(
     if needs[at] is :only_copy | :urgent
         or place.is_assigned(release.version)
         or inventory.is_complete(mirror.held, release) {
-      copies.push((standing.priority(needs[at]), release.size()))
+      copies.push((priority_of(standing, needs[at]), release.size()))
     } else {
-      shortages.push((standing.priority(needs[at]), at))
+      shortages.push((priority_of(standing, needs[at]), at))
     }
   }
 
@@ -108,12 +110,12 @@ pub fn priorities(
     }
 
     if left[at] is not :spare_copy
-        and own_shelf.loss(size, standing.priority(left[at])) is not none {
+        and own_shelf.loss(size, priority_of(standing, left[at])) is not none {
       own_shelf.add(size)
     }
   }
 
-  List.filled_by(standings.size, at => (standings[at].priority(left[at]), at))
+  List.filled_by(standings.size, at => (priority_of(standings[at], left[at]), at))
 }
 
 // Adds the release to the shelves of the mirrors that would take it at their next check-in for less
@@ -148,14 +150,14 @@ fn enlist_others(
     theirs = if left is :missing_favorite {
       left
     } else {
-      standing.need(place.region, Rest(found, volunteer))
+      usual_need(standing, place.region, Rest(found, volunteer))
     }
 
-    if Int(theirs) > Int(left) or standing.priority(theirs) > loss { continue }
+    if Int(theirs) > Int(left) or priority_of(standing, theirs) > loss { continue }
     shelves[at].add(size)
     found.volunteers.add(volunteer)
     found.downloads += shelves[at].bandwidth / download_size
-    still = standing.need(place.region, Rest(found, place.volunteer))
+    still = usual_need(standing, place.region, Rest(found, place.volunteer))
     if Int(still) > Int(left) { left = still }
     if left is :spare_copy { break }
   }
@@ -198,11 +200,11 @@ fn others_shelves(
       } else if blockers is some(names) and names.has(other.name) {
         :launch
       } else {
-        standing.need(place.region, rest)
+        usual_need(standing, place.region, rest)
       }
 
       if need is :spare_copy { continue }
-      copies[at].push((standing.priority(need), size))
+      copies[at].push((priority_of(standing, need), size))
       if need is :only_copy { bandwidths[at] -= download_size }
       if not other.status.has_paid_for(release.version) { bandwidths[at] -= size }
     }

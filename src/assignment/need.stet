@@ -1,8 +1,9 @@
 // How much a region needs one of its mirrors to carry a release.
-import ./assignment { Duty, Neighborhood }
-import ./catalog { Release }
-import ./coverage { Coverage, Member, Region }
-import ./orders { Resources }
+import ../assignment { Duty }
+import ./neighborhood { Neighborhood }
+import ./standing { Standing }
+import ../coverage { Coverage, Member, Region }
+import ../orders { Resources }
 
 // Most pressing first. A favorite for which a mirror can count on no other is the `only_copy` if it
 // can serve it, and otherwise a `missing_favorite`. An urgent release comes between them, since no
@@ -13,18 +14,8 @@ pub type Need = only_copy | urgent | missing_favorite | launch | gap | reserve |
 // The release with the lowest comes first.
 pub type Priority = (Int, Int, Int)
 
-// A release as all of a region's mirrors find it.
-pub data Standing {
-  release: read Release,
-  position: Int,
-  is_launching: Bool,
-  has_just_launched: Bool,
-  is_urgent: Bool,
-  demand: Int,
-}
-
-pub fn Standing.priority(self, need: Need) -> Priority {
-  (Int(need), if need is :urgent { 0 } else { -@demand }, -@position)
+pub fn priority_of(standing: Standing, need: Need) -> Priority {
+  (Int(need), if need is :urgent { 0 } else { -standing.demand }, -standing.position)
 }
 
 // What the rest of a region does for a release. `has_own` is whether the mirror's own volunteer is
@@ -40,12 +31,12 @@ pub fn Rest.new(found: Coverage, volunteer: Str) -> Rest {
 }
 
 // This leaves aside whether the release is urgent or the favorite.
-pub fn Standing.need(self, region: Region, rest: Rest) -> Need {
+pub fn usual_need(standing: Standing, region: Region, rest: Rest) -> Need {
   claim result is :launch | :gap | :spare_copy
 
   adds_independence = rest.volunteers < region.min_volunteers and not rest.has_own
-  if adds_independence and @is_launching { return :launch }
-  if adds_independence or rest.downloads < @demand { :gap } else { :spare_copy }
+  if adds_independence and standing.is_launching { return :launch }
+  if adds_independence or rest.downloads < standing.demand { :gap } else { :spare_copy }
 }
 
 // Only the favorite's last copy and urgent releases have their two needs.
@@ -79,7 +70,7 @@ pub fn own_needs(
   List.filled_by(standings.size, at => {
     standing = standings[at]
     release = standing.release
-    usual = standing.need(place.region, rests[at])
+    usual = usual_need(standing, place.region, rests[at])
     if duty.puts_first(release, mirror) {
       Need.only_copy
     } else if standing.is_urgent {

@@ -1,10 +1,10 @@
 // Moves a region's favorite release off its last mirror, if an upcoming release needs that mirror.
-import ./assignment { Neighborhood }
-import ./catalog { Release }
-import ./coverage { Member }
-import ./inventory
+import ./neighborhood { Neighborhood }
+import ../catalog { Release }
+import ../coverage { Member }
+import ../inventory
 import ./need { Tally }
-import ./orders { Resources }
+import ../orders { Resources }
 
 // A release that's launching.
 pub data Launch { release: Release, position: Int, is_upcoming: Bool, is_urgent: Bool }

@@ -2,11 +2,11 @@
 import json
 import tasks
 import server/scenarios
-import ./rounds { Rounds, Start }
-import ./samples { release }
-import ./scenes { with_server }
-import ./service { Service, bare }
-import ./values { Downloads }
+import ../rounds { Rounds, Start }
+import ../samples { release }
+import ../scenes { with_server }
+import ../service { Service, bare }
+import ../values { Downloads }
 
 with scenarios
 
