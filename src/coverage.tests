@@ -22,7 +22,7 @@ fn stuck(check_ins: [(Duration, Task)], bandwidth: Allowance = 100) -> Member {
     var assignment = Assignment { wanted: [], unwanted: [] }
     if task is :wanted { assignment.wanted.push(new_release) }
     if task is :postponed { assignment.postponed.push(new_release) }
-    saved = status.answer(saved, report, assignment, start_time + delay, delay).0
+    saved = status.answer(saved, report, assignment, none, start_time + delay, delay).0
   }
 
   Member { name: "m", volunteer: "ann", status: Frozen.of(saved else panic("it has checked in")) }
@@ -72,7 +72,8 @@ test "a mirror is stuck just when it has gone 48 hours without more files than i
       files: Map.of_pairs([("new", samples.folder_of(whole.files[..count]))]),
     }
 
-    (after, _) = status.answer(saved, report, Assignment { wanted: [whole], unwanted: [] }, now, 0s)
+    (after, _) =
+      status.answer(saved, report, Assignment { wanted: [whole], unwanted: [] }, none, now, 0s)
     saved = after
     member = Member { name: "m", volunteer: "ann", status: Frozen.of(after) }
     expect forecast([member], whole, now).volunteers.has("ann") == (now < last_gain + 48h)

@@ -15,7 +15,7 @@ fn new_status() -> Status {
     files: Map(),
   }
 
-  status.answer(none, report, Assignment { wanted: [], unwanted: [] }, start_time, 0s).0
+  status.answer(none, report, Assignment { wanted: [], unwanted: [] }, none, start_time, 0s).0
 }
 
 // Returns whether the rules let this caller make the edit, when release 1.0 is at this stage.

@@ -281,11 +281,13 @@ pub spec fn confirms_record(report: Report, before: Status?) -> Bool {
     and (report.may_name(was.latest) or (was.published is some(index) and report.may_name(index)))
 }
 
-// Answers a report. `before` is none at a mirror's first check-in.
+// Answers a report. `before` is none at a mirror's first check-in, and `outage` is the one that its
+// region is coming back from.
 pub fn answer(
   before: Status?,
   report: Report,
   assignment: Assignment,
+  outage: Outage?,
   now: Moment,
   uptime: Uptime,
 ) -> (Status, Orders) {
@@ -367,7 +369,7 @@ pub fn answer(
     downloads: report.downloads,
     preparing_since: Map.of(progress, it => (copy it.version, it.since)),
     most_files: Map.of(progress, it => (copy it.version, it.most_files)),
-    outage: none,  // The caller knows the region.
+    outage,
     fetching: Set.of(given.fetch.map(fetch => copy fetch.release)),
     clutter: disk_used - usable_bytes(report.files, assignment),
     last_stuck: if before is some(was) and was.is_out_of_time(now) {
@@ -386,14 +388,15 @@ pub proof fn holds_after_last_index(
   before: Status?,
   reports: (Report, Report),
   assignments: (Assignment, Assignment),
+  outages: (Outage?, Outage?),
   times: (Moment, Moment),
   uptimes: (Uptime, Uptime),
 ) {
   require reports.0.published is not none, reports.1.published is none
 
   claim every version: Text {
-    (naming, _) = answer(before, reports.0, assignments.0, times.0, uptimes.0)
-    (stopped, _) = answer(naming, reports.1, assignments.1, times.1, uptimes.1)
+    (naming, _) = answer(before, reports.0, assignments.0, outages.0, times.0, uptimes.0)
+    (stopped, _) = answer(naming, reports.1, assignments.1, outages.1, times.1, uptimes.1)
     every at: Moment {
       if times.1 <= at < times.1 + 25h { stopped.retention.keeps(version, at) }
     }

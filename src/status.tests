@@ -48,7 +48,7 @@ test "whichever backups are restored, a file outlasts every index that the mirro
       Assignment { wanted: [], unwanted: ["a"] }
     }
 
-    (after, given) = answer(saved, report, assignment, now, now - started)
+    (after, given) = answer(saved, report, assignment, none, now, now - started)
     expect given.remove.is_empty() or now >= needed_until
     saved = after
     backups.push(saved)

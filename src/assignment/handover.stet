@@ -1,13 +1,11 @@
 // Moves a region's favorite release off its last mirror, if an upcoming release needs that mirror.
 import ./neighborhood { Neighborhood }
+import ./standing { Standing }
 import ../catalog { Release }
 import ../coverage { Member }
 import ../inventory
 import ./need { Tally }
 import ../orders { Resources }
-
-// A release that's launching.
-pub data Launch { release: Release, position: Int, is_upcoming: Bool, is_urgent: Bool }
 
 // `blockers` has upcoming versions, most pressing first. Each has the mirrors that it can't be
 // ready without, and that couldn't carry it beside the favorite.
@@ -24,17 +22,17 @@ pub fn plan(
   place: Neighborhood,
   mirror: Resources,
   favorite: Release,
-  launches: [Launch],
+  standings: [Standing],
   now: Moment,
 ) -> Handover {
   claim if result.takes_over {
-    (any launch in launches { launch.is_upcoming })
+    (any standing in standings { standing.stage is :upcoming })
       and (any other in place.others { other.status.advertises(favorite.version, now) })
       and orders.traffic_for(mirror.held, favorite) + favorite.download_size()
         <= mirror.bandwidth_left
   }
 
-  blockers = find_blockers(place, favorite, launches, now)
+  blockers = find_blockers(place, favorite, standings, now)
   last = sole_carrier(place, favorite, mirror, now)
 
   // Both mirrors go by the first launch that tells them apart, so they never hand it back and
@@ -83,20 +81,19 @@ fn can_carry(place: Neighborhood, mirror: Resources, release: Release) -> Bool {
 fn find_blockers(
   place: Neighborhood,
   favorite: Release,
-  launches: [Launch],
+  standings: [Standing],
   now: Moment,
 ) -> Map<Text, Set<Text>> {
-  claim result.is_empty() or any launch in launches { launch.is_upcoming }
+  claim result.is_empty() or any standing in standings { standing.stage is :upcoming }
 
   var blockers = Map<Text, Set<Text>>()
-  if not launches.any(launch => launch.is_upcoming) { return blockers }
+  upcoming = standings.filter(standing => standing.stage is :upcoming)
+  if upcoming.is_empty() { return blockers }
 
   members = place.members()
-  sizes = launches.filter_map(it => if it.release.version == favorite.version {
-    none
-  } else {
-    (copy it.release.version, it.release.size())
-  })
+  sizes = standings
+    .filter(it => it.is_launching and it.release.version != favorite.version)
+    .map(it => (copy it.release.version, it.release.size()))
 
   // The disk that each would have left, with the favorite and the launches that it's assigned.
   room = members.map(member => {
@@ -106,9 +103,7 @@ fn find_blockers(
   })
 
   reserved = favorite.download_size()
-  for launch in launches
-      .filter(it => it.is_upcoming)
-      .sorted_by(it => (not it.is_urgent, -it.position)) {
+  for launch in upcoming.sorted_by(it => (not it.is_urgent, -it.position)) {
     (version, size, download_size) =
       (launch.release.version, launch.release.size(), launch.release.download_size())
     bandwidths = members.map(member => bandwidth_with(member, version, size, now))

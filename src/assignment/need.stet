@@ -1,5 +1,5 @@
 // How much a region needs one of its mirrors to carry a release.
-import ../assignment { Duty }
+import ./favorite { Duty }
 import ./neighborhood { Neighborhood }
 import ./standing { Standing }
 import ../coverage { Coverage, Member, Region }
@@ -39,8 +39,14 @@ pub fn usual_need(standing: Standing, region: Region, rest: Rest) -> Need {
   if adds_independence or rest.downloads < standing.demand { :gap } else { :spare_copy }
 }
 
-// Only the favorite's last copy and urgent releases have their two needs.
-spec fn keeps_precedence(need: Need, standing: Standing, mirror: Resources, duty: Duty) -> Bool {
+// The first need is just for the favorite, on a mirror that has its last copy or is taking it over.
+// The second is just for any other release that's urgent.
+pub spec fn keeps_precedence(
+  need: Need,
+  standing: Standing,
+  mirror: Resources,
+  duty: Duty,
+) -> Bool {
   if duty.puts_first(standing.release, mirror) {
     need is :only_copy
   } else if standing.is_urgent {

@@ -3,11 +3,14 @@ import ../catalog { Listing, Release }
 import ../coverage { Coverage, Member, Region }
 import ../inventory { Inventory }
 import ../orders { Resources }
-import ../status { DownloadCounts }
+import ../outage { Outage }
+import ../readiness
+import ../state { State }
+import ../status { DownloadCounts, Report }
 import ./standing { Standing }
 
 // A region as one of its mirrors finds it. `own` is that mirror as it was at its last check-in, and
-// `others` leaves it out.
+// `others` leaves it out. `outage` is the one that the region is coming back from.
 pub data Neighborhood {
   region: Region,
   name: Text,
@@ -15,6 +18,35 @@ pub data Neighborhood {
   others: List<Member>,
   volunteer: Text,
   own_downloads: DownloadCounts,
+  outage: Outage? = none,
+}
+
+pub fn Neighborhood.new(state: State, name: Str, report: Report, now: Moment) -> Neighborhood {
+  mirror = state.mirrors.get(name) else panic("check_caller has found this mirror's key")
+  var members = readiness.members(state, mirror.region)
+  found = recent_outage(members, now)
+
+  // A new mirror has nothing to carry on with, and may be here because the others have gone.
+  if state.statuses.has(name) and found is some(recent) {
+    for edit member in members { member.is_cut_off = member.status.is_cut_off_by(recent) }
+  }
+
+  Neighborhood {
+    region: state.regions.get(mirror.region) else panic("a mirror's region is registered"),
+    name,
+    own: members.first_where(member => member.name == name),
+    others: members.filter(member => member.name != name),
+    volunteer: mirror.volunteer,
+    own_downloads: report.downloads,
+    outage: found,
+  }
+}
+
+fn recent_outage(members: [Member], now: Moment) -> Outage? {
+  // A check-in that's in the future was timed by a wrong clock.
+  past = members.filter(member => member.status.checked_in <= now)
+  last = try past.max_by(member => member.status.checked_in)
+  outage.find(last.status.checked_in, last.status.outage, now)
 }
 
 // The others in their order, and then this mirror.
@@ -23,10 +55,16 @@ pub fn Neighborhood.members(self) -> List<Member> {
 }
 
 pub fn Neighborhood.standings(self, listings: [Listing], now: Moment) -> List<Standing> {
+  claim result.size == listings.size
+  claim every at, listing in listings {
+    result[at].describes(listing, now)
+      and result[at].downloads == @downloads(listing.release.version, now)
+  }
+
   listings.map(listing => Standing(listing, @region, @downloads(listing.release.version, now), now))
 }
 
-pub fn Neighborhood.downloads(self, version: Str, now: Moment) -> Int {
+fn Neighborhood.downloads(self, version: Str, now: Moment) -> Int {
   (@own_downloads.get(version) else 0) + @others.sum(other => {
     if other.status.is_live(other.as_of(now)) {
       other.status.downloads.get(version) else 0

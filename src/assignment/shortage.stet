@@ -1,13 +1,12 @@
 // Which mirror should fill a shortage. If it were whichever checked in first, what that one gave up
 // would be the next shortage, and so on through the region.
-import ../assignment { Duty }
+import ./favorite { Duty }
 import ./neighborhood { Neighborhood }
 import ./standing { Standing }
 import ../coverage { Member }
 import ../inventory
-import ./need { Need, Priority, Rest, Tally, own_needs, priority_of, usual_need }
+import ./need { Need, Priority, Rest, Tally, priority_of, usual_need }
 import ../orders { Resources }
-import ../catalog
 
 // The copies that a region needs on one mirror, with their sizes and the most pressing first, and
 // the disk and the bandwidth that they leave.
@@ -48,33 +47,24 @@ fn Shelf.add(edit self, size: Int) {
   @bandwidth -= size
 }
 
-// Each listing's priority on this mirror, with its place in the list, once the mirrors that would
-// give up less have done their part. The shortages are shared out in order, and this mirror wins
-// any tie.
-pub fn priorities(
+// How much the region still needs each release on this mirror, once the mirrors that would give up
+// less have done their part. The shortages are shared out in order, and this mirror wins any tie.
+pub fn share_out(
   place: Neighborhood,
   mirror: Resources,
-  listings: [catalog.Listing],
+  standings: [Standing],
+  needs: [Need],
   duty: Duty,
   now: Moment,
-) -> List<(Priority, Int)> {
-  claim result.size == listings.size
+) -> List<Need> {
+  proved require needs.size == standings.size
+  claim result.size == needs.size
 
-  // Neither the favorite's last copy nor an urgent release is left to another mirror.
-  claim every at, entry in result {
-    listing = listings[at]
-    entry.1 == at
-      and if duty.puts_first(listing.release, mirror) {
-        entry.0.0 == Int(Need.only_copy)
-      } else if listing.is_urgent(now) {
-        entry.0 == (Int(Need.urgent), 0, -listing.position)
-      } else {
-        entry.0.0 > Int(Need.urgent)
-      }
+  // No need grows, and the first two are never left to another mirror.
+  claim every at, need in needs {
+    Int(result[at]) >= Int(need) and (need is not :only_copy | :urgent or result[at] == need)
   }
 
-  standings = place.standings(listings, now)
-  needs = own_needs(place, standings, mirror, duty, now)
   var left: List<Need> = copy needs
   var copies = List<(Priority, Int)>(), shortages = List<(Priority, Int)>()
   for at, standing in standings {
@@ -115,7 +105,7 @@ pub fn priorities(
     }
   }
 
-  List.filled_by(standings.size, at => (priority_of(standings[at], left[at]), at))
+  left
 }
 
 // Adds the release to the shelves of the mirrors that would take it at their next check-in for less

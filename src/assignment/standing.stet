@@ -32,3 +32,11 @@ pub fn Standing.new(listing: Listing, region: Region, downloads: Int, now: Momen
     demand: if launching { max(downloads, region.launch_downloads) } else { downloads },
   }
 }
+
+pub spec fn Standing.describes(self, listing: Listing, now: Moment) -> Bool {
+  @release == listing.release
+    and @position == listing.position
+    and @stage == listing.stage
+    and @is_launching == listing.is_launching(now)
+    and @is_urgent == listing.is_urgent(now)
+}

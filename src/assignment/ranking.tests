@@ -1,9 +1,9 @@
-import ./catalog { Stage }
-import ./coverage { Member, Region }
-import ./retention { Retention }
-import ./samples { holding, release, start_time }
-import ./status { IndexSummary, Status }
-import ./values { Allowance, Downloads, Name }
+import ../catalog { Listing, Stage }
+import ../coverage { Member, Region }
+import ../retention { Retention }
+import ../samples { holding, release, start_time }
+import ../status { IndexSummary, Status }
+import ../values { Allowance, Downloads, Name }
 
 const long_ago = Stage.announced(start_time - 1000h)
 
@@ -55,7 +55,8 @@ fn ranking(
   })
 
   mirror = Resources { held: holding(held), disk_bytes: 1000, bandwidth_left }
-  rank(place, mirror, listings, Duty(place, mirror, listings, start_time), start_time)
+  standings = place.standings(listings, start_time)
+  rank(place, mirror, standings, Duty(place, mirror, standings, start_time), start_time)
     .map(it => copy it.version)
 }
 
