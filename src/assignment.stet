@@ -4,6 +4,7 @@
 //
 //   standing      a release's demand in the region, and how far its launch has got
 //   neighborhood  what the mirror can count on the region's others for
+//   tally         what a region does for a release without one of its mirrors
 //   handover      when the favorite has to move, so that a launch can have its last mirror
 //   favorite      what the mirror has to do for the region's most downloaded release
 //   need          how much the region needs each release on this mirror

@@ -1,11 +1,11 @@
 // Moves a region's favorite release off its last mirror, if an upcoming release needs that mirror.
-import ./neighborhood { Neighborhood }
-import ./standing { Standing }
 import ../catalog { Release }
 import ../coverage { Member }
 import ../inventory
-import ./need { Tally }
 import ../orders { Resources }
+import ./neighborhood { Neighborhood }
+import ./standing { Standing }
+import ./tally { Tally }
 
 // `blockers` has upcoming versions, most pressing first. Each has the mirrors that it can't be
 // ready without, and that couldn't carry it beside the favorite.

@@ -3,7 +3,7 @@ import ../catalog { Release }
 import ../orders { Resources }
 import ./disk { follows_only }
 import ./favorite { Duty }
-import ./need { own_needs, priority_of }
+import ./need { Entry, Priority, own_needs }
 import ./neighborhood { Neighborhood }
 import ./shortage
 import ./standing { Standing }
@@ -35,22 +35,24 @@ pub fn rank(
     }
   }
 
-  alone = own_needs(place, standings, mirror, duty, now)
-  needs = shortage.share_out(place, mirror, standings, alone, duty, now)
-  order = List.filled_by(standings.size, at => (priority_of(standings[at], needs[at]), at)).sorted()
+  own = own_needs(place, standings, mirror, duty, now)
+  needs = shortage.share_out(place, mirror, standings, own, duty, now)
+  entries =
+    List.filled_by(standings.size, at => Entry { priority: Priority(standings[at], needs[at]), at })
+  order = entries.sorted()
   prove every at in 0..standings.size {
-    any entry in order { entry.1 == at }
+    any entry in order { entry.at == at }
   }
 
   prove every later, entry in order {
-    if standings[entry.1].is_urgent {
+    if standings[entry.at].is_urgent {
       every earlier in order[..later] {
-        may_precede(standings[entry.1], mirror, standings, duty).has(standings[earlier.1].release)
+        may_precede(standings[entry.at], mirror, standings, duty).has(standings[earlier.at].release)
       }
     }
   }
 
-  order.map(((_, at)) => copy standings[at].release)
+  order.map(entry => copy standings[entry.at].release)
 }
 
 // Only newer urgent releases may come before an urgent release, and the favorite, on a mirror that

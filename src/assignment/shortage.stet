@@ -1,25 +1,30 @@
 // Which mirror should fill a shortage. If it were whichever checked in first, what that one gave up
 // would be the next shortage, and so on through the region.
+import ../coverage
+import ../inventory
+import ../orders { Resources }
 import ./favorite { Duty }
+import ./need { Entry, Need, Obligations, Priority, need_for }
 import ./neighborhood { Neighborhood }
 import ./standing { Standing }
-import ../coverage { Member }
-import ../inventory
-import ./need { Need, Priority, Rest, Tally, priority_of, usual_need }
-import ../orders { Resources }
+import ./tally { Rest, Tally }
 
-// The copies that a region needs on one mirror, with their sizes and the most pressing first, and
-// the disk and the bandwidth that they leave.
-data Shelf { copies: List<(Priority, Int)> = [], room: Int, bandwidth: Int }
+data NeededCopy { priority: Priority, size: Int }
+NeededCopy is Ordered
 
-const no_loss: Priority = (Int(Need.spare_copy), 0, 0)
+// The copies that a region needs on one mirror, the most pressing first, and the disk and the
+// bandwidth that they leave.
+data Shelf { copies: List<NeededCopy> = [], room: Int, bandwidth: Int }
 
-fn Shelf.new(copies: [(Priority, Int)], capacity: Int, bandwidth: Int) -> Shelf {
+// No needed copy costs as little to give up.
+const no_loss = Priority { place_of_need: Int(Need.spare_copy), unpopularity: 0, age: 0 }
+
+fn Shelf.new(copies: [NeededCopy], capacity: Int, bandwidth: Int) -> Shelf {
   var shelf = Shelf { room: capacity, bandwidth }
-  for (priority, size) in copies.sorted() {
-    if size > shelf.room { continue }
-    shelf.copies.push((priority, size))
-    shelf.room -= size
+  for needed in copies.sorted() {
+    if needed.size > shelf.room { continue }
+    shelf.copies.push(needed)
+    shelf.room -= needed.size
   }
 
   shelf
@@ -29,10 +34,10 @@ fn Shelf.new(copies: [(Priority, Int)], capacity: Int, bandwidth: Int) -> Shelf 
 // It's none if the mirror wouldn't make room for a release of this size and priority.
 fn Shelf.loss(self, size: Int, priority: Priority) -> Priority? {
   var room = @room, loss = no_loss
-  for (given_up, freed) in reverse @copies {
-    if room >= size or given_up <= priority { break }
-    room += freed
-    loss = given_up
+  for given_up in reverse @copies {
+    if room >= size or given_up.priority <= priority { break }
+    room += given_up.size
+    loss = given_up.priority
   }
 
   if room >= size { loss } else { none }
@@ -40,7 +45,7 @@ fn Shelf.loss(self, size: Int, priority: Priority) -> Priority? {
 
 fn Shelf.add(edit self, size: Int) {
   while @room < size {
-    @room += (@copies.pop() else panic("`loss` has found the room")).1
+    @room += (@copies.pop() else panic("`loss` has found the room")).size
   }
 
   @room -= size
@@ -62,34 +67,36 @@ pub fn share_out(
 
   // No need grows, and the first two are never left to another mirror.
   claim every at, need in needs {
-    Int(result[at]) >= Int(need) and (need is not :only_copy | :urgent or result[at] == need)
+    Int(result[at]) >= Int(need) and (need is not :kept_favorite | :urgent or result[at] == need)
   }
 
   var left: List<Need> = copy needs
-  var copies = List<(Priority, Int)>(), shortages = List<(Priority, Int)>()
+  var copies = List<NeededCopy>(), shortages = List<Entry>()
   for at, standing in standings {
     invariant every shortage in shortages {
-      0 <= shortage.1 < needs.size and needs[shortage.1] is not :only_copy | :urgent
+      0 <= shortage.at < needs.size and needs[shortage.at] is not :kept_favorite | :urgent
     }
 
     if needs[at] is :spare_copy { continue }
     release = standing.release
-    if needs[at] is :only_copy | :urgent
+    priority = Priority(standing, needs[at])
+    if needs[at] is :kept_favorite | :urgent
         or place.is_assigned(release.version)
         or inventory.is_complete(mirror.held, release) {
-      copies.push((priority_of(standing, needs[at]), release.size()))
+      copies.push(NeededCopy { priority, size: release.size() })
     } else {
-      shortages.push((priority_of(standing, needs[at]), at))
+      shortages.push(Entry { priority, at })
     }
   }
 
   var own_shelf = Shelf(copies, place.capacity(mirror), mirror.bandwidth_left)
   var shelves = List<Shelf>()
-  for (priority, at) in shortages.sorted() {
+  for shortage in shortages.sorted() {
     invariant every done, need in needs {
-      Int(left[done]) >= Int(need) and (need is not :only_copy | :urgent or left[done] == need)
+      Int(left[done]) >= Int(need) and (need is not :kept_favorite | :urgent or left[done] == need)
     }
 
+    Entry { priority, at } = shortage
     standing = standings[at]
     size = standing.release.size()
     if own_shelf.loss(size, priority) is some(loss) and loss != no_loss {
@@ -100,7 +107,7 @@ pub fn share_out(
     }
 
     if left[at] is not :spare_copy
-        and own_shelf.loss(size, priority_of(standing, left[at])) is not none {
+        and own_shelf.loss(size, Priority(standing, left[at])) is not none {
       own_shelf.add(size)
     }
   }
@@ -122,32 +129,29 @@ fn enlist_others(
 
   release = standing.release
   (size, download_size) = (release.size(), release.download_size())
-  var offers = List<(Priority, Int)>()
+  var offers = List<Entry>()
   for at, other in place.others {
     if other.status.is_dependable(other.as_of(now))
         and not other.status.is_assigned(release.version)
         and shelves[at].bandwidth >= size + download_size
         and shelves[at].loss(size, own_loss) is some(loss) {
-      offers.push((loss, at))
+      offers.push(Entry { priority: loss, at })
     }
   }
 
   if offers.is_empty() { return need }
 
   var found = coverage.forecast(place.others, release, now), left = need
-  for _, (loss, at) in reverse offers.sorted() {
+  for offer in reverse offers.sorted() {
+    Entry { priority: loss, at } = offer
     volunteer = place.others[at].volunteer
-    theirs = if left is :missing_favorite {
-      left
-    } else {
-      usual_need(standing, place.region, Rest(found, volunteer))
-    }
-
-    if Int(theirs) > Int(left) or priority_of(standing, theirs) > loss { continue }
+    obligations = Obligations { is_alone_with_favorite: left is :missing_favorite }
+    theirs = need_for(standing, place.region, Rest(found, volunteer), obligations)
+    if Int(theirs) > Int(left) or Priority(standing, theirs) > loss { continue }
     shelves[at].add(size)
     found.volunteers.add(volunteer)
     found.downloads += shelves[at].bandwidth / download_size
-    still = usual_need(standing, place.region, Rest(found, place.volunteer))
+    still = need_for(standing, place.region, Rest(found, place.volunteer))
     if Int(still) > Int(left) { left = still }
     if left is :spare_copy { break }
   }
@@ -164,7 +168,7 @@ fn others_shelves(
   now: Moment,
 ) -> List<Shelf> {
   members = place.members()
-  var copies = place.others.map(_ => List<(Priority, Int)>())
+  var copies = place.others.map(_ => List<NeededCopy>())
   var bandwidths = place.others.map(other => Int(other.status.bandwidth_left))
   for standing in standings {
     release = standing.release
@@ -182,20 +186,18 @@ fn others_shelves(
     for at, other in place.others {
       if not other.status.is_assigned(release.version) { continue }
       rest = servers.without(at, other.volunteer)
+
+      // If a launch is blocked and just one volunteer besides this mirror serves the favorite, this
+      // one may be taking it over. Its status doesn't say, so it's taken to be.
       may_relieve = rest.volunteers == 1 and not duty.handover.blockers.is_empty()
-      need: Need = if is_favorite and (rest.volunteers == 0 or may_relieve) {
-        :only_copy
-      } else if standing.is_urgent {
-        :urgent
-      } else if blockers is some(names) and names.has(other.name) {
-        :launch
-      } else {
-        usual_need(standing, place.region, rest)
-      }
+      need = need_for(standing, place.region, rest, Obligations {
+        keeps_favorite: is_favorite and (rest.volunteers == 0 or may_relieve),
+        is_owed: blockers is some(names) and names.has(other.name),
+      })
 
       if need is :spare_copy { continue }
-      copies[at].push((priority_of(standing, need), size))
-      if need is :only_copy { bandwidths[at] -= download_size }
+      copies[at].push(NeededCopy { priority: Priority(standing, need), size })
+      if need is :kept_favorite { bandwidths[at] -= download_size }
       if not other.status.has_paid_for(release.version) { bandwidths[at] -= size }
     }
   }
