@@ -18,7 +18,7 @@ import ./assignment/ranking { may_precede, rank }
 import ./catalog { Listing }
 import ./orders { Assignment, Resources, traffic_for }
 import ./state { State }
-import ./status { Report }
+import ./report { Report }
 
 pub fn assign(state: State, place: Neighborhood, report: Report, now: Moment) -> Assignment {
   spec active = state.active_releases()

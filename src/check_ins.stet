@@ -14,7 +14,9 @@ import ./orders { Orders }
 import ./retention { Index }
 import ./startup { Uptime }
 import ./state { database, State }
-import ./status { Report }
+import ./report { Report }
+import ./status
+import ./status/indexes { confirms_record }
 
 pub fn add_routes(edit router: http.Router<Text>) {
   router.read("GET /check-in", show_next)
@@ -54,7 +56,8 @@ pub fn check_in(
   spec assigned = assign(old state, found, report, now)
 
   // A report is answered exactly when it's the next one.
-  claim succeeds == (report.number == ((old state).statuses.row(name)?.latest.number else 0) + 1)
+  claim succeeds
+    == (report.number == ((old state).statuses.row(name)?.indexes.latest.number else 0) + 1)
 
   // The index names only files that the mirror reported, and it's protected from now on.
   claim if succeeds {
@@ -79,7 +82,7 @@ pub fn check_in(
 
   // Nor is anything that a valid index from before the server started could name, whatever the
   // store says, unless the mirror shows that its newest index is on record.
-  claim if succeeds and not status.confirms_record(report, (old state).statuses.row(name)?.value) {
+  claim if succeeds and not confirms_record(report, (old state).statuses.row(name)?.indexes) {
     every forgotten: Index {
       if forgotten.expires - now <= 24h - uptime and now < forgotten.expires + 1h {
         result.spares(forgotten)
@@ -127,7 +130,7 @@ pub fn check_in(
   claim if succeeds {
     state.statuses.row(name) is some(saved)
       and saved.records(report, result, now)
-      and saved.identifies(report, (old state).statuses.row(name)?.value)
+      and saved.indexes.identifies(report, (old state).statuses.row(name)?.indexes)
   }
 
   // So is its assignment, which tells the region's other mirrors what it's preparing.

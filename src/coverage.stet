@@ -26,10 +26,10 @@ pub data Coverage { volunteers: Set<Text> = Set(), mirrors: Int = 0, downloads: 
 // download.
 pub spec fn serves(status: Status, release: Release, now: Moment) -> Bool {
   now - 6h < status.checked_in < now + 6h
-    and status.published is some(index)
+    and status.indexes.published is some(index)
     and now < index.expires
     and index.versions.has(release.version)
-    and status.latest.versions.has(release.version)
+    and status.indexes.latest.versions.has(release.version)
     and status.bandwidth_left >= release.download_size()
 }
 
@@ -55,8 +55,8 @@ pub fn measure(members: [Member], release: Release, now: Moment) -> Coverage {
 // the release or made progress on it less than 48 hours ago, and can afford a download.
 pub spec fn prepares(status: Status, release: Release, now: Moment) -> Bool {
   now - 6h < status.checked_in < now + 6h
-    and status.preparing_since.get(release.version) is some(since)
-    and now < since + 48h
+    and status.assigned.get(release.version) is some(run)
+    and now < run.since + 48h
     and status.bandwidth_left >= release.download_size()
 }
 
@@ -95,7 +95,7 @@ pub fn forecast(members: [Member], release: Release, now: Moment, min_files: Int
 
 // The mirror has been sent an index of the release, and isn't yet overdue in publishing it.
 pub spec fn is_about_to_serve(status: Status, release: Release, now: Moment) -> Bool {
-  prepares(status, release, now) and status.latest.versions.has(release.version)
+  prepares(status, release, now) and status.indexes.latest.versions.has(release.version)
 }
 
 // The coverage once the mirrors have published the indexes that they were sent.

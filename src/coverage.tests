@@ -1,6 +1,7 @@
 import ./orders { Assignment }
 import ./samples { holding, release, start_time }
-import ./status { Report }
+import ./report { Report }
+import ./status
 
 const new_release = release("new")
 
@@ -65,7 +66,7 @@ test "a mirror is stuck just when it has gone 48 hours without more files than i
 
     report = Report {
       number: status.next_number(saved),
-      published: saved?.latest.number,
+      published: saved?.indexes.latest.number,
       disk_bytes: 50,
       monthly_bandwidth: 100,
       bandwidth_used: 0,

@@ -8,7 +8,7 @@ import server/two_worlds
 import ./orders { Orders }
 import ./samples { release }
 import ./scenes { add_mirror, check_in, maintainer, post_release, put_region, serve, with_server }
-import ./status { Report }
+import ./report { Report }
 
 with scenarios
 

@@ -53,7 +53,8 @@ fn check_in_view(status: Status, now: Moment) -> CheckInView {
     disk_bytes: status.disk_bytes,
     disk_used: status.disk_used,
     bandwidth_left: status.bandwidth_left,
-    advertises: status.latest.versions.keys().filter(version => status.advertises(version, now)),
+    advertises: status.indexes.latest.versions.keys()
+      .filter(version => status.advertises(version, now)),
   }
 }
 

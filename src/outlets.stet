@@ -18,7 +18,7 @@ pub spec fn Outlet.is_in(self, state: State, region: Str?) -> Bool {
     and identical(status, @status)
     and @budget.mirror == @name
     and @budget.period.registration == mirror.registration
-    and @budget.period.check_in == status.latest.number
+    and @budget.period.check_in == status.indexes.latest.number
     and @budget.bytes == status.bandwidth_left
 }
 

@@ -6,7 +6,7 @@ import ./inventory { Folder, HeldFile }
 import ./orders { Orders }
 import ./retention { Index }
 import ./scenes { next_number }
-import ./status { DownloadCounts, Report }
+import ./report { DownloadCounts, Report }
 
 pub data PretendMirror {
   client: TestClient,

@@ -7,7 +7,7 @@ import ./samples { release }
 import ./scenes {
   add_mirror, back_up, maintainer, next_number, post_release, put_region, restore, with_server,
 }
-import ./status { Report }
+import ./report { Report }
 
 with scenarios
 

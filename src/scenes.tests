@@ -5,7 +5,7 @@ import server/scenarios { Reply, TestClient, as_user, kill, start }
 import ./catalog { Release }
 import ./main
 import ./samples
-import ./status { Report }
+import ./report { Report }
 import ./values { Allowance }
 
 const maintainer_token = "a-long-token-for-a-maintainer"

@@ -10,7 +10,7 @@ import ./orders { Orders }
 import ./readiness
 import ./scenes { maintainer }
 import ./state { Mirror, State }
-import ./status { Report }
+import ./report { Report }
 
 pub type Service = server | bare(State)
 

@@ -27,7 +27,7 @@ pub data Mirror {
 pub fn Mirror.budget(self, name: Str, status: Status) -> Budget {
   Budget {
     mirror: name,
-    period: Period { registration: @registration, check_in: status.latest.number },
+    period: Period { registration: @registration, check_in: status.indexes.latest.number },
     bytes: status.bandwidth_left,
   }
 }
@@ -128,7 +128,8 @@ pub State is saved_state.Stored {
         if statuses.row(name) is some(saved)
             and not identical(before.statuses.row(name), some(saved)) {
           saved.checked_in == tx.now
-            and saved.latest.number == (before.statuses.row(name)?.latest.number else 0) + 1
+            and saved.indexes.latest.number
+              == (before.statuses.row(name)?.indexes.latest.number else 0) + 1
         }
       }
     }

@@ -3,7 +3,8 @@
 import ./catalog { Stage }
 import ./orders { Assignment }
 import ./samples { release, start_time }
-import ./status { Report }
+import ./report { Report }
+import ./status
 
 fn new_status() -> Status {
   report = Report {

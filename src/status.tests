@@ -1,4 +1,5 @@
 import ./catalog { Release }
+import ./retention { Index }
 import ./samples { holding, release, start_time }
 
 type Which = Int where 0 <= it <= 9

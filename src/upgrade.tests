@@ -4,6 +4,8 @@ import server/scenarios { Reply, TestClient, wait }
 import ./catalog { Release }
 import ./samples { release }
 import ./scenes { maintainer, with_server }
+import ./status { Status }
+import ./status/version_1 { StatusV1 }
 
 with scenarios
 
@@ -47,4 +49,32 @@ test "an upgrade keeps a region's indexes, its outage and how far a mirror has g
     wait(deadline - Clock.now())
     expect not keeps_old_release(mirrors[1])
   })
+}
+
+test "an upgrade keeps all that a status records" (saved: StatusV1) {
+  found = Status.upgrade(saved)
+  expect found.assigned.keys() == saved.preparing_since.keys()
+  for version, run in found.assigned {
+    expect run.since == saved.preparing_since.get(version)
+    expect run.most_files == (saved.most_files.get(version) else 0)
+  }
+
+  expect saved == StatusV1 {
+    checked_in: found.checked_in,
+    latest: found.indexes.latest,
+    published: found.indexes.published,
+    unknown_number: found.indexes.unknown_number,
+    names_no_index: found.indexes.names_no_index,
+    retention: found.retention,
+    disk_bytes: found.disk_bytes,
+    disk_used: found.disk_used,
+    bandwidth_left: found.bandwidth_left,
+    downloads: found.downloads,
+    preparing_since: saved.preparing_since,
+    most_files: saved.most_files,
+    outage: found.outage,
+    fetching: found.reliance.fetching,
+    clutter: found.reliance.clutter,
+    last_stuck: found.reliance.last_stuck,
+  }
 }

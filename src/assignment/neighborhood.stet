@@ -6,7 +6,7 @@ import ../orders { Resources }
 import ../outage { Outage }
 import ../readiness
 import ../state { State }
-import ../status { DownloadCounts, Report }
+import ../report { DownloadCounts, Report }
 import ./standing { Standing }
 
 // A region as one of its mirrors finds it. `own` is that mirror as it was at its last check-in, and
@@ -85,7 +85,7 @@ pub fn Neighborhood.cover(self, release: Release, held: Inventory, now: Moment) 
   count = inventory.intact_count(held, release)
   if count < release.files.size {
     has_head_start =
-      count > 0 and @own is some(own) and own.status.is_progressing(release, held, now)
+      count > 0 and @own is some(own) and own.status.is_progressing(release.version, count, now)
     coverage.forecast(@others, release, now, min_files: if has_head_start { count } else { 0 })
   } else if @has_given_up(release) {
     coverage.imminent(@others, release, now)
@@ -96,7 +96,7 @@ pub fn Neighborhood.cover(self, release: Release, held: Inventory, now: Moment) 
 
 // The disk that releases can have on the mirror, going by what else it had at its last check-in.
 pub fn Neighborhood.capacity(self, mirror: Resources) -> Int {
-  mirror.disk_bytes - (@own?.status.clutter else 0)
+  mirror.disk_bytes - (@own?.status.reliance.clutter else 0)
 }
 
 pub fn Neighborhood.is_assigned(self, version: Str) -> Bool {

@@ -2,7 +2,9 @@ import ../catalog { Listing, Stage }
 import ../coverage { Member, Region }
 import ../retention { Retention }
 import ../samples { holding, release, start_time }
-import ../status { IndexSummary, Status }
+import ../status { Status }
+import ../status/indexes { IndexSummary, Indexes }
+import ../status/progress { Progress }
 import ../values { Allowance, Downloads, Name }
 
 const long_ago = Stage.announced(start_time - 1000h)
@@ -12,14 +14,16 @@ fn other(volunteer: Str, versions: [Text], bandwidth_left: Allowance = 1_000_000
   index = IndexSummary { number: 1, expires: start_time + 1h, versions: Set.of(versions) }
   status = Status {
     checked_in: start_time,
-    latest: index,
-    published: index,
+    indexes: Indexes { latest: index, published: index },
     retention: Retention(),
     disk_bytes: 0,
     disk_used: 0,
     bandwidth_left,
     downloads: Map(),
-    preparing_since: Map.of(versions, version => (copy version, start_time)),
+    assigned: Map.of(
+      versions,
+      version => (copy version, Progress { since: start_time, most_files: 0 }),
+    ),
   }
 
   Member { name: "other", volunteer, status: Frozen.of(status) }
@@ -28,7 +32,7 @@ fn other(volunteer: Str, versions: [Text], bandwidth_left: Allowance = 1_000_000
 // A mirror that has just been assigned these versions, and doesn't serve them yet.
 fn preparing(volunteer: Str, versions: [Text], bandwidth_left: Allowance = 1_000_000) -> Member {
   var member = other(volunteer, versions, bandwidth_left)
-  member.status.edit_value(it => it.published = none)
+  member.status.edit_value(it => it.indexes.published = none)
   member
 }
 

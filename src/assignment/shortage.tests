@@ -177,7 +177,7 @@ test "in a settled region, no mirror is still leaving a shortage to another" (
   now = Clock.now()
   if edit region.service is :bare(state) {
     for name in state.statuses.all().keys() {
-      _ = state.statuses.update(name, row => row.edit_value(it => it.last_stuck = now))
+      _ = state.statuses.update(name, row => row.edit_value(it => it.reliance.last_stuck = now))
     }
   }
 
