@@ -67,6 +67,11 @@ fn served_in(state: State, region: Str, releases: [Release], now: Moment) -> Set
   var versions = Set<Text>()
   for release in releases {
     download_size = release.download_size()
+    prove every outlet in local {
+      outlet.status.serves(release.version, download_size, now)
+        == coverage.serves(outlet.status, release, now)
+    }
+
     if local.any(outlet => outlet.status.serves(release.version, download_size, now)) {
       versions.add(release.version)
     }
