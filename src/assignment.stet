@@ -17,8 +17,8 @@ import ./assignment/neighborhood { Neighborhood }
 import ./assignment/ranking { may_precede, rank }
 import ./catalog { Listing }
 import ./orders { Assignment, Resources, traffic_for }
-import ./state { State }
 import ./report { Report }
+import ./state { State }
 
 pub fn assign(state: State, place: Neighborhood, report: Report, now: Moment) -> Assignment {
   spec active = state.active_releases()

@@ -11,10 +11,10 @@ import ./assignment/favorite { Duty, is_another_launching }
 import ./assignment/neighborhood { Neighborhood }
 import ./inventory { is_intact }
 import ./orders { Orders }
+import ./report { Report }
 import ./retention { Index }
 import ./startup { Uptime }
 import ./state { database, State }
-import ./report { Report }
 import ./status
 import ./status/indexes { confirms_record }
 

@@ -1,17 +1,12 @@
 import server/scenarios { TestClient, kill, start, wait }
 import ./inventory { Folder }
-import ./samples { release }
-import ./scenes { add_mirror, maintainer, post_release, put_region, with_server }
+import ./testing/samples { release }
+import ./testing/scenes {
+  add_mirror, maintainer, post_release, put_region, set_up_mirror, with_server,
+}
 import ./values { Downloads, Name }
 
 with scenarios
-
-// Sets up a region, release 1.0 and a mirror.
-fn set_up() -> TestClient {
-  _ = put_region("eu")
-  _ = post_release(release("1.0"))
-  add_mirror("m")
-}
 
 fn empty_report(number: Int) -> Text {
   json.object()
@@ -25,7 +20,7 @@ fn empty_report(number: Int) -> Text {
 
 test "a release is fetched, then advertised, and removed only after its last index expires" {
   with_server(() => {
-    mirror = set_up()
+    mirror = set_up_mirror()
     first = scenes.check_in(mirror, [])
     expect first.text_at("fetch.0.url") == "https://example.org/1.0/f0"
     expect first.int_at("publish.releases.size") == 0
@@ -51,7 +46,7 @@ test "a release is fetched, then advertised, and removed only after its last ind
 
 test "a report that's repeated, late or early gets no orders" {
   with_server(() => {
-    mirror = set_up().with_header("idempotency-key", "k")
+    mirror = set_up_mirror().with_header("idempotency-key", "k")
     expect mirror.post("/check-in", empty_report(1)).status() == 200
     for number in [1, 0, 3] {
       expect mirror.post("/check-in", empty_report(number)).text_at("error") == "out_of_order"
@@ -70,7 +65,7 @@ test "a maintainer can't check in" {
 
 test "a mirror that's registered again keeps the files of the indexes that it published before" {
   with_server(() => {
-    _ = scenes.check_in(set_up(), [release("1.0")])
+    _ = scenes.check_in(set_up_mirror(), [release("1.0")])
     _ = maintainer().delete("/mirrors/m")
     _ = maintainer().post("/releases/1.0/retire", "")
     again = add_mirror("m")
@@ -82,7 +77,7 @@ test "a mirror that's registered again keeps the files of the indexes that it pu
 
 test "a folder that isn't a release takes up space, but is never removed" {
   with_server(() => {
-    mirror = set_up()
+    mirror = set_up_mirror()
     for _ in 0..2 {
       reply = scenes.check_in(mirror, [release("photos", [991])])
       expect reply.int_at("remove.size") == 0 and reply.int_at("fetch.size") == 0
@@ -95,7 +90,7 @@ test "a served release isn't given up for one that the mirror can't afford to fi
   // Removing a release's files may leave its empty folder behind.
   files_held = each(0, 1)
   with_server(() => {
-    mirror = set_up()
+    mirror = set_up_mirror()
     newer = release("2.0", [1, 11])
     _ = post_release(newer)
     var held: Map<Text, Folder> = samples.holding([release("1.0")])
@@ -109,7 +104,7 @@ test "a served release isn't given up for one that the mirror can't afford to fi
 
 test "two served releases aren't given up when the mirror can afford only one new one" {
   with_server(() => {
-    mirror = set_up()
+    mirror = set_up_mirror()
     for version in ["1.1", "2.0", "2.1"] { _ = post_release(release(version)) }
     reply = scenes.check_in(mirror, [release("1.0"), release("1.1")], disk_bytes: 20, bandwidth: 19)
     expect reply.int_at("publish.releases.size") == 1

@@ -1,7 +1,7 @@
 // How well a region's mirrors serve a release.
 import ./catalog { PositiveFileSize, Release }
 import ./status { Status }
-import ./values { Allowance, Downloads }
+import ./values { Downloads }
 
 pub type VolunteerCount = Int where 1 <= it <= 1_000
 

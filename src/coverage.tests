@@ -1,7 +1,8 @@
 import ./orders { Assignment }
-import ./samples { holding, release, start_time }
 import ./report { Report }
 import ./status
+import ./testing/samples { holding, release, start_time }
+import ./values { Allowance }
 
 const new_release = release("new")
 

@@ -3,9 +3,9 @@ import tasks
 import server/scenarios { Reply, TestClient, anonymous, kill, start, wait }
 import server/two_worlds
 import ./charges { Period }
-import ./samples { bad_hash, good_hash }
-import ./scenes {
-  add_mirror, check_in, maintainer, post_release, put_region, put_url, serve, with_server,
+import ./testing/samples { bad_hash, good_hash }
+import ./testing/scenes {
+  add_mirror, announce, check_in, maintainer, post_release, put_region, put_url, serve, with_server,
 }
 import ./values { Name }
 
@@ -35,10 +35,6 @@ fn add_serving(name: Str, volunteer: Str, region: Str) -> TestClient {
   mirror
 }
 
-fn announce(version: Str) {
-  expect maintainer().post("/releases/{version}/announce", "").status() == 200
-}
-
 // Four mirrors serve the announced release 1.0, with 100 bytes left each.
 fn set_up() -> Fleet {
   for region in ["eu", "na"] { _ = put_region(region) }
@@ -50,7 +46,7 @@ fn set_up() -> Fleet {
     n1: add_serving("n1", "cy", "na"),
   }
 
-  announce("1.0")
+  expect announce("1.0").status() == 200
   fleet
 }
 
@@ -89,7 +85,7 @@ test "a release can be downloaded from when it's announced until it's retired" {
       expect upcoming.status() == 404 and unknown.status() == 404 and upcoming.body == unknown.body
     }
 
-    announce("2.0")
+    expect announce("2.0").status() == 200
     expect get("2.0").body == "\{\"version\":\"2.0\",\"files\":{json.encode(second.files)}}"
     expect get("2.0/a.tgz?region=eu").status() == 302
     expect get("2.0/c.zip?region=eu").status() == 404
@@ -126,7 +122,7 @@ test "a source's password isn't shown to a downloader" {
   with_server(() => {
     scenes.restore_older_data()
     for mirror in set_up().all() { serve(mirror, [first, two_files("2.0")]) }
-    announce("2.0")
+    expect announce("2.0").status() == 200
     clear_urls()
     reply = get("2.0/a.tgz")
     expect reply.status() == 503 and reply.text_at("error") == "bad_source"
@@ -198,7 +194,7 @@ test "a HEAD request is charged like any other" {
     mirror = add_mirror("m")
     _ = put_url("m", "https://m.example/")
     serve(mirror, [samples.release("1.0")], bandwidth: 25)
-    announce("1.0")
+    expect announce("1.0").status() == 200
     for _ in 0..2 {
       reply = anonymous().call("HEAD", "/download/1.0/f0", "")
       expect reply.status() == 302 and reply.header("location") == "https://m.example/1.0/f0"
@@ -291,7 +287,7 @@ fn with_last_download(scene: fn(TestClient)) {
     _ = put_region("eu")
     _ = post_release(first)
     mirror = add_serving("e1", "ann", "eu")
-    announce("1.0")
+    expect announce("1.0").status() == 200
     kill()
     start(["STET_CORES=4"])
     expect sent_to("b.zip") == "e1"

@@ -3,11 +3,13 @@ import json
 import server/scenarios { Reply, TestClient, anonymous, kill, start, wait }
 import ./inventory { HeldFile }
 import ./orders { Orders }
-import ./pretend { PretendMirror, check_in_safely }
 import ./readiness { Readiness, RegionReadiness }
 import ./retention { Index }
-import ./samples { bad_hash, release }
-import ./scenes { Backup, add_mirror, maintainer, post_release, put_region, with_server }
+import ./testing/pretend { PretendMirror, check_in_safely }
+import ./testing/samples { bad_hash, release }
+import ./testing/scenes {
+  Backup, add_mirror, announce, maintainer, post_release, put_region, with_server,
+}
 
 with scenarios
 
@@ -261,7 +263,7 @@ fn World.reassign(edit self, at: Size, volunteer: Volunteer, region: Region) {
 }
 
 fn World.announce(edit self, number: Size) {
-  reply = maintainer().post("/releases/v{number}/announce", "")
+  reply = announce("v{number}")
   if @model.stages[number] is :upcoming and @model.readiness(number).ready {
     @model.stages[number] = :announced
   }
@@ -413,9 +415,7 @@ test "full mirrors make room for a new release, keep the favorite available, and
     }
 
     run_for(edit fleet, 96, () => {})
-    for number in 0..3 {
-      expect maintainer().post("/releases/v{number}/announce", "").status() == 200
-    }
+    for number in 0..3 { expect announce("v{number}").status() == 200 }
 
     _ = numbered_release(3)
 

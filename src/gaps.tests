@@ -1,6 +1,8 @@
 import server/scenarios
-import ./samples { release }
-import ./scenes { add_mirror, maintainer, post_release, put_region, put_url, serve, with_server }
+import ./testing/samples { release }
+import ./testing/scenes {
+  add_mirror, announce, maintainer, post_release, put_region, put_url, serve, with_server,
+}
 
 with scenarios
 
@@ -17,9 +19,7 @@ test "gaps are of announced releases, by region name and then newest first" {
     for added in releases { _ = post_release(added) }
     mirror = add_mirror("m")
     serve(mirror, releases)
-    for version in ["2", "9", "old", "10"] {
-      _ = maintainer().post("/releases/{version}/announce", "")
-    }
+    for version in ["2", "9", "old", "10"] { _ = announce(version) }
 
     _ = maintainer().post("/releases/old/retire", "")
 

@@ -1,11 +1,11 @@
 // Launches in a region whose mirrors are all full with a popular release.
 import json
 import tasks
-import server/scenarios { Reply, kill, start, wait }
+import server/scenarios { kill, start, wait }
 import ./inventory { HeldFile }
-import ./pretend { PretendMirror, check_in_safely }
-import ./samples { bad_hash, holding, release }
-import ./scenes { add_mirror, maintainer, post_release, put_region, with_server }
+import ./testing/pretend { PretendMirror, check_in_safely }
+import ./testing/samples { bad_hash, holding, release }
+import ./testing/scenes { add_mirror, announce, maintainer, post_release, put_region, with_server }
 import ./values { Downloads }
 
 with scenarios
@@ -37,7 +37,7 @@ fn Launch.new(
 
   var launch = Launch { mirrors, hour: -4 }
   launch.run_through(-3)
-  expect maintainer().post("/releases/1.0/announce", "").status() == 200
+  expect announce("1.0").status() == 200
   wait(24h * 8, jumps: 1)
   launch.run_through(-1)
   _ = post_release(release("2.0"))
@@ -81,16 +81,14 @@ fn Launch.expect_old_through(edit self, last_hour: Int, numbers: Str) {
   }
 }
 
-fn announce() -> Reply { maintainer().post("/releases/2.0/announce", "") }
-
 test "a launch takes two mirrors from a more popular release, until a week after it's announced" {
   set_time_limit(120s)
   with_server(() => {
     var launch = Launch(downloads: 200, launch_downloads: 150)
     launch.expect_old_through(0, "23456789")
-    expect announce().text_at("error") == "not_ready"
+    expect announce("2.0").text_at("error") == "not_ready"
     launch.expect_old_through(30, "23456789")
-    expect announce().text_at("stage") == "announced"
+    expect announce("2.0").text_at("stage") == "announced"
     launch.expect_old_through(30 + 6 * 24, "23456789")
     expect launch.advertising("2.0") == "01"
     launch.expect_old_through(30 + 7 * 24, "23456789")
@@ -120,9 +118,9 @@ test "an urgent launch takes every mirror but the last one of the old release" {
     var launch = Launch(downloads: 200, launch_downloads: 150)
     _ = scenes.put_urgent("2.0")
     launch.expect_old_through(24, "9")
-    expect announce().text_at("error") == "not_ready"
+    expect announce("2.0").text_at("error") == "not_ready"
     launch.expect_old_through(30, "9")
-    expect launch.advertising("2.0") == "012345678" and announce().status() == 200
+    expect launch.advertising("2.0") == "012345678" and announce("2.0").status() == 200
   })
 }
 
@@ -153,7 +151,7 @@ test "a stuck mirror is replaced after 48 hours, even if the server restarts" {
     kill()
     start([])
     launch.expect_old_through(47, "23456789")
-    expect announce().text_at("error") == "not_ready"
+    expect announce("2.0").text_at("error") == "not_ready"
     launch.expect_old_through(48, "3456789")
   })
 }
@@ -172,7 +170,7 @@ test "no mirror stands in for a damaged copy that's being repaired" {
   with_server(() => {
     var launch = Launch(downloads: 200, launch_downloads: 150)
     launch.run_through(30)
-    expect announce().status() == 200
+    expect announce("2.0").status() == 200
     launch.run_through(59)
     launch.mirrors[0].files["2.0"] =
       Map.of_pairs([("f0", HeldFile { bytes: 10, sha256: bad_hash })])
@@ -192,7 +190,7 @@ test "of three mirrors that check in at once, one stays with the old release" {
     _ = post_release(release("1.0"))
     mirrors = List.filled_by(3, at => add_mirror("m{at}", "v{at}"))
     for mirror in mirrors { scenes.serve(mirror, [release("1.0")]) }
-    expect maintainer().post("/releases/1.0/announce", "").status() == 200
+    expect announce("1.0").status() == 200
     _ = post_release(release("2.0"))
     if urgent { _ = scenes.put_urgent("2.0") }
 
@@ -215,7 +213,7 @@ test "a launch isn't fetched with the bandwidth that the favorite's last mirror 
     mirror = add_mirror("m")
     scenes.serve(mirror, [release("1.0")])
     if not is_last { scenes.serve(add_mirror("other"), [release("1.0")]) }
-    expect maintainer().post("/releases/1.0/announce", "").status() == 200
+    expect announce("1.0").status() == 200
     _ = post_release(release("2.0"))
     if urgent { _ = scenes.put_urgent("2.0") }
 

@@ -2,10 +2,10 @@
 import server/scenarios
 import ./inventory { HeldFile }
 import ./orders { Orders, Removal }
-import ./pretend { PretendMirror, check_in_safely }
-import ./rounds { Rounds, Start }
-import ./samples { good_hash, release }
-import ./scenes { with_server }
+import ./testing/pretend { PretendMirror, check_in_safely }
+import ./testing/rounds { Rounds, Start }
+import ./testing/samples { good_hash, release }
+import ./testing/scenes { with_server }
 
 with scenarios
 

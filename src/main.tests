@@ -6,17 +6,13 @@ import server/request_search
 import server/scenarios { TestClient, anonymous, wait }
 import server/two_worlds
 import ./orders { Orders }
-import ./samples { release }
-import ./scenes { add_mirror, check_in, maintainer, post_release, put_region, serve, with_server }
 import ./report { Report }
+import ./testing/samples { release }
+import ./testing/scenes {
+  add_mirror, check_in, maintainer, post_release, put_region, serve, set_up_mirror, with_server,
+}
 
 with scenarios
-
-fn set_up() -> TestClient {
-  _ = put_region("eu")
-  _ = post_release(release("1.0"))
-  add_mirror("m")
-}
 
 // Checks in, and returns the next report, for when the hold on a new mirror's files is over. It has
 // release 1.0, and gives the first index's expiry, so that a restart doesn't bring another hold.
@@ -28,7 +24,7 @@ fn report_after_first_day(mirror: TestClient) -> Report {
 
 test "of two reports with the same number, only one gets orders" {
   with_server(() => {
-    mirror = set_up()
+    mirror = set_up_mirror()
     reports = [scenes.report(1, []), scenes.report(1, [release("1.0")])]
     statuses = simulate(only: [], () => {
       tasks.map_index(2, at => mirror.post("/check-in", json.encode(reports[at])).status())
@@ -40,7 +36,7 @@ test "of two reports with the same number, only one gets orders" {
 
 test "a check-in that races a retirement doesn't lose the files of the index that it's sent" {
   with_server(() => {
-    mirror = set_up()
+    mirror = set_up_mirror()
     report = json.encode(report_after_first_day(mirror))
     replies = simulate(only: [], () => tasks.map_index(2, at => {
       if at == 0 {
@@ -58,7 +54,7 @@ test "a check-in that races a retirement doesn't lose the files of the index tha
 
 test "a mirror that's removed as it checks in leaves nothing behind" {
   with_server(() => {
-    mirror = set_up()
+    mirror = set_up_mirror()
     report = json.encode(scenes.report(1, []))
     statuses = simulate(only: [], () => tasks.map_index(2, at => {
       if at == 0 {
@@ -75,7 +71,7 @@ test "a mirror that's removed as it checks in leaves nothing behind" {
 
 test "a mirror may have four calls open, which holds up neither another mirror nor a maintainer" {
   with_server(() => {
-    busy = set_up()
+    busy = set_up_mirror()
     other = add_mirror("other")
     report = json.encode(scenes.report(1, []))
     (own, edits, another) = tasks.all(
@@ -98,7 +94,7 @@ test "a mirror may have four calls open, which holds up neither another mirror n
 // This runs many times, each with a crash, a power loss or a disk fault at a different point.
 test "whatever fails, an index that reached a mirror keeps its files" {
   with_server(() => {
-    mirror = set_up()
+    mirror = set_up_mirror()
     var report = report_after_first_day(mirror)
     reply = simulate(() => mirror.post("/check-in", json.encode(report)))
     expect maintainer().post("/releases/1.0/retire", "").status() == 200
@@ -113,7 +109,7 @@ test "whatever fails, an index that reached a mirror keeps its files" {
 
 test "a mirror that serves an index of which there's no record keeps its files" {
   with_server(() => {
-    mirror = set_up()
+    mirror = set_up_mirror()
     _ = check_in(mirror, [])
     _ = maintainer().post("/releases/1.0/retire", "")
     wait(26h)
@@ -129,7 +125,7 @@ test "a mirror that serves an index of which there's no record keeps its files" 
 
 test "a stranger can use only downloads and the health check, and a mirror those and its check-in" {
   with_server(() => {
-    mirror = set_up()
+    mirror = set_up_mirror()
     for (method, pattern) in scenarios.served_routes() {
       if pattern is "/healthz" | "/download/:version" | "/download/:version/:file" { continue }
       path = pattern.replace(":name", "m").replace(":version", "1.0")
@@ -143,7 +139,7 @@ test "a stranger can use only downloads and the health check, and a mirror those
 
 test "neither a mirror nor a stranger can learn how to contact a volunteer" {
   two_worlds.run(with_server, worlds => {
-    mirror = set_up()
+    mirror = set_up_mirror()
     other = add_mirror("other", volunteer: "bo")
     _ = worlds.secretly_either(
       owner: maintainer(),

@@ -1,6 +1,6 @@
 import server/scenarios { kill, start }
-import ./samples { release }
-import ./scenes {
+import ./testing/samples { release }
+import ./testing/scenes {
   add_mirror, key_holder, maintainer, post_mirror, put_region, put_url, put_volunteer, with_server,
 }
 

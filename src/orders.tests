@@ -1,5 +1,5 @@
-import ./inventory { Folder, HeldFile }
-import ./samples { bad_hash, folder_of, good_hash, holding, release, start_time }
+import ./inventory { HeldFile }
+import ./testing/samples { bad_hash, folder_of, good_hash, holding, release, start_time }
 
 fn mirror_with(
   take held: Inventory,

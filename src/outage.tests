@@ -1,10 +1,10 @@
 // Regions whose mirrors all lose touch with the service.
 import server/scenarios { kill, start }
-import ./layouts { Layout, one_release_each }
-import ./rounds { Rounds, Start }
-import ./samples { release }
-import ./scenes { maintainer, with_server }
-import ./service { bare }
+import ./testing/layouts { Layout, one_release_each }
+import ./testing/rounds { Rounds, Start }
+import ./testing/samples { release }
+import ./testing/scenes { maintainer, with_server }
+import ./testing/service { bare }
 
 with scenarios
 

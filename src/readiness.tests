@@ -1,6 +1,8 @@
 import server/scenarios { Reply, move_clock, wait }
-import ./samples
-import ./scenes { add_mirror, check_in, maintainer, post_release, put_region, serve, with_server }
+import ./testing/samples
+import ./testing/scenes {
+  add_mirror, announce, check_in, maintainer, post_release, put_region, serve, with_server,
+}
 
 with scenarios
 
@@ -98,19 +100,17 @@ test "a mirror that checks in but doesn't publish stops counting when its old in
   })
 }
 
-fn announce() -> Reply { maintainer().post("/releases/1.0/announce", "") }
-
 test "a release can be announced only while it's ready, and then stays announced" {
   with_needs(1, 0, () => {
     mirror = add_mirror("m")
-    expect announce().text_at("error") == "not_ready"
+    expect announce("1.0").text_at("error") == "not_ready"
     serve(mirror, [new_release])
     wait(7h)
-    expect announce().text_at("error") == "not_ready"
+    expect announce("1.0").text_at("error") == "not_ready"
     serve(mirror, [new_release])
-    expect announce().text_at("stage") == "announced"
+    expect announce("1.0").text_at("stage") == "announced"
     wait(7h)
-    expect announce().text_at("stage") == "announced" and not is_shown_ready()
+    expect announce("1.0").text_at("stage") == "announced" and not is_shown_ready()
   })
 }
 
@@ -118,6 +118,7 @@ test "a retired release can't be announced, though its mirrors haven't heard yet
   with_needs(1, 0, () => {
     serve(add_mirror("m"), [new_release])
     _ = maintainer().post("/releases/1.0/retire", "")
-    expect announce().text_at("error") == "retired" and readiness().text_at("error") == "retired"
+    expect announce("1.0").text_at("error") == "retired"
+      and readiness().text_at("error") == "retired"
   })
 }

@@ -1,5 +1,5 @@
 import server/scenarios { anonymous, kill, start }
-import ./scenes { maintainer, put_region, with_server }
+import ./testing/scenes { maintainer, put_region, with_server }
 
 with scenarios
 

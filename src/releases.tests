@@ -1,7 +1,7 @@
 import tasks
 import server/scenarios { kill, start }
-import ./samples { good_hash }
-import ./scenes { maintainer, post_release, put_urgent, with_server }
+import ./testing/samples { good_hash }
+import ./testing/scenes { maintainer, post_release, put_urgent, with_server }
 
 with scenarios
 
@@ -94,7 +94,7 @@ test "a mark can be set again or cleared, and outlasts a restart and retirement"
       expect put_urgent("3.0", urgent).json_at("urgent") == "{urgent}"
       expect shown_mark("3.0") == "{urgent}"
       expect maintainer().get("/releases").json_at("releases.0.urgent") == "{urgent}"
-      expect maintainer().post("/releases/3.0/announce", "").text_at("error") == "not_ready"
+      expect scenes.announce("3.0").text_at("error") == "not_ready"
     }
 
     kill()

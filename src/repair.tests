@@ -1,8 +1,8 @@
 // Regions of full mirrors in which a file is damaged.
 import server/scenarios
-import ./layouts { Layout, one_release_each }
-import ./scenes { maintainer, with_server }
-import ./service { bare }
+import ./testing/layouts { Layout, one_release_each }
+import ./testing/scenes { maintainer, with_server }
+import ./testing/service { bare }
 
 with scenarios
 

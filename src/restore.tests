@@ -3,19 +3,13 @@
 import json
 import server/scenarios { Reply, TestClient, kill, start, wait }
 import ./orders { Orders }
-import ./samples { release }
-import ./scenes {
-  add_mirror, back_up, maintainer, next_number, post_release, put_region, restore, with_server,
-}
 import ./report { Report }
+import ./testing/samples { release }
+import ./testing/scenes {
+  add_mirror, announce, back_up, maintainer, next_number, restore, set_up_mirror, with_server,
+}
 
 with scenarios
-
-fn set_up() -> TestClient {
-  _ = put_region("eu")
-  _ = post_release(release("1.0"))
-  add_mirror("m")
-}
 
 // Checks in as a mirror that has the files of release 1.0, and is serving this index.
 fn check_in_serving(mirror: TestClient, published: Int?, expires: Moment? = none) -> Reply {
@@ -30,16 +24,14 @@ fn check_in_serving(mirror: TestClient, published: Int?, expires: Moment? = none
   reply
 }
 
-fn can_announce() -> Bool {
-  maintainer().post("/releases/1.0/announce", "").status() == 200
-}
+fn can_announce() -> Bool { announce("1.0").status() == 200 }
 
 type Setback = restored | registered_again
 
 test "an old index isn't taken for a new one that has the same number" {
   setback = each(Setback.all)
   with_server(() => {
-    var mirror = set_up()
+    var mirror = set_up_mirror()
     _ = scenes.check_in(mirror, [])
     backup = back_up()
     for _ in 0..2 { _ = scenes.check_in(mirror, []) }
@@ -66,7 +58,7 @@ test "an old index isn't taken for a new one that has the same number" {
 test "an index that's newer than the backup keeps its files, whether or not it's still served" {
   published = each(some(3), some(4), none)
   with_server(() => {
-    mirror = set_up()
+    mirror = set_up_mirror()
     scenes.serve(mirror, [])
     backup = back_up()
     wait(26h)
@@ -93,7 +85,7 @@ type Coincidence = no_index | second_restore | second_registration
 test "a forgotten index keeps its files even if the mirror's report agrees with the backup" {
   coincidence = each(Coincidence.all)
   with_server(() => {
-    var mirror = set_up()
+    var mirror = set_up_mirror()
     first_backup = back_up()
     _ = scenes.check_in(mirror, [])
     backup = back_up()
@@ -127,7 +119,7 @@ fn expiry_in(reply: Reply) -> Moment { json.decode<Orders>(reply.body).publish.e
 test "a restart delays removals only for a mirror that doesn't give its index's expiry" {
   sends_expiry = each(true, false)
   with_server(() => {
-    mirror = set_up()
+    mirror = set_up_mirror()
     expires = expiry_in(check_in_serving(mirror, none))
     _ = maintainer().post("/releases/1.0/retire", "")
     wait(26h)
@@ -141,7 +133,7 @@ test "a restart delays removals only for a mirror that doesn't give its index's 
 test "an index with the right number and another expiry doesn't count" {
   difference = each(0ms, 1ms)
   with_server(() => {
-    mirror = set_up()
+    mirror = set_up_mirror()
     expires = expiry_in(check_in_serving(mirror, none))
     _ = check_in_serving(mirror, 1, expires + difference)
     expect can_announce() == (difference == 0ms)
@@ -150,7 +142,7 @@ test "an index with the right number and another expiry doesn't count" {
 
 test "nothing is removed for 25 hours after a mirror stops naming an index that wasn't on record" {
   with_server(() => {
-    mirror = set_up()
+    mirror = set_up_mirror()
     _ = check_in_serving(mirror, 7)
     wait(26h)
     _ = maintainer().post("/releases/1.0/retire", "")

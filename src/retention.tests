@@ -1,4 +1,4 @@
-import ./samples { release, start_time }
+import ./testing/samples { release, start_time }
 
 test "a release is kept until an hour after the last index that names it" {
   var retention = Retention {}

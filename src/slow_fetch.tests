@@ -1,9 +1,9 @@
 // Launches on full mirrors that finish only one fetch an hour.
 import server/scenarios
-import ./rounds { Rounds, Start }
-import ./samples { release }
-import ./scenes { with_server }
-import ./service { Service, bare }
+import ./testing/rounds { Rounds, Start }
+import ./testing/samples { release }
+import ./testing/scenes { with_server }
+import ./testing/service { Service, bare }
 
 with scenarios
 

@@ -8,7 +8,7 @@ import ./charges { Budget, Period }
 import ./coverage { Region }
 import ./readiness
 import ./status { Status }
-import ./values { Downloads, Name }
+import ./values { Name }
 
 pub type Contact = Text where not it.is_blank() and it.size <= 320, "must be 1 to 320 bytes"
 pub data Volunteer { contact: Contact }

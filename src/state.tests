@@ -2,9 +2,9 @@
 // would notice if one were weakened.
 import ./catalog { Stage }
 import ./orders { Assignment }
-import ./samples { release, start_time }
 import ./report { Report }
 import ./status
+import ./testing/samples { release, start_time }
 
 fn new_status() -> Status {
   report = Report {

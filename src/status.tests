@@ -1,6 +1,6 @@
 import ./catalog { Release }
 import ./retention { Index }
-import ./samples { holding, release, start_time }
+import ./testing/samples { holding, release, start_time }
 
 type Which = Int where 0 <= it <= 9
 type Setback = nothing | restart | restore(Which) | register_again | lose_index

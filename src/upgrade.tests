@@ -2,10 +2,10 @@
 import json
 import server/scenarios { Reply, TestClient, wait }
 import ./catalog { Release }
-import ./samples { release }
-import ./scenes { maintainer, with_server }
 import ./status { Status }
 import ./status/version_1 { StatusV1 }
+import ./testing/samples { release }
+import ./testing/scenes { maintainer, with_server }
 
 with scenarios
 

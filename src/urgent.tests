@@ -1,10 +1,12 @@
 // The cases that the owner gave for urgent releases, and others like them.
-import server/scenarios { Reply, TestClient, anonymous, wait }
+import server/scenarios { TestClient, anonymous, wait }
 import server/two_worlds
 import ./orders { Orders }
-import ./pretend { PretendMirror, check_in_safely }
-import ./samples { release }
-import ./scenes { add_mirror, maintainer, post_release, put_region, put_urgent, with_server }
+import ./testing/pretend { PretendMirror, check_in_safely }
+import ./testing/samples { release }
+import ./testing/scenes {
+  add_mirror, announce, maintainer, post_release, put_region, put_urgent, with_server,
+}
 
 with scenarios
 
@@ -14,8 +16,6 @@ data Pair { big: PretendMirror, small: PretendMirror, next_round: Moment }
 fn new_mirror(name: Str, volunteer: Str, disk_bytes: Int) -> PretendMirror {
   PretendMirror { client: add_mirror(name, volunteer), disk_bytes, monthly_bandwidth: 1_000_000 }
 }
-
-fn announce(version: Str) -> Reply { maintainer().post("/releases/{version}/announce", "") }
 
 // Both have served the announced 1.0 for two days, and the big one has come to serve 2.0 as well.
 fn Pair.new() -> Pair {

@@ -1,4 +1,4 @@
-import ../samples { holding, release }
+import ../testing/samples { holding, release }
 
 fn wanted_versions(
   mirror: Resources,

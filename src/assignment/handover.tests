@@ -2,10 +2,10 @@
 import json
 import tasks
 import server/scenarios
-import ../rounds { Rounds, Start }
-import ../samples { release }
-import ../scenes { with_server }
-import ../service { Service, bare }
+import ../testing/rounds { Rounds, Start }
+import ../testing/samples { release }
+import ../testing/scenes { with_server }
+import ../testing/service { Service, bare }
 import ../values { Downloads }
 
 with scenarios

@@ -5,8 +5,8 @@ import ../inventory { Inventory }
 import ../orders { Resources }
 import ../outage { Outage }
 import ../readiness
-import ../state { State }
 import ../report { DownloadCounts, Report }
+import ../state { State }
 import ./standing { Standing }
 
 // A region as one of its mirrors finds it. `own` is that mirror as it was at its last check-in, and

@@ -1,10 +1,10 @@
 import ../catalog { Listing, Stage }
 import ../coverage { Member, Region }
 import ../retention { Retention }
-import ../samples { holding, release, start_time }
 import ../status { Status }
 import ../status/indexes { IndexSummary, Indexes }
 import ../status/progress { Progress }
+import ../testing/samples { holding, release, start_time }
 import ../values { Allowance, Downloads, Name }
 
 const long_ago = Stage.announced(start_time - 1000h)

@@ -1,11 +1,11 @@
 // Regions of full mirrors that find themselves short of a release.
 import server/scenarios
-import ../rounds { Rounds, Start }
-import ../samples { release }
-import ../scenes { with_server }
-import ../service { Service, bare }
+import ../testing/layouts
+import ../testing/rounds { Rounds, Start }
+import ../testing/samples { release }
+import ../testing/scenes { with_server }
+import ../testing/service { Service, bare }
 import ../values { Downloads }
-import ../layouts
 
 with scenarios
 

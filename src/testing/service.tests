@@ -3,14 +3,14 @@
 import json
 import tasks
 import server/scenarios { TestClient }
-import ./catalog { Listing, Release }
-import ./check_ins
-import ./coverage { Region }
-import ./orders { Orders }
-import ./readiness
+import ../catalog { Listing, Release }
+import ../check_ins
+import ../coverage { Region }
+import ../orders { Orders }
+import ../readiness
+import ../report { Report }
+import ../state { Mirror, State }
 import ./scenes { maintainer }
-import ./state { Mirror, State }
-import ./report { Report }
 
 pub type Service = server | bare(State)
 
@@ -82,7 +82,7 @@ pub fn Service.announce(edit self, version: Str) {
   expect @is_ready(version)
   now = Clock.now()
   match edit self {
-    :server => expect maintainer().post("/releases/{version}/announce", "").status() == 200
+    :server => expect scenes.announce(version).status() == 200
     :bare(state) => _ = state.releases.update(version, it => it.stage = :announced(now))
   }
 }

@@ -1,12 +1,12 @@
 // A region of pretend mirrors that check in hourly, a minute apart, and follow their orders.
-import ./catalog { Release }
-import ./inventory { HeldFile }
+import ../catalog { Release }
+import ../inventory { HeldFile }
+import ../retention { Index }
+import ../values { Downloads, Name }
 import ./pretend { PretendMirror }
-import ./retention { Index }
 import ./samples { bad_hash, holding }
 import ./scenes
 import ./service { Service }
-import ./values { Downloads, Name }
 
 // How a mirror begins. The releases that it has fill its disk.
 pub data Start {

@@ -2,11 +2,11 @@
 import io
 import json
 import server/scenarios { Reply, TestClient, as_user, kill, start }
-import ./catalog { Release }
-import ./main
+import ../catalog { Release }
+import ../main
+import ../report { Report }
+import ../values { Allowance }
 import ./samples
-import ./report { Report }
-import ./values { Allowance }
 
 const maintainer_token = "a-long-token-for-a-maintainer"
 
@@ -53,8 +53,17 @@ pub fn post_release(release: Release) -> Reply {
   maintainer().post("/releases", json.encode(release))
 }
 
+pub fn announce(version: Str) -> Reply { maintainer().post("/releases/{version}/announce", "") }
+
 pub fn put_urgent(version: Str, urgent: Bool = true) -> Reply {
   maintainer().put("/releases/{version}/urgent", json.object().put("urgent", urgent).finish())
+}
+
+// Sets up region eu, the upcoming release 1.0 and a mirror named m, which hasn't checked in.
+pub fn set_up_mirror() -> TestClient {
+  _ = put_region("eu")
+  _ = post_release(samples.release("1.0"))
+  add_mirror("m")
 }
 
 // The report of a mirror that has intact copies of these releases, and has published the last
@@ -110,7 +119,7 @@ pub fn restore(backup: Backup) {
 
 // The last build that took a source with a password wrote this folder. It has only release 2.0,
 // which is upcoming, and whose source is https://ann:secret@src.example/.
-const older_data = embed "../test/older_data/"
+const older_data = embed "../../test/older_data/"
 
 pub fn restore_older_data() {
   restore(Map.of(older_data, ((name, bytes)) => (copy name, copy bytes)))

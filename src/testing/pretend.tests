@@ -2,11 +2,11 @@
 // indexes that it has seen, and shares no logic with the server.
 import json
 import server/scenarios { TestClient }
-import ./inventory { Folder, HeldFile }
-import ./orders { Orders }
-import ./retention { Index }
+import ../inventory { Folder, HeldFile }
+import ../orders { Orders }
+import ../report { DownloadCounts, Report }
+import ../retention { Index }
 import ./scenes { next_number }
-import ./report { DownloadCounts, Report }
 
 pub data PretendMirror {
   client: TestClient,

@@ -1,8 +1,8 @@
 // Regions that have settled, for the tests that then disturb them.
+import ../values { Downloads, Name }
 import ./rounds { Rounds, Start }
 import ./samples { release }
 import ./service { Service }
-import ./values { Downloads, Name }
 
 // Each mN of m0 to m9 serves release rN. It reports 100 - N downloads of that one, or of every rN.
 pub fn one_release_each(take service: Service, reports_all: Bool) -> Rounds {

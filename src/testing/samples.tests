@@ -1,7 +1,7 @@
 // Sample values for tests.
-import ./catalog { File, PositiveFileSize, Release }
-import ./inventory { Folder, HeldFile, Inventory }
-import ./values { Name, Sha256 }
+import ../catalog { File, PositiveFileSize, Release }
+import ../inventory { Folder, HeldFile, Inventory }
+import ../values { Name, Sha256 }
 
 pub const good_hash: Sha256 = "a".repeat(64)
 pub const bad_hash: Sha256 = "b".repeat(64)
