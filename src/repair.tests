@@ -39,7 +39,7 @@ test "in any settled region, a repair that takes under 48 hours changes nothing 
   var region = layout.settled()
 
   // An urgent release would come before a repair of the favorite's last copy.
-  if layout.launch is not none { region.service.mark("new", false) }
+  if layout.upcoming is not none { region.service.mark("new", false) }
   layouts.settle(edit region)
   region.run(24)
   (indexes, fetched, removed) = (region.indexes(), region.fetched(), region.removed())

@@ -1,27 +1,21 @@
 // Launches on full mirrors that finish only one fetch an hour.
 import server/scenarios
-import ./testing/rounds { Rounds, Start }
-import ./testing/samples { release }
+import ./testing/layouts { launch, with_old }
+import ./testing/rounds { Rounds }
 import ./testing/scenes { with_server }
 import ./testing/service { Service, bare }
 
 with scenarios
 
-// The mirrors all serve 1.0, and 2.0 has just been added.
 fn slow_launch(
   take service: Service,
   mirror_count: Size,
   file_count: Size,
   min_volunteers: Int,
 ) -> Rounds {
-  first = release("1.0", List.filled(file_count, 10))
-  starts = List.filled_by(mirror_count, at => {
-    Start { volunteer: "v{at}", releases: [first], downloads: [("1.0", 50)] }
-  })
-
-  var region = Rounds(service, [first], starts, min_volunteers)
+  starts = List.filled_by(mirror_count, at => with_old("v{at}", file_count: file_count))
+  var region = launch(service, starts, min_volunteers)
   for edit mirror in region.mirrors { mirror.fetches_per_hour = 1 }
-  region.service.add(release("2.0", List.filled(file_count, 10)))
   region
 }
 

@@ -2,31 +2,14 @@
 import json
 import tasks
 import server/scenarios
+import ../testing/layouts { launch, with_old }
 import ../testing/rounds { Rounds, Start }
 import ../testing/samples { release }
 import ../testing/scenes { with_server }
-import ../testing/service { Service, bare }
+import ../testing/service { bare }
 import ../values { Downloads }
 
 with scenarios
-
-fn with_old(volunteer: Str, bandwidth: Int = 1_000_000, downloads: Downloads = 50) -> Start {
-  Start { volunteer, releases: [release("1.0")], downloads: [("1.0", downloads)], bandwidth }
-}
-
-// The mirrors all serve 1.0, and 2.0 has just been added.
-fn launch(
-  take service: Service,
-  starts: [Start],
-  min_volunteers: Int,
-  launch_downloads: Int,
-  is_marked: Bool,
-) -> Rounds {
-  var region = Rounds(service, [release("1.0")], starts, min_volunteers, launch_downloads)
-  region.service.add(release("2.0"))
-  if is_marked { region.service.mark("2.0") }
-  region
-}
 
 fn expect_ready(edit region: Rounds, hours: Int = 36) {
   region.watch(hours, it => expect not it.serving("1.0").is_empty())

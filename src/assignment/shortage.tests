@@ -17,13 +17,8 @@ fn end_of_urgent_launch(
   min_volunteers: Int,
   new_downloads: Downloads,
 ) -> Rounds {
-  starts = volunteers.map(number => {
-    Start { volunteer: "v{number}", releases: [release("1.0")], downloads: [("1.0", 50)] }
-  })
-
-  var region = Rounds(service, [release("1.0")], starts, min_volunteers)
-  region.service.add(release("2.0"))
-  region.service.mark("2.0")
+  starts = volunteers.map(number => layouts.with_old("v{number}"))
+  var region = layouts.launch(service, starts, min_volunteers, is_marked: true)
   region.watch(28, it => expect not it.serving("1.0").is_empty())
   region.service.announce("2.0")
   for edit mirror in region.mirrors { mirror.machine.downloads["2.0"] = new_downloads }

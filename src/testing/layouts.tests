@@ -1,4 +1,4 @@
-// Regions that have settled, for the tests that then disturb them.
+// Regions that have settled, for the tests that then disturb them or launch a release in them.
 import ../values { Downloads, Name }
 import ./rounds { Rounds, Start }
 import ./samples { release }
@@ -18,6 +18,36 @@ pub fn one_release_each(take service: Service, reports_all: Bool) -> Rounds {
   Rounds(service, releases, starts)
 }
 
+// A mirror that's full with release 1.0, which has this many files of 10 bytes.
+pub fn with_old(
+  volunteer: Str,
+  bandwidth: Int = 1_000_000,
+  downloads: Downloads = 50,
+  file_count: Size = 1,
+) -> Start {
+  Start {
+    volunteer,
+    releases: [release("1.0", List.filled(file_count, 10))],
+    downloads: [("1.0", downloads)],
+    bandwidth,
+  }
+}
+
+// The mirrors, which `with_old` makes, all serve 1.0. 2.0 is as large, and has just been added.
+pub fn launch(
+  take service: Service,
+  starts: [Start],
+  min_volunteers: Int,
+  launch_downloads: Int = 0,
+  is_marked: Bool = false,
+) -> Rounds {
+  first = starts[0].releases[0]
+  var region = Rounds(service, [first], starts, min_volunteers, launch_downloads)
+  region.service.add(release("2.0", first.files.map(file => file.bytes)))
+  if is_marked { region.service.mark("2.0") }
+  region
+}
+
 type Few = Int where 1 <= it <= 3
 type Level = Int where 0 <= it <= 4
 
@@ -34,9 +64,9 @@ pub data Plan {
 type Plans = List<Plan> where 2 <= it.size <= 6
 
 // An upcoming release, whose region needs `size` times 50 downloads.
-pub data Launch { file_count: Few, size: Level, is_marked: Bool }
+pub data Upcoming { file_count: Few, size: Level, is_marked: Bool }
 
-pub data Layout { file_counts: [Few; 4], plans: Plans, min_volunteers: Few, launch: Launch? }
+pub data Layout { file_counts: [Few; 4], plans: Plans, min_volunteers: Few, upcoming: Upcoming? }
 
 // A region with four announced releases, which the service has placed as it saw fit.
 pub fn Layout.settled(self) -> Rounds {
@@ -62,10 +92,10 @@ pub fn Layout.settled(self) -> Rounds {
   }
 
   settle(edit region)
-  if @launch is some(launch) {
-    region.service.set_needs(@min_volunteers, launch.size * 50)
-    region.service.add(release("new", List.filled(launch.file_count, 10)))
-    if launch.is_marked { region.service.mark("new") }
+  if @upcoming is some(upcoming) {
+    region.service.set_needs(@min_volunteers, upcoming.size * 50)
+    region.service.add(release("new", List.filled(upcoming.file_count, 10)))
+    if upcoming.is_marked { region.service.mark("new") }
     settle(edit region)
   }
 
