@@ -6,6 +6,7 @@ import ./orders { Orders }
 import ./readiness { Readiness, RegionReadiness }
 import ./retention { Index }
 import ./testing/pretend { PretendMirror, check_in_safely }
+import ./testing/rounds { Rounds }
 import ./testing/samples { bad_hash, release }
 import ./testing/scenes {
   Backup, add_mirror, announce, maintainer, post_release, put_region, with_server,
@@ -404,41 +405,27 @@ test "full mirrors make room for a new release, keep the favorite available, and
     for number in 0..3 { _ = numbered_release(number) }
 
     // Four mirrors with room for two releases each can just hold two copies of four.
-    var fleet = List.filled_by(4, at => PretendMirror {
-      client: add_mirror("m{at}", "v{at}"),
-      disk_bytes: 30,
-      monthly_bandwidth,
-    })
-
-    for edit mirror in fleet {
-      mirror.downloads = Map.of_pairs([("v0", 1), ("v1", 2), ("v2", 3)])
+    var fleet = Rounds { service: :server, period: 4h }
+    for at in 0..4 {
+      fleet.add_mirror("v{at}", disk_bytes: 30, bandwidth: monthly_bandwidth)
     }
 
-    run_for(edit fleet, 96, () => {})
+    for edit mirror in fleet.mirrors {
+      mirror.machine.downloads = Map.of_pairs([("v0", 1), ("v1", 2), ("v2", 3)])
+    }
+
+    fleet.run(24)
     for number in 0..3 { expect announce("v{number}").status() == 200 }
 
     _ = numbered_release(3)
 
     // The most downloaded release is always on offer. The others may have to give way for a while.
-    run_for(
-      edit fleet,
-      96,
-      () => expect shown_readiness(2).int_at("regions.0.volunteers.size") >= 1,
-    )
+    fleet.watch(24, _ => expect shown_readiness(2).int_at("regions.0.volunteers.size") >= 1)
     for number in 0..4 { expect shown_readiness(number).json_at("ready") == "true" }
-    settled = fleet.map(mirror => copy mirror.files)
-    run_for(edit fleet, 48, () => expect shown_readiness(3).json_at("ready") == "true")
-    expect fleet.map(mirror => copy mirror.files) == settled
+    settled = fleet.mirrors.map(mirror => copy mirror.machine.files)
+    fleet.watch(12, _ => expect shown_readiness(3).json_at("ready") == "true")
+    expect fleet.mirrors.map(mirror => copy mirror.machine.files) == settled
   })
 }
 
 fn shown_readiness(number: Int) -> Reply { maintainer().get("/releases/v{number}/readiness") }
-
-// Has each mirror check in every four hours.
-fn run_for(edit fleet: List<PretendMirror>, hours: Int, after_each_round: fn()) {
-  for _ in 0..hours by 4 {
-    for edit mirror in fleet { _ = check_in_safely(edit mirror) }
-    after_each_round()
-    wait(4h)
-  }
-}

@@ -1,82 +1,47 @@
 // Launches in a region whose mirrors are all full with a popular release.
 import json
 import tasks
-import server/scenarios { kill, start, wait }
-import ./inventory { HeldFile }
-import ./testing/pretend { PretendMirror, check_in_safely }
-import ./testing/samples { bad_hash, holding, release }
+import server/scenarios { kill, start }
+import ./testing/layouts { launch, with_old }
+import ./testing/rounds { Rounds }
+import ./testing/samples { holding, release }
 import ./testing/scenes { add_mirror, announce, maintainer, post_release, put_region, with_server }
 import ./values { Downloads }
 
 with scenarios
 
-// The mirrors check in hourly, in order and a minute apart. `hour` is that of their next round.
-// The `stuck` one never finishes a fetch, and the `silent` one doesn't check in.
-data Launch { mirrors: List<PretendMirror>, hour: Int, stuck: Int? = none, silent: Int? = none }
-
 const ten_volunteers = [0, 1, 2, 3, 4, 5, 6, 7, 8, 9]
 
-// Each mirror has room for one release, and bandwidth for 100 downloads. They all serve 1.0, which
-// was announced over a week ago. Then 2.0 is added, just before hour 0.
-fn Launch.new(
+// Each mirror always has the bandwidth for 100 downloads. 2.0 is added just before hour 0.
+fn popular_launch(
   downloads: Downloads,
   launch_downloads: Int,
   volunteers: [Int] = ten_volunteers,
   min_volunteers: Int = 2,
-) -> Launch {
-  _ = put_region("eu", min_volunteers, launch_downloads)
-  _ = post_release(release("1.0"))
-  mirrors = List.filled_by(volunteers.size, at => PretendMirror {
-    client: add_mirror("m{at}", "v{volunteers[at]}"),
-    disk_bytes: 10,
-    monthly_bandwidth: 1000,
-    sends_expiry: true,
-    files: holding([release("1.0")]),
-    downloads: Map.of_pairs([("1.0", downloads)]),
-  })
-
-  var launch = Launch { mirrors, hour: -4 }
-  launch.run_through(-3)
-  expect announce("1.0").status() == 200
-  wait(24h * 8, jumps: 1)
-  launch.run_through(-1)
-  _ = post_release(release("2.0"))
-  launch
+  hours_served: Int = rounds.first_day,
+) -> Rounds {
+  starts = volunteers.map(number => with_old("v{number}", bandwidth: 1000, downloads: downloads))
+  var region = launch(:server, starts, min_volunteers, launch_downloads, hours_served: hours_served)
+  for edit mirror in region.mirrors { mirror.forgets_usage = true }
+  region
 }
 
-fn Launch.run_through(edit self, last_hour: Int) {
-  while @hour <= last_hour {
-    next_round = Clock.now() + 1h
-    for at, edit mirror in @mirrors {
-      mirror.bandwidth_used = 0
-      if at != @silent {
-        _ = check_in_safely(edit mirror, max_fetches: if at == @stuck { 0 } else { 1 })
-      }
-
-      wait(1m, jumps: 1)
-    }
-
-    wait(next_round - Clock.now(), jumps: 1)
-    @hour += 1
-  }
-}
+fn Rounds.run_through(edit self, last_hour: Int) { @run(last_hour + 1 - @next_round) }
 
 // The numbers of the mirrors whose indexes have this release, as in "013".
-fn Launch.advertising(self, version: Str) -> Text {
+fn Rounds.advertising(self, version: Str) -> Text {
   var numbers = ""
-  for at, mirror in @mirrors {
-    if mirror.published is some(index) and index.releases.any(it => it.version == version) {
-      numbers.add_int(at)
-    }
+  for at, index in @indexes() {
+    if index.has(version) { numbers.add_int(at) }
   }
 
   numbers
 }
 
 // Just these mirrors advertise 1.0 after each round, from the next through that of `last_hour`.
-fn Launch.expect_old_through(edit self, last_hour: Int, numbers: Str) {
-  while @hour <= last_hour {
-    @run_through(@hour)
+fn Rounds.expect_old_through(edit self, last_hour: Int, numbers: Str) {
+  while @next_round <= last_hour {
+    @run(1)
     expect @advertising("1.0") == numbers
   }
 }
@@ -84,30 +49,30 @@ fn Launch.expect_old_through(edit self, last_hour: Int, numbers: Str) {
 test "a launch takes two mirrors from a more popular release, until a week after it's announced" {
   set_time_limit(120s)
   with_server(() => {
-    var launch = Launch(downloads: 200, launch_downloads: 150)
-    launch.expect_old_through(0, "23456789")
+    var region = popular_launch(downloads: 200, launch_downloads: 150)
+    region.expect_old_through(0, "23456789")
     expect announce("2.0").text_at("error") == "not_ready"
-    launch.expect_old_through(30, "23456789")
+    region.expect_old_through(30, "23456789")
     expect announce("2.0").text_at("stage") == "announced"
-    launch.expect_old_through(30 + 6 * 24, "23456789")
-    expect launch.advertising("2.0") == "01"
-    launch.expect_old_through(30 + 7 * 24, "23456789")
-    launch.run_through(30 + 8 * 24)
-    expect launch.advertising("2.0") == "" and launch.advertising("1.0") == "23456789"
+    region.expect_old_through(30 + 6 * 24, "23456789")
+    expect region.advertising("2.0") == "01"
+    region.expect_old_through(30 + 7 * 24, "23456789")
+    region.run_through(30 + 8 * 24)
+    expect region.advertising("2.0") == "" and region.advertising("1.0") == "23456789"
   })
 }
 
 test "a launch that needs six mirrors' bandwidth takes just six" {
   with_server(() => {
-    var launch = Launch(downloads: 50, launch_downloads: 600)
-    launch.expect_old_through(0, "6789")
+    var region = popular_launch(downloads: 50, launch_downloads: 600)
+    region.expect_old_through(0, "6789")
   })
 }
 
 test "a launch that lacks only bandwidth doesn't outrank a more popular release" {
   with_server(() => {
-    var launch = Launch(downloads: 200, launch_downloads: 600)
-    launch.expect_old_through(30, "23456789")
+    var region = popular_launch(downloads: 200, launch_downloads: 600)
+    region.expect_old_through(30, "23456789")
     expect maintainer().get("/releases/2.0/readiness").json_at("regions.0")
       == `{"region":"eu","ready":false,"volunteers":["v0","v1"],"min_volunteers":2,"downloads":200,"launch_downloads":600}`
   })
@@ -115,71 +80,71 @@ test "a launch that lacks only bandwidth doesn't outrank a more popular release"
 
 test "an urgent launch takes every mirror but the last one of the old release" {
   with_server(() => {
-    var launch = Launch(downloads: 200, launch_downloads: 150)
+    var region = popular_launch(downloads: 200, launch_downloads: 150)
     _ = scenes.put_urgent("2.0")
-    launch.expect_old_through(24, "9")
+    region.expect_old_through(24, "9")
     expect announce("2.0").text_at("error") == "not_ready"
-    launch.expect_old_through(30, "9")
-    expect launch.advertising("2.0") == "012345678" and announce("2.0").status() == 200
+    region.expect_old_through(30, "9")
+    expect region.advertising("2.0") == "012345678" and announce("2.0").status() == 200
   })
 }
 
 test "if the old release's last mirror falls silent, one that's making room goes back to it" {
   with_server(() => {
-    var launch = Launch(downloads: 200, launch_downloads: 150)
+    var region = popular_launch(downloads: 200, launch_downloads: 150)
     _ = scenes.put_urgent("2.0")
-    launch.run_through(0)
-    launch.silent = 9
-    launch.expect_old_through(6, "9")
-    launch.expect_old_through(10, "09")
+    region.run_through(0)
+    region.mirrors[9].is_silent = true
+    region.expect_old_through(6, "9")
+    region.expect_old_through(10, "09")
   })
 }
 
 test "only one of a volunteer's mirrors makes room for a launch" {
   with_server(() => {
-    var launch =
-      Launch(downloads: 200, launch_downloads: 150, volunteers: [0, 0, 2, 3, 4, 5, 6, 7, 8, 9])
-    launch.expect_old_through(0, "13456789")
+    var region = popular_launch(downloads: 200, launch_downloads: 150, volunteers: [
+      0, 0, 2, 3, 4, 5, 6, 7, 8, 9,
+    ])
+    region.expect_old_through(0, "13456789")
   })
 }
 
 test "a stuck mirror is replaced after 48 hours, even if the server restarts" {
   with_server(() => {
-    var launch = Launch(downloads: 200, launch_downloads: 150)
-    launch.stuck = 0
-    launch.expect_old_through(39, "23456789")
+    var region = popular_launch(downloads: 200, launch_downloads: 150)
+    region.mirrors[0].fetches_per_hour = 0
+    region.expect_old_through(39, "23456789")
     kill()
     start([])
-    launch.expect_old_through(47, "23456789")
+    region.expect_old_through(47, "23456789")
     expect announce("2.0").text_at("error") == "not_ready"
-    launch.expect_old_through(48, "3456789")
+    region.expect_old_through(48, "3456789")
   })
 }
 
 test "a silent mirror is replaced after six hours" {
   with_server(() => {
-    var launch = Launch(downloads: 200, launch_downloads: 150)
-    launch.run_through(0)
-    launch.silent = 0
-    launch.expect_old_through(5, "23456789")
-    launch.expect_old_through(6, "3456789")
+    var region = popular_launch(downloads: 200, launch_downloads: 150)
+    region.run_through(0)
+    region.mirrors[0].is_silent = true
+    region.expect_old_through(5, "23456789")
+    region.expect_old_through(6, "3456789")
   })
 }
 
 test "no mirror stands in for a damaged copy that's being repaired" {
   with_server(() => {
-    var launch = Launch(downloads: 200, launch_downloads: 150)
-    launch.run_through(30)
+    var region = popular_launch(downloads: 200, launch_downloads: 150)
+    region.run_through(30)
     expect announce("2.0").status() == 200
-    launch.run_through(59)
-    launch.mirrors[0].files["2.0"] =
-      Map.of_pairs([("f0", HeldFile { bytes: 10, sha256: bad_hash })])
-    launch.expect_old_through(60, "23456789")
-    expect launch.advertising("2.0") == "1"
-    launch.expect_old_through(61, "23456789")
-    expect launch.advertising("2.0") == "01"
-    launch.expect_old_through(62, "23456789")
-    expect launch.mirrors[2].files == holding([release("1.0")])
+    region.run_through(59)
+    region.mirrors[0].damage("2.0")
+    region.expect_old_through(60, "23456789")
+    expect region.advertising("2.0") == "1"
+    region.expect_old_through(61, "23456789")
+    expect region.advertising("2.0") == "01"
+    region.expect_old_through(62, "23456789")
+    expect region.mirrors[2].machine.files == holding([release("1.0")])
   })
 }
 
@@ -238,9 +203,11 @@ test "any launch gets its volunteers, and takes no more of what the old release 
   downloads = popularity * 25
   launch_downloads = launch_size * 50
   with_server(() => {
-    var launch = Launch(downloads, launch_downloads, volunteers, min_volunteers)
-    launch.run_through(0)
-    kept = launch.advertising("1.0")
+    // Nothing is removed in the first round, so the mirrors needn't be past their first day.
+    var region =
+      popular_launch(downloads, launch_downloads, volunteers, min_volunteers, hours_served: 1)
+    region.run_through(0)
+    kept = region.advertising("1.0")
     var changed = List<Int>()
     for at, volunteer in volunteers {
       if not kept.contains("{at}") { changed.push(volunteer) }

@@ -1,8 +1,7 @@
 // The cases that the owner gave for urgent releases, and others like them.
 import server/scenarios { TestClient, anonymous, wait }
 import server/two_worlds
-import ./orders { Orders }
-import ./testing/pretend { PretendMirror, check_in_safely }
+import ./testing/rounds { Rounds }
 import ./testing/samples { release }
 import ./testing/scenes {
   add_mirror, announce, maintainer, post_release, put_region, put_urgent, with_server,
@@ -10,62 +9,51 @@ import ./testing/scenes {
 
 with scenarios
 
-// Ann's big mirror has room for ten releases, and Bo's small one for one. They check in hourly.
-data Pair { big: PretendMirror, small: PretendMirror, next_round: Moment }
-
-fn new_mirror(name: Str, volunteer: Str, disk_bytes: Int) -> PretendMirror {
-  PretendMirror { client: add_mirror(name, volunteer), disk_bytes, monthly_bandwidth: 1_000_000 }
-}
+// Ann's big mirror has room for ten releases, and Bo's small one for one.
+const big = 0
+const small = 1
 
 // Both have served the announced 1.0 for two days, and the big one has come to serve 2.0 as well.
-fn Pair.new() -> Pair {
+fn big_and_small() -> Rounds {
   _ = put_region("eu")
   _ = post_release(release("1.0"))
-  var pair = Pair {
-    big: new_mirror("big", "ann", 100),
-    small: new_mirror("small", "bo", 10),
-    next_round: Clock.now(),
-  }
-
-  pair.big.downloads["1.0"] = 50
-  pair.small.downloads["1.0"] = 50
-  for _ in 0..3 { _ = pair.round() }
+  var pair = Rounds { service: :server }
+  pair.add_mirror("ann", disk_bytes: 100)
+  pair.add_mirror("bo", disk_bytes: 10)
+  for edit mirror in pair.mirrors { mirror.machine.downloads["1.0"] = 50 }
+  pair.run(3)
   expect announce("1.0").status() == 200
-  pair.expect_rounds(48, "publish 1.0", big: "publish 1.0")
+  pair.expect_rounds(48, "publish 1.0", to_big: "publish 1.0")
   _ = post_release(release("2.0"))
-  pair.expect_rounds(1, "publish 1.0", big: "publish 1.0, fetch 2.0")
+  pair.expect_rounds(1, "publish 1.0", to_big: "publish 1.0, fetch 2.0")
   pair.expect_rounds(2, "publish 1.0")
   pair
 }
 
-// Describes orders, as in "publish 1.0, fetch 2.0". An empty index alone is "".
-fn describe(orders: Orders) -> Text {
+// Describes a mirror's last orders, as in "publish 1.0, fetch 2.0". An empty index alone is "".
+fn Rounds.told(self, at: Int) -> Text {
+  orders = @mirrors[at].last_orders else panic("it has checked in")
   steps = orders.publish.releases.map(it => "publish {it.version}").sorted()
     + orders.remove.map(it => "remove {it.release}")
     + orders.fetch.map(it => "fetch {it.release}")
   steps.join(", ")
 }
 
-// Has both check in, and waits until just before the next round. Returns their orders.
-fn Pair.round(edit self) -> (Text, Text) {
-  given = (describe(check_in_safely(edit @big)), describe(check_in_safely(edit @small)))
-
-  // A second more than an hour keeps the time that calls take from deciding a deadline.
-  @next_round += 1h + 1s
-  wait(@next_round - Clock.now(), jumps: 1)
-  given
-}
-
-fn Pair.expect_rounds(edit self, count: Int, small: Str, big: Str = "publish 1.0, publish 2.0") {
+fn Rounds.expect_rounds(
+  edit self,
+  count: Int,
+  to_small: Str,
+  to_big: Str = "publish 1.0, publish 2.0",
+) {
   for _ in 0..count {
-    (to_big, to_small) = @round()
-    expect to_big == big and to_small == small
+    @run(1)
+    expect @told(big) == to_big and @told(small) == to_small
   }
 }
 
 test "a full mirror makes no room for an unmarked release that its region has enough of" {
   with_server(() => {
-    var pair = Pair()
+    var pair = big_and_small()
     pair.expect_rounds(30, "publish 1.0")
     expect maintainer().get("/releases").json_at("releases.0.urgent") == "false"
     expect maintainer().get("/releases/2.0").json_at("urgent") == "false"
@@ -74,7 +62,7 @@ test "a full mirror makes no room for an unmarked release that its region has en
 
 test "a full mirror changes over to an urgent release, once its old indexes have expired" {
   with_server(() => {
-    var pair = Pair()
+    var pair = big_and_small()
     expect put_urgent("2.0").body == `{"version":"2.0","stage":"upcoming","urgent":true}`
     pair.expect_rounds(24, "")
     pair.expect_rounds(1, "remove 1.0")
@@ -85,7 +73,7 @@ test "a full mirror changes over to an urgent release, once its old indexes have
 
 test "a mirror that's making room goes back when the mark is cleared" {
   with_server(() => {
-    var pair = Pair()
+    var pair = big_and_small()
     _ = put_urgent("2.0")
     pair.expect_rounds(1, "")
     _ = put_urgent("2.0", false)
@@ -97,21 +85,21 @@ test "the newer of two urgent releases comes first, if it fits the disk and the 
   (bytes, disk_bytes, bandwidth, expected) =
     each((10, 10, 1_000, "fetch 2.1"), (20, 10, 1_000, "fetch 2.0"), (20, 20, 19, "fetch 2.0"))
   with_server(() => {
-    var pair = Pair()
+    var pair = big_and_small()
     _ = post_release(release("2.1", [bytes]))
-    pair.big.downloads["2.0"] = 500
-    for _ in 0..3 { _ = pair.round() }
+    pair.mirrors[big].machine.downloads["2.0"] = 500
+    pair.run(3)
     for version in ["2.1", "2.0"] { _ = put_urgent(version) }
-    var added = new_mirror("added", "bo", disk_bytes)
-    added.monthly_bandwidth = bandwidth
-    expect describe(check_in_safely(edit added)) == expected
+    pair.add_mirror("bo", disk_bytes, bandwidth)
+    pair.check_in(2)
+    expect pair.told(2) == expected
   })
 }
 
 test "a mark works until a week after the announcement, and is then only shown" {
   hours_left = each(1, 0)
   with_server(() => {
-    var pair = Pair()
+    var pair = big_and_small()
     expect announce("2.0").status() == 200
     pair.expect_rounds(7 * 24 - hours_left, "publish 1.0")
     expect put_urgent("2.0").status() == 200
@@ -123,10 +111,14 @@ test "a mark works until a week after the announcement, and is then only shown" 
 
 test "an announcement shows the mark, and a download or a mirror's orders don't" {
   with_server(() => {
-    pair = Pair()
+    pair = big_and_small()
     _ = put_urgent("2.0")
     expect announce("2.0").body == `{"version":"2.0","stage":"announced","urgent":true}`
-    orders = scenes.check_in(pair.big.client, [release("1.0"), release("2.0")], disk_bytes: 100)
+    orders = scenes.check_in(
+      pair.mirrors[big].machine.client,
+      [release("1.0"), release("2.0")],
+      disk_bytes: 100,
+    )
     for reply in [anonymous().get("/download/2.0"), orders] {
       expect reply.status() == 200 and reply.contains("2.0") and not reply.contains("urgent")
     }

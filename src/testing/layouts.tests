@@ -40,9 +40,10 @@ pub fn launch(
   min_volunteers: Int,
   launch_downloads: Int = 0,
   is_marked: Bool = false,
+  hours_served: Int = rounds.first_day,
 ) -> Rounds {
   first = starts[0].releases[0]
-  var region = Rounds(service, [first], starts, min_volunteers, launch_downloads)
+  var region = Rounds(service, [first], starts, min_volunteers, launch_downloads, hours_served)
   region.service.add(release("2.0", first.files.map(file => file.bytes)))
   if is_marked { region.service.mark("2.0") }
   region

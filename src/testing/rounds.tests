@@ -1,6 +1,7 @@
-// A region of pretend mirrors that check in hourly, a minute apart, and follow their orders.
+// A region of pretend mirrors that check in by turns, a minute apart, and follow their orders.
 import ../catalog { Release }
 import ../inventory { HeldFile }
+import ../orders { Orders }
 import ../retention { Index }
 import ../values { Downloads, Name }
 import ./pretend { PretendMirror }
@@ -17,20 +18,24 @@ pub data Start {
 }
 
 // `fetched` and `removed` have a version for each file, and `ordered` has every version that the
-// mirror has been told to fetch. `confirmed` is the index that it named in its last report.
+// mirror has been told to fetch. `confirmed` is the index that it named in its last report. One
+// that `forgets_usage` reports the same bandwidth whatever it has fetched.
 pub data Mirror {
   name: Text,
   machine: PretendMirror,
   fetches_per_hour: Int = 99,
   is_silent: Bool = false,
+  forgets_usage: Bool = false,
   checked_in: Moment = Moment.epoch(),
   confirmed: Index? = none,
+  last_orders: Orders? = none,
   ordered: Set<Text> = Set(),
   fetched: List<Text> = [],
   removed: List<Text> = [],
 }
 
 fn Mirror.check_in(edit self, edit service: Service) {
+  if @forgets_usage { @machine.bandwidth_used = 0 }
   @confirmed = @machine.published
   orders =
     service.check_in(@name, @machine.client, @machine.report((@confirmed?.number else 0) + 1))
@@ -39,6 +44,7 @@ fn Mirror.check_in(edit self, edit service: Service) {
   for fetch in orders.fetch { @ordered.add(fetch.release) }
   for fetch in orders.fetch.first_items(@fetches_per_hour) { @fetched.push(fetch.release) }
   for removal in orders.remove { @removed.push(removal.release) }
+  @last_orders = orders
 }
 
 fn offers(index: Index?, version: Str) -> Bool {
@@ -57,16 +63,37 @@ pub fn Mirror.damage(edit self, version: Str, file: Str = "f0") {
   @machine.files.get_or_insert(version, Map()).put(file, HeldFile { bytes: 10, sha256: bad_hash })
 }
 
-// The mirrors are in the order of their check-ins.
-pub data Rounds { service: Service, mirrors: List<Mirror> }
+// The mirrors are in the order of their check-ins. `next_round` counts the rounds so far, so with
+// the usual `period` it's the hour.
+pub data Rounds {
+  service: Service,
+  mirrors: List<Mirror> = [],
+  period: Duration = 1h,
+  next_round: Int = 0,
+}
 
-// The releases were announced over a week ago, and the mirrors have served theirs for over a day.
+// Registers an empty mirror, which takes the last turn.
+pub fn Rounds.add_mirror(edit self, volunteer: Str, disk_bytes: Int, bandwidth: Int = 1_000_000) {
+  name = "m{@mirrors.size}"
+  client = @service.add_mirror(name, volunteer)
+  @mirrors.push(Mirror {
+    name,
+    machine: PretendMirror { client, disk_bytes, monthly_bandwidth: bandwidth },
+  })
+}
+
+// A new mirror keeps all of its files until about this many hours have passed.
+pub const first_day = 26
+
+// The releases were announced over a week ago, and the mirrors have served theirs for
+// `hours_served`. The rounds are counted from then.
 pub fn Rounds.new(
   take service: Service,
   releases: [Release],
   starts: [Start],
   min_volunteers: Int = 1,
   launch_downloads: Int = 0,
+  hours_served: Int = first_day,
 ) -> Rounds {
   service.set_needs(1, 0)
   for release in releases { service.add(release) }
@@ -79,37 +106,30 @@ pub fn Rounds.new(
   service.remove_mirror("first")
   service.wait(24h * 8)
 
-  var mirrors = List<Mirror>()
+  var region = Rounds { service }
   for at, start in starts {
-    var mirror = Mirror {
-      name: "m{at}",
-      machine: PretendMirror {
-        client: service.add_mirror("m{at}", start.volunteer),
-        disk_bytes: start.releases.sum(release => release.files.sum(file => file.bytes)),
-        monthly_bandwidth: start.bandwidth,
-        sends_expiry: true,
-        files: holding(start.releases),
-        downloads: Map.of_pairs(start.downloads),
-      },
-    }
-
-    for _ in 0..2 { mirror.check_in(edit service) }
-    mirrors.push(mirror)
+    disk_bytes = start.releases.sum(release => release.files.sum(file => file.bytes))
+    region.add_mirror(start.volunteer, disk_bytes, start.bandwidth)
+    edit machine = region.mirrors[at].machine
+    machine.sends_expiry = true
+    machine.files = holding(start.releases)
+    machine.downloads = Map.of_pairs(start.downloads)
+    for _ in 0..2 { region.check_in(at) }
   }
 
-  service.set_needs(min_volunteers, launch_downloads)
-  var rounds = Rounds { service, mirrors }
-  rounds.run(26)
-  rounds
+  region.service.set_needs(min_volunteers, launch_downloads)
+  region.run(hours_served)
+  region.next_round = 0
+  region
 }
 
 pub fn Rounds.check_in(edit self, at: Int) { @mirrors[at].check_in(edit @service) }
 
 // Runs that many rounds, and calls `check` after every check-in.
-pub fn Rounds.watch(edit self, hours: Int, check: fn(Rounds)) {
-  for _ in 0..hours {
-    // A second more than an hour keeps the time that calls take from deciding a deadline.
-    next_round = Clock.now() + 1h + 1s
+pub fn Rounds.watch(edit self, count: Int, check: fn(Rounds)) {
+  for _ in 0..count {
+    // The extra second keeps the time that calls take from deciding a deadline.
+    end = Clock.now() + @period + 1s
     for at in 0..@mirrors.size {
       if not @mirrors[at].is_silent {
         @check_in(at)
@@ -119,12 +139,13 @@ pub fn Rounds.watch(edit self, hours: Int, check: fn(Rounds)) {
       @service.wait(1m)
     }
 
-    @service.wait(next_round - Clock.now())
+    @service.wait(end - Clock.now())
+    @next_round += 1
   }
 }
 
-pub fn Rounds.run(edit self, hours: Int) {
-  @watch(hours, _ => {})
+pub fn Rounds.run(edit self, count: Int) {
+  @watch(count, _ => {})
 }
 
 // The places of the mirrors that serve this release.

@@ -46,7 +46,11 @@ pub fn Service.remove_mirror(edit self, name: Str) {
 
 pub fn Service.check_in(edit self, name: Str, client: TestClient, report: Report) -> Orders {
   match edit self {
-    :server => json.decode<Orders>(client.post("/check-in", json.encode(report)).body)
+    :server => {
+      reply = client.post("/check-in", json.encode(report))
+      expect reply.status() == 200
+      json.decode<Orders>(reply.body)
+    }
     :bare(state) => check_ins.check_in(edit state, name, report, Clock.now(), 1000h)
   }
 }
