@@ -16,7 +16,8 @@ with scenarios
 
 const monthly_bandwidth = 200
 
-type Which = Int where 0 <= it <= 3
+type MirrorNumber = Int where 0 <= it <= 3
+type ReleaseNumber = Int where 0 <= it <= 3
 type Hours = Int where 1 <= it <= 26
 type DiskSize = Int where 0 <= it <= 70
 type Volunteer = ann | bo | cy
@@ -27,22 +28,22 @@ table Region | min_volunteers: Int | launch_downloads: Int {
 }
 
 type Event =
-  | check_in(Which)
+  | check_in(MirrorNumber)
   | all_check_in
-  | interrupted(Which)
-  | lost_reply(Which)
-  | damage(Which)
-  | resize(Which, DiskSize)
-  | spend(Which)
+  | interrupted(MirrorNumber)
+  | lost_reply(MirrorNumber)
+  | damage(MirrorNumber)
+  | resize(MirrorNumber, DiskSize)
+  | spend(MirrorNumber)
   | new_month
-  | register_again(Which)
-  | hand_over(Which, Volunteer)
-  | move(Which, Region)
-  | toggle_url(Which)
+  | register_again(MirrorNumber)
+  | change_volunteer(MirrorNumber, Volunteer)
+  | move(MirrorNumber, Region)
+  | toggle_url(MirrorNumber)
   | add_release
-  | mark(Which, Bool)
-  | announce(Which)
-  | retire(Which)
+  | mark(ReleaseNumber, Bool)
+  | announce(ReleaseNumber)
+  | retire(ReleaseNumber)
   | pass(Hours)
   | crash
   | back_up
@@ -197,7 +198,7 @@ fn World.apply(edit self, event: Event) {
     :spend(at) => @fleet[at].bandwidth_used = max(@fleet[at].bandwidth_used, monthly_bandwidth - 12)
     :new_month => for edit mirror in @fleet { mirror.bandwidth_used = 0 }
     :register_again(at) => @register_again(at)
-    :hand_over(at, volunteer) => @reassign(at, volunteer, @model.mirrors[at].region)
+    :change_volunteer(at, volunteer) => @reassign(at, volunteer, @model.mirrors[at].region)
     :move(at, region) => @reassign(at, @model.mirrors[at].volunteer, region)
     :toggle_url(at) => {
       @model.mirrors[at].has_url = not @model.mirrors[at].has_url
@@ -314,8 +315,8 @@ test "whatever happens, orders are safe, and readiness is what the mirrors serve
   })
 }
 
-type FirstTwo = Int where 0 <= it <= 1
-data Downloader { number: FirstTwo, is_small: Bool, region: Region?, avoid: Which? }
+type AnnouncedRelease = Int where 0 <= it <= 1
+data Downloader { number: AnnouncedRelease, is_small: Bool, region: Region?, avoid: MirrorNumber? }
 
 // Asks for a file, and expects to be sent to one of the model's candidates.
 fn World.download(edit self, asking: Downloader) {
@@ -373,10 +374,10 @@ test "whatever happens, downloads, charges and gaps are those of a plain model" 
   })
 }
 
-test "a launch waits through a handover, a move and a restore" {
+test "a launch waits through a change of volunteer, a move and a restore" {
   with_server(() => {
     var world = World()
-    world.play([:hand_over(2, :ann), :announce(0), :move(3, :eu), :announce(0)])
+    world.play([:change_volunteer(2, :ann), :announce(0), :move(3, :eu), :announce(0)])
     world.play([
       :restore,
       :lost_reply(2),

@@ -188,15 +188,17 @@ test "a launch isn't fetched with the bandwidth that the favorite's last mirror 
   })
 }
 
-type Few = Int where 1 <= it <= 4
-type Level = Int where 0 <= it <= 8
-type Volunteers = List<Few> where it.size <= 3
+// A launch needs up to four volunteers, and any of those may run more than one mirror.
+type UpToFourVolunteers = Int where 1 <= it <= 4
+type OneOfFourVolunteers = Int where 1 <= it <= 4
+type ExtraMirrors = List<OneOfFourVolunteers> where it.size <= 3
+type DownloadSteps = Int where 0 <= it <= 8
 
 test "any launch gets its volunteers, and takes no more of what the old release needs" (
-  min_volunteers: Few,
-  first_volunteers: Volunteers,
-  popularity: Level,
-  launch_size: Level,
+  min_volunteers: UpToFourVolunteers,
+  first_volunteers: ExtraMirrors,
+  popularity: DownloadSteps,
+  launch_size: DownloadSteps,
 ) {
   set_time_limit(120s)
   volunteers = first_volunteers.map(it => Int(it)) + [1, 2, 3, 4, 5]

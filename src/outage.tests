@@ -1,6 +1,6 @@
 // Regions whose mirrors all lose touch with the service.
 import server/scenarios { kill, start }
-import ./testing/layouts { Layout, one_release_each }
+import ./testing/layouts { Layout, MirrorNumber, one_release_each }
 import ./testing/rounds { Rounds, Start }
 import ./testing/samples { release }
 import ./testing/scenes { maintainer, with_server }
@@ -46,7 +46,6 @@ test "nothing is removed or fetched in the ten days after an outage" {
 const lengths = [0h, 1h, 2h, 3h, 4h, 5h, 6h, 22h, 23h, 24h, 25h, 46h, 47h, 48h, 1000h]
 
 type Length = Int where 0 <= it <= 14
-type Which = Int where 0 <= it <= 5
 type Minute = Int where 0 <= it <= 60
 
 // The mirrors come back this many minutes after the outage has ended.
@@ -67,13 +66,13 @@ fn come_back(edit region: Rounds, pause: Break, count: Size) {
 
 test "no outage changes a settled region, even if it interrupts the return from another" (
   layout: Layout,
-  earlier: (Break, Which)?,
+  earlier: (Break, MirrorNumber)?,
   last: Break,
 ) {
   var region = layout.settled()
   before = (region.indexes(), region.fetched(), region.removed())
 
-  if earlier is some((pause, count)) { come_back(edit region, pause, count + 1) }
+  if earlier is some((pause, last_back)) { come_back(edit region, pause, last_back + 1) }
 
   come_back(edit region, last, region.mirrors.size)
   region.watch(30, it => expect (it.indexes(), it.fetched(), it.removed()) == before)

@@ -1,6 +1,6 @@
 // Regions of full mirrors in which a file is damaged.
 import server/scenarios
-import ./testing/layouts { Layout, one_release_each }
+import ./testing/layouts { Layout, MirrorNumber, one_release_each }
 import ./testing/scenes { maintainer, with_server }
 import ./testing/service { bare }
 
@@ -28,13 +28,12 @@ test "one damaged file changes no other mirror's index" {
   })
 }
 
-type Which = Int where 0 <= it <= 5
-type Delay = Int where 0 <= it <= 46
+type HoursOfDelay = Int where 0 <= it <= 46
 
 test "in any settled region, a repair that takes under 48 hours changes nothing else" (
   layout: Layout,
-  which: Which,
-  delay: Delay,
+  which: MirrorNumber,
+  delay: HoursOfDelay,
 ) {
   var region = layout.settled()
 

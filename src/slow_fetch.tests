@@ -1,6 +1,6 @@
 // Launches on full mirrors that finish only one fetch an hour.
 import server/scenarios
-import ./testing/layouts { launch, with_old }
+import ./testing/layouts { SpareMirrors, VolunteersNeeded, launch, with_old }
 import ./testing/rounds { Rounds }
 import ./testing/scenes { with_server }
 import ./testing/service { Service, bare }
@@ -44,15 +44,14 @@ test "a mirror that never finishes a fetch is replaced by a slow one after its 4
   })
 }
 
-type Few = Int where 1 <= it <= 3
 type FileCount = Int where 1 <= it <= 12
 
 // The first file has to come within 48 hours, of which a full mirror waits 26 for room.
 type HoursPerFile = Int where 1 <= it <= 20
 
 test "at any steady pace, a launch fetches each file once for each volunteer that it needs" (
-  min_volunteers: Few,
-  spare_mirrors: Few,
+  min_volunteers: VolunteersNeeded,
+  spare_mirrors: SpareMirrors,
   file_count: FileCount,
   pace: HoursPerFile,
 ) {
@@ -69,12 +68,12 @@ test "at any steady pace, a launch fetches each file once for each volunteer tha
   expect region.fetched().size == file_count * min_volunteers and not region.removed().has("2.0")
 }
 
-type Which = Int where 1 <= it <= 24
-type Silence = Int where 1 <= it <= 24
+type FilesFetched = Int where 1 <= it <= 24
+type HoursOfSilence = Int where 1 <= it <= 24
 
 test "a mirror that was silent finishes its fetch, if the one that replaced it has yet to begin" (
-  files_before: Which,
-  silence: Silence,
+  files_before: FilesFetched,
+  silence: HoursOfSilence,
 ) {
   var region = slow_launch(bare(), 3, 25, min_volunteers: 1)
   region.run(25 + files_before)

@@ -2,8 +2,8 @@ import ./catalog { Release }
 import ./retention { Index }
 import ./testing/samples { holding, release, start_time }
 
-type Which = Int where 0 <= it <= 9
-type Setback = nothing | restart | restore(Which) | register_again | lose_index
+type BackupNumber = Int where 0 <= it <= 9
+type Setback = nothing | restart | restore(BackupNumber) | register_again | lose_index
 
 // One check-in, and what comes before it. A restore may bring back any status that was ever saved.
 data Step {

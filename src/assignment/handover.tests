@@ -2,7 +2,7 @@
 import json
 import tasks
 import server/scenarios
-import ../testing/layouts { launch, with_old }
+import ../testing/layouts { VolunteersNeeded, launch, with_old }
 import ../testing/rounds { Rounds, Start }
 import ../testing/samples { release }
 import ../testing/scenes { with_server }
@@ -46,9 +46,13 @@ test "a launch gets the mirror that has the bandwidth for it" {
   })
 }
 
-type Level = Int where 0 <= it <= 3
-type Needed = Int where 1 <= it <= 3
-data Plan { volunteer: Level, bandwidth: Level }
+type OneOfFourVolunteers = Int where 0 <= it <= 3
+type FiftiesOfDownloads = Int where 0 <= it <= 3
+
+// A place in `affordable`.
+type BandwidthClass = Int where 0 <= it <= 3
+
+data Plan { volunteer: OneOfFourVolunteers, bandwidth: BandwidthClass }
 type Plans = List<Plan> where 2 <= it.size <= 6
 
 // What a mirror can serve once it has fetched a release.
@@ -68,8 +72,8 @@ fn starts_for(plans: [Plan], popularity: Downloads) -> List<Start> {
 
 test "any launch that can spare a mirror for the old release becomes ready, and stays so" (
   plans: Plans,
-  min_volunteers: Needed,
-  size: Level,
+  min_volunteers: VolunteersNeeded,
+  size: FiftiesOfDownloads,
   is_marked: Bool,
 ) {
   // An unmarked launch that lacks only bandwidth doesn't outrank a more popular release.
@@ -84,7 +88,7 @@ test "any launch that can spare a mirror for the old release becomes ready, and 
 
 test "a mirror fetches the old release again, if a launch turns out to need its last one" (
   plans: Plans,
-  min_volunteers: Needed,
+  min_volunteers: VolunteersNeeded,
 ) {
   var region = launch(bare(), starts_for(plans, 50), 1, 0, is_marked: true)
   expect_ready(edit region)

@@ -1,6 +1,6 @@
 // Regions of full mirrors that find themselves short of a release.
 import server/scenarios
-import ../testing/layouts
+import ../testing/layouts { FewFiles, SpareMirrors, VolunteerNumber, VolunteersNeeded }
 import ../testing/rounds { Rounds, Start }
 import ../testing/samples { release }
 import ../testing/scenes { with_server }
@@ -39,12 +39,11 @@ test "a region keeps two copies of an urgent release when its launch ends" {
   })
 }
 
-type Few = Int where 1 <= it <= 3
 type LessPopular = Int where 0 <= it <= 49
 
 test "the end of any urgent launch leaves the copies that the region needs and has room for" (
-  min_volunteers: Few,
-  extra_mirrors: Few,
+  min_volunteers: VolunteersNeeded,
+  extra_mirrors: SpareMirrors,
   new_downloads: LessPopular,
   shares_volunteers: Bool,
 ) {
@@ -64,8 +63,7 @@ test "the end of any urgent launch leaves the copies that the region needs and h
   expect region.mirrors.all(mirror => mirror.fetched.count(version => version == "2.0") <= 1)
 }
 
-type Volunteer = Int where 0 <= it <= 4
-type Volunteers = List<Volunteer> where 4 <= it.size <= 8
+type Volunteers = List<VolunteerNumber> where 4 <= it.size <= 8
 
 test "whoever runs the mirrors, the end of an urgent launch leaves the needed copies" (
   volunteers: Volunteers,
@@ -84,8 +82,8 @@ test "whoever runs the mirrors, the end of an urgent launch leaves the needed co
 }
 
 test "of the mirrors that have given a release up, only as many as are needed go back to it" (
-  min_volunteers: Few,
-  extra_mirrors: Few,
+  min_volunteers: VolunteersNeeded,
+  extra_mirrors: SpareMirrors,
 ) {
   volunteers = List.filled_by(min_volunteers * 2 + extra_mirrors, at => Int(at))
   var region = end_of_urgent_launch(bare(), volunteers, min_volunteers, 0)
@@ -113,14 +111,17 @@ test "just one mirror takes over the most downloaded release from one that has f
   })
 }
 
-type Which = Int where 0 <= it <= 9
-type Turns = List<Which> where 3 <= it.size <= 8
+type ReleaseNumber = Int where 0 <= it <= 9
+type SilentMirror = Int where 0 <= it <= 9
+
+// The first release on each mirror, in the order of their check-ins.
+type Turns = List<ReleaseNumber> where 3 <= it.size <= 8
 
 test "whichever mirror falls silent, only the copies that have to move do" (
   turns: Turns,
-  room: Few,
-  min_volunteers: Few,
-  silent: Which,
+  room: FewFiles,
+  min_volunteers: VolunteersNeeded,
+  silent: SilentMirror,
 ) {
   releases = List.filled_by(10, at => release("r{at}"))
   starts = List.filled_by(turns.size, at => Start {

@@ -49,25 +49,41 @@ pub fn launch(
   region
 }
 
-type Few = Int where 1 <= it <= 3
-type Level = Int where 0 <= it <= 4
+// These are the ranges that drawn regions share.
+pub type VolunteersNeeded = Int where 1 <= it <= 3
+pub type SpareMirrors = Int where 1 <= it <= 3
+pub type VolunteerNumber = Int where 0 <= it <= 4
+
+// Each file has 10 bytes.
+pub type FewFiles = Int where 1 <= it <= 3
+
+type TensOfDownloads = Int where 0 <= it <= 4
+type FiftiesOfDownloads = Int where 0 <= it <= 4
 
 // A mirror that's `short` has the bandwidth for about 60 downloads. Its photos fill another 10
 // bytes of disk.
 pub data Plan {
-  volunteer: Level,
-  files_of_room: Few,
+  volunteer: VolunteerNumber,
+  files_of_room: FewFiles,
   is_short: Bool,
   has_photos: Bool,
-  popularity: [Level; 4],
+  popularity: [TensOfDownloads; 4],
 }
+
+// One of a layout's mirrors, which are at most six.
+pub type MirrorNumber = Int where 0 <= it <= 5
 
 type Plans = List<Plan> where 2 <= it.size <= 6
 
 // An upcoming release, whose region needs `size` times 50 downloads.
-pub data Upcoming { file_count: Few, size: Level, is_marked: Bool }
+pub data Upcoming { file_count: FewFiles, size: FiftiesOfDownloads, is_marked: Bool }
 
-pub data Layout { file_counts: [Few; 4], plans: Plans, min_volunteers: Few, upcoming: Upcoming? }
+pub data Layout {
+  file_counts: [FewFiles; 4],
+  plans: Plans,
+  min_volunteers: VolunteersNeeded,
+  upcoming: Upcoming?,
+}
 
 // A region with four announced releases, which the service has placed as it saw fit.
 pub fn Layout.settled(self) -> Rounds {
