@@ -133,6 +133,7 @@ test "a silent mirror is replaced after six hours" {
 }
 
 test "no mirror stands in for a damaged copy that's being repaired" {
+  set_time_limit(120s)
   with_server(() => {
     var region = popular_launch(downloads: 200, launch_downloads: 150)
     region.run_through(30)

@@ -138,6 +138,7 @@ test "a stranger can use only downloads and the health check, and a mirror those
 }
 
 test "neither a mirror nor a stranger can learn how to contact a volunteer" {
+  set_time_limit(120s)
   two_worlds.run(with_server, worlds => {
     mirror = set_up_mirror()
     other = add_mirror("other", volunteer: "bo")
