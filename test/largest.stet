@@ -1,72 +1,26 @@
 // Runs the built server with the largest catalog and the largest report that it accepts, and kills
 // it to show that its data is really on the disk. One mirror then leaves the largest replies
 // unread, and another has to be served anyway. Reports that are over a limit have to be refused.
-// The program's path is in PROGRAM, and its address in URL.
 import exec
 import json { Json }
 import net
 import settings
 import web
+import ./built_server {
+  File, HeldFile, Ignored, Release, Report, client, hash, put, register, start, stop, token,
+}
 
-const token: Literal = "a-long-token-for-a-maintainer"
-const hash = "a".repeat(64)
-
-data Registered is Json { key: Text }
-data Ignored is Json {}
 data Index is Json { releases: List<Ignored> }
 data Orders is Json { publish: Index, fetch: List<Ignored>, remove: List<Ignored> }
 data Stage is Json { stage: Text, urgent: Bool }
 
-fn start() -> exec.Child {
-  program = settings.program("PROGRAM") else panic("PROGRAM isn't set")
-  options = exec.Start {
-    output: :pipe,
-    error: :inherit,
-    settings: [
-      exec.EnvVar { name: "MAINTAINER_TOKENS", value: "mia:{token}" },
-      exec.EnvVar { name: "STET_MEMORY", value: "2G" },
-    ],
-    overrides: exec.any_environment(),
-  }
-
-  :started(server) = exec.start(program, options) else panic("the server didn't start")
-  if Exec.stream(server, :output)?.next() is none { panic("the server didn't start") }
-  server
-}
-
-fn client(key: Str) -> web.Client {
-  url = settings.url("URL") else panic("URL isn't set")
-  web.Client { site: web.site(url), auth: web.bearer_from_secret(copy key, url) }
-}
-
-fn put(caller: web.Client, path: Url, body: Str) {
-  _ = caller.request(path, web.Request {
-    method: "PUT",
-    body: :bytes("application/json", body.bytes),
-  })
-}
-
 fn version(number: Int) -> Text { number.zero_pad(64) }
 fn file_name(number: Int) -> Text { number.zero_pad(128) }
-
-data File is Json { name: Text, bytes: Int, sha256: Text }
-data Release is Json { version: Text, source: Text, files: List<File> }
 
 fn release(number: Int) -> Text {
   files =
     List.filled_by(100, at => File { name: file_name(at), bytes: 1_000_000_000, sha256: hash })
   json.encode(Release { version: version(number), source: "https://{"a".repeat(491)}/", files })
-}
-
-data HeldFile is Json { bytes: Int, sha256: Text }
-
-data Report is Json {
-  number: Int,
-  published: Int?,
-  disk_bytes: Int = 1_000_000_000_000_000,
-  monthly_bandwidth: Int = 1_000_000_000_000_000,
-  bandwidth_used: Int = 0,
-  files: Map<Text, Map<Text, HeldFile>>,
 }
 
 fn check_in(mirror: web.Client, number: Int, folder_count: Size) -> Orders {
@@ -84,12 +38,6 @@ fn check_in(mirror: web.Client, number: Int, folder_count: Size) -> Orders {
   }
 
   mirror.request("/check-in", request).parse_json<Orders>()
-}
-
-// Returns the new mirror's key.
-fn register(maintainer: web.Client, name: Str) -> Text {
-  mirror = json.object().put("name", name).put("volunteer", "ann").put("region", "eu")
-  maintainer.post_json<Registered>("/mirrors", mirror.finish()).key
 }
 
 // Checks in with an empty disk, and reads only the start of the reply.
@@ -162,11 +110,11 @@ fn try_limits(mirror: web.Client) {
 }
 
 fn main() {
-  var server = start()
+  var server = start(memory: "2G")
   maintainer = client(token)
   put(maintainer, "/regions/eu", `{"min_volunteers":1,"launch_downloads":1000}`)
   put(maintainer, "/volunteers/ann", `{"contact":"ann@example.org"}`)
-  mirror = client(register(maintainer, "m"))
+  mirror = client(register(maintainer, "m", "eu"))
   for number in 0..500 {
     _ = maintainer.post_json<Ignored>("/releases", release(number))
   }
@@ -179,7 +127,7 @@ fn main() {
   }
 
   _ = exec.stop(server, :kill, 0s)
-  server = start()
+  server = start(memory: "2G")
   if check_in(mirror, 3, 1_000).publish.releases.size != 500 {
     panic("an urgent release is missing")
   }
@@ -188,7 +136,7 @@ fn main() {
   if newest.stage != "announced" { panic("the release wasn't announced") }
   if not newest.urgent { panic("the release lost its mark") }
 
-  stalled_key = register(maintainer, "stalled")
+  stalled_key = register(maintainer, "stalled", "eu")
   var unread = List<net.Conn>()
   for number in 1..=50 { unread.push(stall(stalled_key, number)) }
   if check_in(mirror, 4, 0).fetch.size != 50_000 { panic("another mirror held up its orders") }
@@ -196,5 +144,5 @@ fn main() {
 
   try_limits(mirror)
 
-  if exec.stop(server, :term, 10s) is not :exited(0) { panic("the server didn't stop cleanly") }
+  stop(server)
 }

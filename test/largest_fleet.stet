@@ -1,48 +1,18 @@
 // Runs the built server with the most regions, mirrors and releases. It lists nearly the most gaps
 // that there can be, and a crowd then uses up every mirror's bandwidth.
-// The program's path is in PROGRAM, and its address in URL.
-import exec
 import json { Json }
-import settings
 import tasks
 import web
+import ./built_server {
+  File, HeldFile, Ignored, Release, Report, base_url, client, hash, put, register, start, stop,
+  token,
+}
 
-const token: Literal = "a-long-token-for-a-maintainer"
-const hash = "a".repeat(64)
 const region_count = 100
 const mirror_count = 2_000
 const release_count = 500
 
-data Ignored is Json {}
-data Registered is Json { key: Text }
 data Gaps is Json { gaps: List<Ignored> }
-
-fn start() -> exec.Child {
-  program = settings.program("PROGRAM") else panic("PROGRAM isn't set")
-  options = exec.Start {
-    output: :pipe,
-    error: :inherit,
-    settings: [exec.EnvVar { name: "MAINTAINER_TOKENS", value: "mia:{token}" }],
-    overrides: exec.any_environment(),
-  }
-
-  :started(server) = exec.start(program, options) else panic("the server didn't start")
-  if Exec.stream(server, :output)?.next() is none { panic("the server didn't start") }
-  server
-}
-
-fn base_url() -> Url { settings.url("URL") else panic("URL isn't set") }
-
-fn client(key: Str) -> web.Client {
-  web.Client { site: web.site(base_url()), auth: web.bearer_from_secret(copy key, base_url()) }
-}
-
-fn put(caller: web.Client, path: Url, body: Str) {
-  _ = caller.request(path, web.Request {
-    method: "PUT",
-    body: :bytes("application/json", body.bytes),
-  })
-}
 
 fn name(number: Int) -> Text { number.zero_pad(64) }
 
@@ -50,9 +20,6 @@ fn name(number: Int) -> Text { number.zero_pad(64) }
 fn file_size(release: Int) -> Int {
   if release == 0 { 10 } else { 11 }
 }
-
-data File is Json { name: Text, bytes: Int, sha256: Text }
-data Release is Json { version: Text, source: Text, files: List<File> }
 
 fn add_release(maintainer: web.Client, number: Int) {
   file = File { name: "f", bytes: file_size(number), sha256: hash }
@@ -66,25 +33,10 @@ fn add_region(maintainer: web.Client, number: Int) {
 
 // Returns the new mirror's key.
 fn add_mirror(maintainer: web.Client, number: Int) -> Text {
-  mirror = json.object()
-    .put("name", name(number))
-    .put("volunteer", "ann")
-    .put("region", name(number % region_count))
-  key = maintainer.post_json<Registered>("/mirrors", mirror.finish()).key
+  key = register(maintainer, name(number), name(number % region_count))
   address = json.object().put("url", "https://{name(number)[4..]}.example/")
   put(maintainer, "/mirrors/{name(number)}/url", address.finish())
   key
-}
-
-data HeldFile is Json { bytes: Int, sha256: Text }
-
-data Report is Json {
-  number: Int,
-  published: Int?,
-  disk_bytes: Int,
-  monthly_bandwidth: Int = 20,
-  bandwidth_used: Int = 0,
-  files: Map<Text, Map<Text, HeldFile>>,
 }
 
 // Checks in with a disk that the first `held` releases fill.
@@ -93,6 +45,7 @@ fn check_in(key: Str, number: Int, held: Int) {
     number,
     published: if number == 1 { none } else { number - 1 },
     disk_bytes: 0,
+    monthly_bandwidth: 20,
     files: Map(),
   }
 
@@ -134,7 +87,7 @@ fn download(region: Int) -> Text {
 }
 
 fn main() {
-  var server = start()
+  server = start()
   maintainer = client(token)
   set_up(maintainer)
   if maintainer.get_json<Gaps>("/gaps").gaps.size != region_count * (release_count - 1) {
@@ -152,5 +105,5 @@ fn main() {
     panic("a mirror wasn't sent just the two downloads that it can afford")
   }
 
-  if exec.stop(server, :term, 10s) is not :exited(0) { panic("the server didn't stop cleanly") }
+  stop(server)
 }
