@@ -2,6 +2,7 @@
 import ../catalog { Release }
 import ../inventory { folder_size }
 import ../orders { Assignment, Resources, traffic_for }
+import ./ranking { follows_only }
 
 // The disk that would be free if the mirror had these releases, and no other known ones.
 spec fn room_left(mirror: Resources, known: [Text], wanted: [Release]) -> Int {
@@ -49,13 +50,6 @@ pub spec fn takes_in_turn(
 ) -> Bool {
   every at, release in ranked {
     wanted.has(release) or is_crowded_out(mirror, known, wanted, release, ranked[..at])
-  }
-}
-
-// The release is ranked, and nothing but `rivals` comes before it.
-pub spec fn follows_only(ranked: [Release], release: Release, rivals: [Release]) -> Bool {
-  any at, found in ranked {
-    found == release and every earlier in ranked[..at] { rivals.has(earlier) }
   }
 }
 

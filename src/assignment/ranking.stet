@@ -1,7 +1,6 @@
 // The order in which a mirror takes releases.
 import ../catalog { Release }
 import ../orders { Resources }
-import ./disk { follows_only }
 import ./favorite { Duty }
 import ./need { Entry, Priority, own_needs }
 import ./neighborhood { Neighborhood }
@@ -53,6 +52,13 @@ pub fn rank(
   }
 
   order.map(entry => copy standings[entry.at].release)
+}
+
+// The release is ranked, and nothing but `rivals` comes before it.
+pub spec fn follows_only(ranked: [Release], release: Release, rivals: [Release]) -> Bool {
+  any at, found in ranked {
+    found == release and every earlier in ranked[..at] { rivals.has(earlier) }
+  }
 }
 
 // Only newer urgent releases may come before an urgent release, and the favorite, on a mirror that
